@@ -1,0 +1,252 @@
+// Tells code from comments and strings, in each language that the tester knows.
+import ./tokens { Token }
+
+// `has_generics` says that < and > may be brackets.
+pub table Language | has_generics: Bool | extensions: Str {
+  c                | false              | "c"
+  cpp              | true               | "h cc cpp cxx hh hpp hxx"
+  go               | false              | "go"
+  java             | true               | "java"
+  javascript       | true               | "js mjs cjs ts mts cts"
+  python           | false              | "py"
+  rust             | true               | "rs"
+}
+
+pub fn language_of(file: Str) -> Language? {
+  (_, some(extension)) = file.cut_last('.') else return none
+  for language in Language.all {
+    if language.extensions.words().has(extension) { return language }
+  }
+
+  none
+}
+
+// Returns the tokens outside comments and strings. Code that's interpolated into a string counts as
+// part of the string.
+pub fn code_tokens(source: [u8], language: Language) -> List<Token> {
+  var scanner = Scanner { language }, found = List<Token>()
+  while scanner.at < source.size {
+    if scanner.open.last() is some(:string(quote)) {
+      scanner.step_in_string(source, quote)
+    } else if source[scanner.at].is_space() {
+      scanner.at += 1
+    } else if comment_size(source[scanner.at..], language) is some(size) {
+      scanner.at += size
+    } else {
+      token = tokens.token_at(source, scanner.at)
+      if scanner.enter_literal(source, token) { continue }
+      if scanner.open.is_empty() { found.push(token) }
+      scanner.pass_code(source, token)
+    }
+  }
+
+  found
+}
+
+// A string with backslash escapes. `hole` is what begins an interpolation in it.
+data Quote { closer: List<u8>, is_multiline: Bool, hole: Text? = none }
+
+type Nesting = string(Quote) | hole | bracket
+
+type Scanner {
+  language: Language,
+  at: Size = 0,
+  // The strings that the scanner is in, and their holes and the brackets in those, outermost first.
+  open: List<Nesting> = [],
+  // After a value, a slash in JavaScript divides. Elsewhere it begins a regular expression.
+  is_after_value: Bool = false,
+}
+
+fn Scanner.step_in_string(edit self, source: [u8], quote: Quote) {
+  rest = source[@at..]
+  if rest.starts_with(quote.closer) or (rest[0] == '\n' and not quote.is_multiline) {
+    @at += if rest[0] == '\n' { 1 } else { quote.closer.size }
+    _ = @open.pop()
+    @is_after_value = true
+  } else if rest.starts_with("\\\r\n") {
+    @at += 3
+  } else if (rest[0] == '\\' and not rest.starts_with(`\{`)) or rest.starts_with(`{{`) {
+    @at += 2
+  } else if quote.hole is some(opener) and rest.starts_with(opener) {
+    @at += opener.size
+    @open.push(:hole)
+    @is_after_value = false
+  } else {
+    @at += 1
+  }
+}
+
+// If `token` begins a literal, moves into it or past it, and returns true.
+fn Scanner.enter_literal(edit self, source: [u8], token: Token) -> Bool {
+  rest = source[@at..]
+  if (raw_string_size(rest, token, @language) else @regex_size(source)) is some(size) {
+    @at += size
+    @is_after_value = true
+    return true
+  }
+
+  is_template = @language is :python and is_template_prefix(token.text)
+  prefix_size = if is_template { token.text.size } else { 0 }
+  var quote = opening_quote(rest[prefix_size..], @language) else return false
+  if is_template { quote.hole = `{` }
+  @at += prefix_size + quote.closer.size
+  @open.push(:string(quote))
+  true
+}
+
+const words_before_values: [Str] = [
+  "await", "case", "default", "delete", "do", "else", "in", "of", "return", "throw", "typeof",
+  "void", "yield",
+]
+
+fn Scanner.pass_code(edit self, source: [u8], token: Token) {
+  rest = source[@at..]
+  @at = token.end()
+  if rest.starts_with("++") or rest.starts_with("--") {
+    @at += 1
+  } else if token.is_word() {
+    @is_after_value = not token.is_among(words_before_values)
+  } else if not token.is_among(["!"]) {
+    @is_after_value = token.is_among([")", "]"])
+  }
+
+  // The quotes in 1'000'000 begin no literal.
+  if @language is :c | :cpp and rest[0].is_digit() {
+    while source.get(@at) is some(byte) and (byte == '\'' or tokens.is_word_byte(byte)) { @at += 1 }
+  }
+
+  if not @open.is_empty() { @track_brackets(rest[0]) }
+}
+
+fn Scanner.track_brackets(edit self, byte: u8) {
+  if byte is '(' | '[' | '{' {
+    @open.push(:bracket)
+  } else if byte is ')' | ']' | '}' {
+    _ = @open.pop()
+  } else if byte == ':' and @language is :python and @open.last() is some(:hole) {
+    // The rest of the hole is a format, such as #x, which is text again.
+    @open[@open.size - 1] = :string(Quote { closer: ['}'], is_multiline: true, hole: `{` })
+  }
+}
+
+fn is_template_prefix(word: [u8]) -> Bool {
+  word.size <= 2 and word.lower_ascii().utf8_lossy() is "f" | "fr" | "rf" | "t" | "tr" | "rt"
+}
+
+fn opening_quote(rest: [u8], language: Language) -> Quote? {
+  mark = try rest.first()
+  if mark == '`' and language is :javascript {
+    return Quote { closer: [mark], is_multiline: true, hole: `${` }
+  }
+
+  if mark is not '"' | '\'' or (language is :rust and is_lifetime(rest)) { return none }
+  if language is :python | :java and rest.starts_with([mark, mark, mark]) {
+    return Quote { closer: [mark, mark, mark], is_multiline: true }
+  }
+
+  Quote { closer: [mark], is_multiline: language is :rust }
+}
+
+// Tells Rust's 'a from its 'a'.
+fn is_lifetime(rest: [u8]) -> Bool {
+  (first, size) = rest.decode_char(1) else return false
+  rest[0] == '\'' and first != '\\' and rest.get(1 + size) != '\''
+}
+
+// Returns the size of the string without escapes that begins `rest`, whose first token is `first`.
+fn raw_string_size(rest: [u8], first: Token, language: Language) -> Int? {
+  prefix_size = first.text.size
+  if language is :go and rest[0] == '`' { return size_through(rest, 1, "`") }
+  if language is :rust and first.is_among(["r", "br", "cr"]) {
+    quote_at = rest.skip(prefix_size, "#")
+    if rest.get(quote_at) != '"' { return none }
+    return size_through(rest, quote_at + 1, concat([`"`, rest[prefix_size..quote_at]]))
+  }
+
+  if language is :c | :cpp and first.is_among(["R", "LR", "uR", "UR", "u8R"]) {
+    if rest.get(prefix_size) != '"' { return none }
+    bracket_at = try rest.find('(')
+    return size_through(rest, bracket_at, concat([")", rest[prefix_size + 1..bracket_at], `"`]))
+  }
+
+  none
+}
+
+fn Scanner.regex_size(self, source: [u8]) -> Int? {
+  rest = source[@at..]
+  if @language is not :javascript or rest[0] != '/' { return none }
+
+  // Only its spacing shows that the slash in `if (a) /b/.test(c)` doesn't divide.
+  follows_condition = source[..@at].ends_with(") ") and not rest.starts_with("/ ")
+  if @is_after_value and not follows_condition { return none }
+
+  var at = 1, is_in_class = false
+  while at < rest.size and rest[at] != '\n' {
+    if rest[at] == '/' and not is_in_class { return at + 1 }
+    if rest[at] is '[' | ']' { is_in_class = rest[at] == '[' }
+    at += if rest[at] == '\\' { 2 } else { 1 }
+  }
+
+  none
+}
+
+// Returns the size of the comment that begins `rest`, if one does.
+fn comment_size(rest: [u8], language: Language) -> Int? {
+  if language is :python {
+    return if rest[0] == '#' { rest.find_or_end('\n') } else { none }
+  }
+
+  if rest.starts_with("/*") {
+    return if language is :rust { nested_comment_size(rest) } else { size_through(rest, 2, "*/") }
+  }
+
+  is_c = language is :c | :cpp
+  if rest.starts_with("//") or rest.starts_with("#!/") {
+    return if is_c { continued_line_size(rest) } else { rest.find_or_end('\n') }
+  }
+
+  if is_c and is_text_directive(rest) {
+    line = rest[..continued_line_size(rest)]
+    (before_comment, _) = line.cut_bytes("//")
+    return before_comment.find_bytes("/*") else line.size
+  }
+
+  none
+}
+
+// These lines of C's preprocessor hold file names and messages, and not expressions.
+fn is_text_directive(rest: [u8]) -> Bool {
+  directive = (rest.strip_prefix("#") else return false).trim_start()
+  ["include", "error", "warning", "pragma"].any(name => directive.starts_with(name))
+}
+
+fn continued_line_size(rest: [u8]) -> Int {
+  for at, byte in rest {
+    if byte == '\n' and not rest[..at].ends_with("\\") and not rest[..at].ends_with("\\\r") {
+      return at
+    }
+  }
+
+  rest.size
+}
+
+fn nested_comment_size(rest: [u8]) -> Int {
+  var at = 2, depth = 1
+  while at < rest.size and depth > 0 {
+    opens = rest[at..].starts_with("/*")
+    if opens or rest[at..].starts_with("*/") {
+      depth += if opens { 1 } else { -1 }
+      at += 2
+    } else {
+      at += 1
+    }
+  }
+
+  at
+}
+
+// What's never closed takes the rest of the file.
+fn size_through(rest: [u8], start: Int, closer: [u8]) -> Int {
+  offset = rest[start..].find_bytes(closer) else return rest.size
+  start + offset + closer.size
+}
