@@ -1,0 +1,72 @@
+// Chooses the files that faults may be planted in.
+import file_details
+import glob
+import io
+import json { Json }
+import ./syntax { Language }
+
+// Both lists hold patterns in the syntax of .gitignore.
+pub data Selection is Json { only: List<Text>, skip: List<Text> }
+
+pub data Source { file: Text, language: Language, contents: List<u8> }
+
+// Hidden files, other people's code, and the tests themselves.
+const skipped_by_default = """
+  .*
+  node_modules/
+  site-packages/
+  vendor/
+  test/
+  tests/
+  __tests__/
+  test.*
+  tests.*
+  test_*
+  conftest.py
+  *_test.*
+  *.test.*
+  *.spec.*
+  """
+
+// Reads the selected sources, in the order of their names. Symbolic links aren't followed.
+pub fn find(top: io.Folder, selection: Selection) -> List<Source> {
+  wanted = glob.parse_gitignore(selection.only.join("\n"))
+  var found = List<Source>()
+  for file in unskipped_files(top, selection.skip).sorted() {
+    language = syntax.language_of(file) else continue
+    if not selection.only.is_empty() and not wanted.ignores(file, false) { continue }
+    if file_details.metadata_in(top, file) is some(metadata) and metadata.links > 1 {
+      Log.line("skipping {file}: replacing it would part it from its other hard links")
+      continue
+    }
+
+    found.push(Source { file, language, contents: top.read(file) })
+  }
+
+  found
+}
+
+fn unskipped_files(top: io.Folder, skip: [Text]) -> List<Text> {
+  skipped = glob.parse_gitignore("{skipped_by_default}\n{skip.join("\n")}")
+  var ignored = glob.GitignoreTree.new(), files = List<Text>(), folders: List<Text> = [""]
+  while folders.pop() is some(folder) {
+    entries = top.list(folder)
+    if entries.any(entry => entry.name == ".gitignore" and entry.stat.kind is :file) {
+      rules = top.read(below(folder, ".gitignore")).utf8_lossy()
+      ignored.add(folder, glob.parse_gitignore(rules))
+    }
+
+    for entry in entries {
+      path = below(folder, entry.name)
+      is_folder = entry.stat.kind is :folder
+      if skipped.ignores(path, is_folder) or ignored.ignores(path, is_folder) { continue }
+      if is_folder { folders.push(path) } else if entry.stat.kind is :file { files.push(path) }
+    }
+  }
+
+  files
+}
+
+fn below(folder: Str, name: Str) -> Text {
+  if folder.is_empty() { name } else { "{folder}/{name}" }
+}
