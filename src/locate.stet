@@ -1,0 +1,227 @@
+// Finds a planted fault in a file that has been edited since, by the tokens around it. Spacing and
+// line endings play no part. A wrong answer would undo a developer's edit or leave a fault behind,
+// so every doubt gives `:unclear`.
+import ./faults { Fault, has_text_at }
+import ./tokens { Token }
+
+pub type Finding =
+  | planted(at: Size)
+  | removed                       // The correct code is back in its place.
+  | unclear(guesses: List<Size>)  // These offsets are worth a look. There may be none.
+
+pub fn find(fault: Fault, original: [u8], current: [u8]) -> Finding {
+  require has_text_at(original, fault.at, fault.correct)
+  claim if result is :planted(at) { has_text_at(current, at, fault.faulty) }
+  claim if current == fault.planted_in(original) { result == :planted(fault.at) }
+
+  planted = fault.planted_in(original)
+  if current == planted { return :planted(fault.at) }
+  if current == original { return :removed }
+
+  finding = Search.new(fault, planted, current).conclude()
+  if finding is :planted(at) and not has_text_at(current, at, fault.faulty) {
+    panic("only a faulty token can be taken for the fault")
+  }
+
+  finding
+}
+
+// How many tokens are compared on each side. The limit keeps a repetitive file from taking
+// quadratic time.
+const max_reach = 100
+
+// How many matching words make a place look like the fault's, if they do or don't make up its line.
+// Punctuation doesn't count, since it matches by chance.
+const words_on_a_whole_line = 3
+const words_on_any_lines = 6
+
+const expression_reach = 3  // tokens on each side
+const landmark_words = 3    // words above a line, and below it
+
+// A number of tokens on each side of one token.
+data Reach { left: Int, right: Int }
+
+fn Reach.covers(self, other: Reach) -> Bool { @left >= other.left and @right >= other.right }
+
+// A token that reads as the fault or as what it replaced, and how far its context agrees with the
+// fault's.
+data Place { index: Size, is_faulty: Bool, reach: Reach }
+
+type Search {
+  planted: Version,
+  current: Version,
+  fault_index: Size,
+  line: Reach,              // the fault's line
+  old_places: List<Place>,  // in the planted version, apart from the fault
+  places: List<Place>,      // in the current version
+}
+
+fn Search.new(fault: Fault, planted_bytes: [u8], current_bytes: [u8]) -> Search {
+  planted = Version.of(planted_bytes)
+  current = Version.of(current_bytes)
+  fault_index =
+    planted.tokens.find_where(token => token.end() > fault.at) else panic("a fault is a token")
+  line = planted.line_around(fault_index)
+  old_places =
+    planted.places(fault, planted, fault_index).filter(place => place.index != fault_index)
+  places = current.places(fault, planted, fault_index)
+  Search { planted, current, fault_index, line, old_places, places }
+}
+
+fn Search.conclude(self) -> Finding {
+  suspects = @suspects()
+  faulty = suspects.filter(place => place.is_faulty)
+  correct = suspects.filter(place => not place.is_faulty)
+  mended = correct.filter(place => @is_in_position(place))
+
+  if faulty is [only] and mended.is_empty() and @is_credible(only) {
+    // A line with other neighbors may be new code, so it counts only if nothing else comes close.
+    has_moved = @is_faulty_line(only)
+      and correct.is_empty()
+      and not @has_new_faulty_line(apart_from: only.index)
+    if @is_in_position(only) or has_moved { return :planted(@current.tokens[only.index].at) }
+  }
+
+  is_mended = mended.any(place => @is_credible(place))
+  if is_mended and faulty.is_empty() and not @has_new_faulty_line() { return :removed }
+
+  guesses = if faulty.is_empty() { @places.filter(place => @is_faulty_line(place)) } else { faulty }
+  :unclear(guesses.map(place => @current.tokens[place.index].at))
+}
+
+// The places that look like the fault's, and more so than any other did when it was planted.
+fn Search.suspects(self) -> List<Place> {
+  old_matches = Set.of(@old_places.map(place => (place.is_faulty, place.reach)))
+  @places.filter(place => {
+    is_old = old_matches.any(((is_faulty, reach)) => {
+      is_faulty == place.is_faulty and reach.covers(place.reach)
+    })
+
+    needed = if place.reach.covers(@line) { words_on_a_whole_line } else { words_on_any_lines }
+    not is_old
+      and (count_words(@planted.within(@fault_index, place.reach)) >= needed
+        or @is_in_position(place))
+  })
+}
+
+// Whether a place is between the same two lines as the fault was, and in the same expression.
+fn Search.is_in_position(self, place: Place) -> Bool {
+  match_but_for_a_rename(@planted.landmarks(@fault_index), @current.landmarks(place.index))
+}
+
+fn match_but_for_a_rename(before: [Token], after: [Token]) -> Bool {
+  if not have_same_shape(before, after) { return false }
+  changed = List.filled_by(before.size, at => at).filter(at => before[at].text != after[at].text)
+  changed.all(at => {
+    before[at].text == before[changed[0]].text and after[at].text == after[changed[0]].text
+  })
+}
+
+// Whether only words differ.
+fn have_same_shape(before: [Token], after: [Token]) -> Bool {
+  if before.size != after.size { return false }
+  for at, token in before {
+    if token.text != after[at].text and not (token.is_word() and after[at].is_word()) {
+      return false
+    }
+  }
+
+  true
+}
+
+// Once `a >= b` is `not a >= b`, or 1 is -1, the developer may have built on the fault.
+fn Search.is_credible(self, place: Place) -> Bool {
+  have_same_shape(@planted.expression(@fault_index), @current.expression(place.index))
+    and not @is_another_place(place)
+}
+
+// When the fault's line is deleted, a similar one may slide up against its context. That one still
+// has its own context on the other side.
+fn Search.is_another_place(self, place: Place) -> Bool {
+  @old_places.any(other => {
+    reach = @current.agreement(place.index, @planted, other.index)
+    not place.reach.covers(reach) and (reach.covers(@line) or not place.reach.covers(@line))
+  })
+}
+
+fn Search.is_faulty_line(self, place: Place) -> Bool {
+  place.is_faulty and place.reach.covers(@line)
+}
+
+fn Search.has_new_faulty_line(self, apart_from: Size? = none) -> Bool {
+  @places.count(place => @is_faulty_line(place) and place.index != apart_from)
+    > @old_places.count(place => @is_faulty_line(place))
+}
+
+// One version of the file.
+type Version { bytes: [u8], tokens: List<Token> }
+
+fn Version.of(bytes: [u8]) -> Version { Version { bytes, tokens: tokens.split(bytes) } }
+
+fn Version.places(self, fault: Fault, planted: Version, fault_index: Size) -> List<Place> {
+  var found = List<Place>()
+  for index, token in @tokens {
+    if not token.is_among([fault.faulty, fault.correct]) { continue }
+    is_faulty = token.text == fault.faulty.bytes
+    found.push(Place { index, is_faulty, reach: @agreement(index, planted, fault_index) })
+  }
+
+  found
+}
+
+// Goes outward from a token for as long as `accepts` the distance, which is negative on the left.
+fn Version.reach(self, index: Size, accepts: fn(Int) -> Bool) -> Reach {
+  var left = 0, right = 0
+  while left < min(index, max_reach) and accepts(-left - 1) { left += 1 }
+  while right < min(@tokens.size - index - 1, max_reach) and accepts(right + 1) { right += 1 }
+  Reach { left, right }
+}
+
+fn Version.agreement(self, index: Size, other: Version, other_index: Size) -> Reach {
+  @reach(index, distance => {
+    other.tokens.get(other_index + distance) is some(token)
+      and token.text == @tokens[index + distance].text
+  })
+}
+
+fn Version.line_around(self, index: Size) -> Reach {
+  @reach(index, distance => {
+    earlier = index + distance - if distance > 0 { 1 } else { 0 }
+    not @bytes[@tokens[earlier].end()..@tokens[earlier + 1].at].has('\n')
+  })
+}
+
+fn Version.within(self, index: Size, reach: Reach) -> List<Token> {
+  @tokens[index - reach.left..index] + @tokens[index + 1..index + 1 + reach.right]
+}
+
+fn count_words(among: [Token]) -> Int { among.count(token => token.is_word()) }
+
+// The nearest tokens on each side of one, as far as the end of its statement or a comment.
+fn Version.expression(self, index: Size) -> List<Token> {
+  line = @line_around(index)
+  near = @reach(index, distance => {
+    rest = @bytes[@tokens[index + distance].at..]
+    is_edge = [";", `{`, "}", "#", "//", "/*"].any(edge => rest.starts_with(edge))
+    distance.abs() <= expression_reach and -line.left <= distance <= line.right and not is_edge
+  })
+
+  @within(index, near)
+}
+
+// A token's expression, with a little of the code above its line and below it.
+fn Version.landmarks(self, index: Size) -> List<Token> {
+  line = @line_around(index)
+  (start, end) = (index - line.left, index + line.right + 1)
+  var above = start, below = end
+  while above > max(start - max_reach, 0) and count_words(@tokens[above..start]) < landmark_words {
+    above -= 1
+  }
+
+  while below < min(end + max_reach, @tokens.size)
+      and count_words(@tokens[end..below]) < landmark_words {
+    below += 1
+  }
+
+  @tokens[above..start] + @expression(index) + @tokens[end..below]
+}

@@ -1,0 +1,140 @@
+const shop = """
+  def price(weight, limit):
+      base = lookup(weight)
+      if weight < limit:
+          return base
+      return base + surcharge(weight)
+
+  def refund(order):
+      if order.is_late:
+          return 0
+      notify(order.customer)
+      if order.is_lost:
+          return 1
+      archive(order, reason)
+
+  """
+
+// Plants the first fault that replaces `correct`, makes each edit, and says what's found.
+fn after_edits(source: Str, correct: Str, edits: [(Str, Str)]) -> Text {
+  fault = faults.candidates(source, :python).filter(each => each.correct == correct)[0]
+  var current = fault.planted_in(source).utf8_lossy()
+  for (before, after) in edits {
+    expect current.contains(before)
+    current = current.replace(before, after)
+  }
+
+  match find(fault, source, current) {
+    :planted(at) => "line {current[..at].count("\n") + 1}"
+    :removed => "removed"
+    :unclear(guesses) => "unclear {guesses.map(at => current[..at].count("\n") + 1)}"
+  }
+}
+
+fn comparison_after(edits: [(Str, Str)]) -> Text { after_edits(shop, "<", edits) }
+fn constant_after(edits: [(Str, Str)]) -> Text { after_edits(shop, "0", edits) }
+
+test "a fault is found after edits around it" {
+  expect comparison_after([]) == "line 3"
+  expect comparison_after([("def price", "import os\n\ndef price")]) == "line 5"
+  expect comparison_after([("if weight >= limit:", "a()\n    if weight >= limit:\n  b()")])
+    == "line 4"
+  expect comparison_after([("\n", "\r\n"), ("    ", "\t"), (" >= ", ">=")]) == "line 3"
+}
+
+test "a line of one word is recognized only with some of its context" {
+  expect after_edits("x = 0\nshow(x)", "0", [("x = 1", "import os\nx = 1")]) == "line 2"
+  expect after_edits("x = 0", "0", [("x = 1", "import os\nx = 1\ny = 1")]) == "unclear [2]"
+}
+
+test "a fault is found after a rename or a comment on its line" {
+  expect comparison_after([("limit", "ceiling")]) == "line 3"
+  expect comparison_after([(">= limit:", ">= limit:  # light parcels")]) == "line 3"
+}
+
+test "a fault is found where its function has moved" {
+  function = shop.cut_text("\n\n").0.replace("<", ">=")
+  expect comparison_after([(function, ""), ("reason)\n", "reason)\n{function}")]) == "line 12"
+}
+
+test "the developer's own code isn't taken for the fault" {
+  expect comparison_after([("def price", "ok = size >= limit\ndef price")]) == "line 4"
+  expect constant_after([("def price", "def one():\n    return 1\ndef price")]) == "line 11"
+  expect comparison_after([("archive", "if weight < limit: archive")]) == "line 3"
+}
+
+test "a fault that was mended by hand is seen to be gone" {
+  expect comparison_after([(">=", "<"), ("archive", "store")]) == "removed"
+  expect constant_after([("1\n    notify", "0\n    notify"), ("base", "cost")]) == "removed"
+}
+
+test "a copied fault is unclear, even if one copy is mended" {
+  copied = ("reason)\n", "reason)\n    if weight >= limit:\n        pass\n")
+  expect comparison_after([copied]) == "unclear [3, 14]"
+  expect comparison_after([(">=", "<"), copied]) == "unclear [14]"
+}
+
+test "a deleted fault is unclear, and its twin is left alone" {
+  expect comparison_after([("    if weight >= limit:\n", "")]) == "unclear []"
+  expect constant_after([("return 1\n    notify", "notify")]) == "unclear [11]"
+  expect constant_after([
+    ("1\n    notify(order.customer)\n    if order.is_lost:\n        return ", ""),
+  ]) == "unclear [9]"
+}
+
+test "a fault that the developer has built on is unclear" {
+  expect comparison_after([("if weight", "if not weight")]) == "unclear [3]"
+  expect comparison_after([(">=", "<=")]) == "unclear []"
+  expect comparison_after([("weight >= limit", "limit >= weight")]) == "unclear []"
+  rewritten = each("-1", "1.5", "1 - rate")
+  expect constant_after([("1\n    notify", "{rewritten}\n    notify")]) == "unclear [9]"
+}
+
+test "a new line in the fault's old position isn't taken for it" {
+  value = each(0, 1)
+  inserted = "{value}\n    if rush:\n        return 1\n    log()\n    notify"
+  expect constant_after([("1\n    notify", inserted)]).starts_with("unclear")
+}
+
+test "a different line with only one of the fault's neighbors isn't taken for it" {
+  expect comparison_after([("if weight >= limit", "check(size)\n    if size >= limit")])
+    == "unclear [4]"
+}
+
+// The model follows the faulty line through the edits, so it knows the answer without any search.
+data Line { text: Text, has_fault: Bool = false }
+type Edit = insert(at: u8, form: u8) | delete(at: u8) | move(from: u8, to: u8) | indent(at: u8)
+
+// Each has a comparison and a constant that other lines have too. It has two names of its own,
+// since replacing a line by one that differs in a single name gives the same bytes as a rename.
+fn numbered_line(number: Int, form: Int) -> Line {
+  comparison = if form % 2 == 0 { "<" } else { ">=" }
+  Line {
+    text: "if item_{number} {comparison} limit_{number}: total_{number} = {form / 2 % 2} * rate_{number}",
+  }
+}
+
+test "whole lines can be added, moved and deleted without misleading it" (
+  choice: u8,
+  edits: List<Edit>,
+) {
+  var lines = List.filled_by(8, number => numbered_line(number, number))
+  original = lines.map(line => line.text).join("\n")
+  fault = faults.candidates(original, :python)[Int(choice) % 16]
+  row = original[..fault.at].count("\n")
+  lines[row] = Line { text: fault.planted_in(original).utf8_lossy().lines()[row], has_fault: true }
+  for number, change in edits {
+    if lines.is_empty() { break }
+    match change {
+      :insert(at, form) => lines.insert(Int(at) % lines.size, numbered_line(8 + number, form))
+      :delete(at) => _ = lines.remove(Int(at) % lines.size)
+      :move(from, to) => lines.swap(Int(from) % lines.size, Int(to) % lines.size)
+      :indent(at) => lines[Int(at) % lines.size].text.insert(0, "  ")
+    }
+  }
+
+  current = lines.map(line => line.text).join("\n")
+  finding = find(fault, original, current)
+  expect finding is not :removed
+  if finding is :planted(at) { expect lines[current[..at].count("\n")].has_fault }
+}
