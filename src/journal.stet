@@ -1,0 +1,26 @@
+// The undo record. There's at most one, and while it exists its file may hold a fault.
+import io
+import json { Json }
+import system { FileTime }
+import ./faults { Fault, has_text_at }
+import ./state_folder { undo_file }
+
+pub data Undo {
+  file: Text,
+  original: List<u8>,
+  fault: Fault,
+  // The latest time that the file is known to have had. An edit may since have set an earlier one.
+  latest_time: FileTime,
+  exchange: Exchange?,
+} where has_text_at(original, fault.at, fault.correct) and not fault.faulty.is_blank()
+
+// A swap of the file with the spare, which may or may not have happened. Its digests are of the
+// version that should come out of the file's place, and the one that goes in.
+pub data Exchange { purpose: Purpose, outgoing: Text, incoming: Text }
+pub type Purpose = plant | remove
+
+pub Undo is Json { is_saved = true }
+
+pub fn load(top: io.Folder) -> Undo? { state_folder.load<Undo>(top, undo_file) }
+pub fn save(top: io.Folder, undo: Undo) { top.save(undo_file, json.encode(undo)) }
+pub fn clear(top: io.Folder) { top.remove(undo_file) }

@@ -1,0 +1,128 @@
+// Plants a fault in a real file, and takes it out again. An ordinary restore and a recovery after a
+// kill are the same code. The caller holds the folder's lock.
+import io
+import ./exchange { read_if_present }
+import ./faults { Fault }
+import ./file_times
+import ./journal { Undo }
+import ./lines { Lines, Position }
+import ./locate
+import ./state_folder { digest, spare_file }
+
+pub table Restored | description: Str {
+  exactly          | "removed the fault"
+  among_edits      | "removed the fault, and kept the edits around it"
+  already_mended   | "the fault was already gone. Check any commit or stash that was made meanwhile"
+  never_planted    | "the fault was never planted"
+}
+
+// The fault's place can't be told, so the file and the undo record were left as they are.
+pub data Unclear { file: Text, fault: Fault, planted_at: Position, guesses: List<Position> }
+
+// The file isn't as the campaign read it, or another program has it open to write.
+pub data Edited { file: Text }
+
+// After a failure there may be an undo record, which `recover` deals with.
+pub fn plant(top: io.Folder, file: Str, original: [u8], fault: Fault) -> Undo {
+  edited = Edited { file: top.name_of(file) }
+  if (read_if_present(top, file) else fail edited) != original { fail edited }
+
+  latest_time = file_times.modified(top, file)
+  var undo = Undo { file, original, fault, latest_time, exchange: none }
+  exchange.attempt(top, edit undo, :plant, original, fault.planted_in(original))
+  pending = undo.exchange else panic("an attempt records its exchange")
+  if exchange.settle(top, edit undo, pending) is not :made { fail edited }
+  file_times.wait_for(undo.latest_time)
+  undo
+}
+
+// Removes the fault that an earlier run left, if any. Returns its file, and what was done.
+pub fn recover(top: io.Folder) -> (Text, Restored)? {
+  undo = try journal.load(top)
+  (undo.file, restore(top, undo))
+}
+
+pub fn restore(top: io.Folder, take undo: Undo) -> Restored {
+  restored = remove_fault(top, edit undo)
+  close_record(top, undo)
+  restored
+}
+
+fn remove_fault(top: io.Folder, edit undo: Undo) -> Restored {
+  for _ in 0..exchange.max_attempts {
+    if finish_exchange(top, edit undo) is some(restored) { return restored }
+    current = read_if_present(top, undo.file) else fail unclear(top, undo, [], [])
+    match locate.find(undo.fault, undo.original, current) {
+      :planted(at) => {
+        exchange.attempt(top, edit undo, :remove, current, undo.fault.removed_from(current, at))
+      }
+      :removed => {
+        mark_newer(top, edit undo)
+        return :already_mended
+      }
+      :unclear(guesses) => fail unclear(top, undo, current, guesses)
+    }
+  }
+
+  fail top.error(undo.file, :busy)
+}
+
+// Settles the exchange that's on record. Returns none if the fault may still be in the file.
+fn finish_exchange(top: io.Folder, edit undo: Undo) -> Restored? {
+  pending = try undo.exchange
+  match (pending.purpose, exchange.settle(top, edit undo, pending)) {
+    (:plant, :not_made) => :never_planted
+    (:remove, :made) => {
+      check_still_removed(top, undo, pending.incoming)
+      if pending.incoming == digest(undo.original) { :exactly } else { :among_edits }
+    }
+    (:plant, :made) | (:remove, :not_made) | (_, :unknown) => {
+      sync_source(top, undo.file)
+      undo.exchange = none
+      state_folder.prepare(top)
+      journal.save(top, undo)
+      none
+    }
+  }
+}
+
+// If the fault is back, an editor may have saved a stale copy, or the developer may have meant it.
+fn check_still_removed(top: io.Folder, undo: Undo, restored_digest: Str) {
+  current = read_if_present(top, undo.file) else return
+  if digest(current) == restored_digest { return }
+  if locate.find(undo.fault, undo.original, current) is :planted(at) {
+    fail unclear(top, undo, current, [at])
+  }
+}
+
+// A developer who mends a file by `cp -p` or `mv` gives it an older time than the faulty build's.
+fn mark_newer(top: io.Folder, edit undo: Undo) {
+  latest = max(undo.latest_time, file_times.modified(top, undo.file))
+  undo.latest_time = file_times.advance(top, undo.file, latest)
+}
+
+fn close_record(top: io.Folder, undo: Undo) {
+  sync_source(top, undo.file)
+  journal.clear(top)
+  top.remove(spare_file)
+  file_times.wait_for(undo.latest_time)
+}
+
+// An editor, or a run that was killed, may have left the version that we see unsynced. A power cut
+// could then bring the fault back.
+fn sync_source(top: io.Folder, file: Str) {
+  if read_if_present(top, file) is none { return }
+  (folder, name) = file.cut_last('/')
+  top.sync(file)
+  top.sync(if name is none { "" } else { folder })
+}
+
+fn unclear(top: io.Folder, undo: Undo, current: [u8], guesses: [Size]) -> Unclear {
+  current_lines = Lines.of(current)
+  Unclear {
+    file: top.name_of(undo.file),
+    fault: undo.fault,
+    planted_at: Lines.of(undo.original).position(undo.fault.at),
+    guesses: guesses.map(at => current_lines.position(at)),
+  }
+}

@@ -1,0 +1,108 @@
+import file_details
+import system { FakeDisk, FileTime }
+
+const correct = "def is_adult(age, limit):\n    return age >= limit\n"
+const faulty = "def is_adult(age, limit):\n    return age < limit\n"
+
+fn project() -> FakeDisk {
+  var disk = FakeDisk.new()
+  disk.files["src/age.py"] = correct.bytes
+  disk
+}
+
+with Fs, Disk, FileInfo, FileControl = project()
+
+fn top() -> io.Folder { io.Folder.open_to_edit(".") }
+fn source() -> Text { io.read_text("src/age.py") }
+fn modified_second() -> Int { file_times.modified(top(), "src/age.py").seconds }
+
+fn plant_one() -> Undo {
+  plant(top(), "src/age.py", correct, faults.candidates(correct, :python)[0])
+}
+
+fn recovered() -> Restored? { (try recover(top())).1 }
+
+test "a restored file has its old bytes and mode, and a newer time" {
+  file_details.chmod("src/age.py", 0o751)
+  undo = plant_one()
+  expect source() == faulty
+  planted_second = modified_second()
+  expect restore(top(), undo) == :exactly
+  expect source() == correct and modified_second() > planted_second
+  expect file_details.metadata("src/age.py", false)?.mode == 0o751
+  expect io.list_names(".faultline") == [".gitignore"]
+}
+
+test "recovery keeps an edit" {
+  _ = plant_one()
+  io.save("src/age.py", "import os\n{faulty}x = 1\n")
+  expect recovered() == :among_edits
+  expect source() == "import os\n{correct}x = 1\n"
+  expect recovered() is none
+}
+
+test "a file that was mended from an old backup still gets a newer time" {
+  _ = plant_one()
+  planted_second = modified_second()
+  io.save("src/age.py", correct)
+  file_details.set_times("src/age.py", FileTime.from_seconds(9), FileTime.from_seconds(9))
+  expect recovered() == :already_mended
+  expect modified_second() > planted_second
+}
+
+test "an unclear fault is left alone, and stays on record until it's clear" {
+  _ = plant_one()
+  io.save("src/age.py", faulty + faulty)
+  expect recovered() fails Unclear { .. }
+  expect source() == faulty + faulty
+  io.remove("src/age.py")
+  expect recovered() fails Unclear { .. }
+  expect not io.exists("src/age.py")
+  io.save("src/age.py", faulty)
+  expect recovered() == :exactly
+}
+
+test "nothing is planted in a file that has changed since it was read" {
+  io.save("src/age.py", "x = 1")
+  expect plant_one() fails Edited { .. }
+  expect source() == "x = 1"
+}
+
+test "nothing is planted on a disk that can't swap" {
+  Fs.supports_swaps = false
+  expect plant_one() fails io.Error { reason: :unsupported, .. }
+  expect recovered() == :never_planted and source() == correct
+}
+
+test "the fault is removed even if the tests removed its record" {
+  undo = plant_one()
+  io.remove_tree(".faultline")
+  expect restore(top(), undo) == :exactly and source() == correct
+}
+
+test "a damaged record isn't taken for no record" {
+  _ = plant_one()
+  io.save(
+    ".faultline/undo.json",
+    io.read_text(".faultline/undo.json").replace(each(">=", "}"), "?"),
+  )
+  expect recovered() fails state_folder.Damaged { .. }
+}
+
+test "the power can fail at any change" {
+  changes = each(0..=80)
+  Disk.power_loss_after = changes
+  finished = {
+    _ = restore(top(), plant_one())
+    true
+  } catch _ {
+    false
+  }
+
+  if changes == 80 { expect finished }  // So no change was left out.
+  Disk.restart(each(0..6))
+  Disk.power_loss_after = -1
+  _ = recovered()
+  Disk.restart(0)
+  expect source() == correct and recovered() is none
+}

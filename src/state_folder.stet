@@ -1,0 +1,24 @@
+// The tester's own folder. It's inside the working folder, so that it's on the same disk as the
+// sources and moves with them.
+import codec
+import io
+import json { Json }
+import sha256
+
+pub const undo_file = ".faultline/undo.json"
+pub const spare_file = ".faultline/spare"
+
+pub data Damaged { file: Text, cause: json.Error }
+
+// Call this before each write, since a test command such as `git clean` may remove the folder.
+pub fn prepare(top: io.Folder) {
+  top.make_folders(".faultline", mode: 0o700)
+  if not top.exists(".faultline/.gitignore") { top.save_new(".faultline/.gitignore", "*\n") }
+}
+
+pub fn load<T: Json + Owned>(top: io.Folder, file: Str) -> T? {
+  saved = top.read(file) catch io.Error { reason: :missing, .. } { return none }
+  json.decode_saved<T>(saved) catch cause { fail Damaged { file: top.name_of(file), cause } }
+}
+
+pub fn digest(contents: [u8]) -> Text { codec.hex(sha256.sha256(contents)) }
