@@ -1,43 +1,133 @@
 // The command line, and what each way of ending prints and exits with.
 import cli
+import error
 import io
-import ./faults
-import ./lines { Lines }
+import sockets
+import ./campaign { LockedFolder, Plan, Refusal }
+import ./exchange
+import ./planting
 import ./sources { Selection }
+import ./state_folder
+import ./test_command { TestCommand }
+import ./verdicts { Report }
 
 // Plants small faults in the source files of FOLDER, to see whether the tests catch them.
 type Faultline =
   | list(folder: cli.File, ListOptions)  // print the faults that a run would try
+  | run(folder: cli.File, RunOptions)    // try each fault, and print those that no test caught
 
 data ListOptions {
   only: List<Text>,  // only the files that match, as in .gitignore
   skip: List<Text>,  // leave out the files that match
 }
 
+data RunOptions {
+  test: ShellLine,   // the shell command that runs the tests, in FOLDER
+  only: List<Text>,  // only the files that match, as in .gitignore
+  skip: List<Text>,  // leave out the files that match
+  // for each run of the tests (default: 10 times their usual time, or 1m if more)
+  timeout: Timeout?,
+}
+
+type ShellLine = Text where not it.is_blank(), "can't be blank"
+type Timeout = Duration where it > 0s, "has to be more than 0s"
+
 Faultline is cli.Cli
 ListOptions is cli.Cli { only as "--only PATTERN", skip as "--skip PATTERN" }
 
+RunOptions is cli.Cli {
+  test as "--test COMMAND"
+  only as "--only PATTERN"
+  skip as "--skip PATTERN"
+}
+
+const exit_not_all_caught = 1
 const exit_failed = 2
+const exit_needs_help = 3
 
 fn list(folder: Path, options: ListOptions) -> u8 {
   top = io.Folder.open_to_read(folder)
-  for source in sources.find(top, Selection { only: options.only, skip: options.skip }) {
-    source_lines = Lines.of(source.contents)
-    for fault in faults.candidates(source.contents, source.language) {
-      Console.print(source_lines.describe(source.file, fault))
-    }
+  found = sources.find(top, Selection { only: options.only, skip: options.skip })
+  for trial in verdicts.trials(found) { Console.print(trial.description) }
+  0
+}
+
+fn run(folder: Path, options: RunOptions) -> u8 {
+  plan = Plan {
+    tests: TestCommand { line: options.test, folder },
+    selection: Selection { only: options.only, skip: options.skip },
+    timeout: options.timeout,
   }
 
-  0
+  conclude(LockedFolder.open(folder).run(plan))
+}
+
+fn conclude(report: Report) -> u8 {
+  report.print()
+  if report.is_clean() { 0 } else { exit_not_all_caught }
 }
 
 fn execute(command: Faultline) -> u8 {
   match command {
     :list(folder, options) => list(folder.path(), options)
+    :run(folder, options) => run(folder.path(), options)
   }
 }
 
+fn execute_and_explain(command: Faultline) -> u8 {
+  execute(command) catch failure {
+    match failure {
+      planting.Unclear(unclear) => stop(exit_needs_help, explain_unclear(unclear))
+      exchange.TwoVersions(versions) => stop(exit_needs_help, explain_two_versions(versions))
+      state_folder.Damaged(e) => stop(exit_needs_help, "{e.file} is damaged: {e.cause}")
+      planting.Edited(e) =>
+        stop(exit_failed, "{e.file} is being edited. It has no fault in it. Run again to go on.")
+      Refusal(refusal) => stop(exit_failed, explain_refusal(refusal))
+      test_command.Interrupted(_) => stop(exit_failed, "interrupted, with no fault left behind")
+      io.Error(e) => stop(exit_failed, "{e}")
+      error.Error(e) => stop(exit_failed, "{e}")
+    }
+  }
+}
+
+fn stop(exit_code: u8, message: Str) -> u8 {
+  io.print_error("faultline: {message}")
+  exit_code
+}
+
+fn explain_refusal(refusal: Refusal) -> Text {
+  match refusal {
+    :in_use => "another run, or a test that it started, is using this folder"
+    :no_faults => "found no comparison or constant to change"
+    :tests_fail_first(log) => "the tests don't pass even with no fault planted. See {log}"
+  }
+}
+
+fn explain_unclear(unclear: planting.Unclear) -> Text {
+  (file, fault) = (unclear.file, unclear.fault)
+  var text = "can't tell where the fault in {file} is now, so nothing was changed.\n"
+  text += "{unclear.planted_at.in_file(file)}: `{fault.correct}` was changed to `{fault.faulty}` here"
+  for guess in unclear.guesses { text += "\n{guess.in_file(file)}: it may be here now" }
+  text
+}
+
+fn explain_two_versions(versions: exchange.TwoVersions) -> Text {
+  """
+    {versions.file} was saved just as it was being replaced, and has changed again since.
+    The other version is in {versions.spare}.
+    Merge what you need from it, delete it, and then run this command again.
+    """
+}
+
+// A signal stops the tests, and this is how long there is to remove the fault after that.
+const signal_grace = 1m
+
 fn main() -> u8 {
   command = cli.read<Faultline>("faultline") catch e { return cli.report(e) }
-  execute(command) catch e { io.report(exit_failed, "faultline: {e}") }
+  (exit_code, received) = sockets.until_signal([:int, :term, :hup, :quit], signal_grace, () => {
+    execute_and_explain(command)
+  })
+
+  if received is some(signal) { Signals.exit_with_signal(signal) }
+  exit_code
 }

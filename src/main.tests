@@ -1,10 +1,36 @@
 // These tests run the real main on a simulated machine.
-import server/scenarios { CommandResult, run_command, write_file }
+import io
+import tasks
+import server/scenarios {
+  CommandResult, HostProcess, becomes_true, read_file, run_command, start_command, write_file,
+}
 
 const adult = "def is_adult(age):\n    return age >= 18\n"
 
+const first_faulty = "def is_adult(age):\n    return age < 18\n"
+
+// Plays `sh -c LINE`. Each line is the name of a kind of test suite for age.py.
+fn fake_shell() -> u8 {
+  source = io.read_text("/here/w/age.py") catch _ { return 1 }
+  is_correct = source.contains("age >= 18")
+  passes = match "{Env.args()[1]}" {
+    "strict" => is_correct
+    "weak" => source.contains("age >=")
+    "hanging" => is_correct or tasks.sleep(1h) is :woke
+    else => false
+  }
+
+  if passes { 0 } else { 1 }
+}
+
 fn with_project(scene: fn()) {
-  scenarios.run(main, autostart: false, files: [("w/age.py", adult)], scene)
+  scenarios.run(
+    main,
+    autostart: false,
+    files: [("w/age.py", adult)],
+    other_programs: _ => fake_shell(),
+    scene,
+  )
 }
 
 fn listed_files(options: Str) -> Text {
@@ -33,5 +59,80 @@ test "tests and ignored files are left out, and patterns choose among the rest" 
     expect listed_files("--only lib") == "lib/a.c"
     expect listed_files("--only '*.c' --skip lib") == "made.c"
     expect listed_files("--skip '!tests/' --skip '*.py'") == "lib/a.c made.c tests/b.c"
+  })
+}
+
+const weak_report =
+  "age.py:2:19: `18` to `19` survived\n1 caught, 0 timed out, 1 survived, 0 not tried\n"
+
+// Starts a run, and returns while its tests hang on the first fault.
+fn start_hanging() -> HostProcess {
+  process = start_command("run w --test hanging")
+  expect becomes_true(10s, () => read_file("w/age.py") == first_faulty)
+  scenarios.wait(5s)
+  process
+}
+
+test "a run reports what the tests miss, and leaves the file as it was" with scenarios {
+  with_project(() => {
+    expect run_command("run w --test weak") == CommandResult {
+      exit_code: 1,
+      stdout: weak_report,
+      stderr: "[1/2] age.py:2:16: `>=` to `<` caught\n[2/2] age.py:2:19: `18` to `19` survived\n",
+    }
+
+    expect read_file("w/age.py") == adult
+  })
+}
+
+test "tests that hang have noticed the fault" with scenarios {
+  with_project(() => {
+    result = run_command("run w --test hanging {each("", "--timeout 5s")}")
+    expect result.exit_code == 0
+    expect result.stdout == "0 caught, 2 timed out, 0 survived, 0 not tried\n"
+    expect read_file("w/age.py") == adult
+  })
+}
+
+test "a run needs passing tests and something to change" with scenarios {
+  with_project(() => {
+    expect run_command("run w --test broken") == CommandResult {
+      exit_code: 2,
+      stderr: "faultline: the tests don't pass even with no fault planted. See w/.faultline/tests.log\n",
+    }
+
+    expect run_command("run w --test weak --only '*.c'") == CommandResult {
+      exit_code: 2,
+      stderr: "faultline: found no comparison or constant to change\n",
+    }
+  })
+}
+
+test "a signal ends the run once the fault is out" with scenarios {
+  with_project(() => {
+    process = start_hanging()
+    process.signal(:term)
+    expect process.wait_for_exit(10s) == 143
+    expect read_file("w/age.py") == adult and read_file("w/.faultline/undo.json") is none
+  })
+}
+
+test "an edit during the tests is kept, and stops the run" with scenarios {
+  with_project(() => {
+    process = start_hanging()
+    write_file("w/age.py", "import os\n{first_faulty}")
+    expect process.wait_for_exit(2m) == 2
+    expect process.stderr().starts_with("faultline: w/age.py is being edited")
+    expect read_file("w/age.py") == "import os\n{adult}"
+  })
+}
+
+test "a second run doesn't disturb the first" with scenarios {
+  with_project(() => {
+    first = start_hanging()
+    second = run_command("run w --test hanging")
+    expect second.exit_code == 2 and second.stderr.contains("another run")
+    expect read_file("w/age.py") == first_faulty
+    expect first.wait_for_exit(5m) == 0
   })
 }

@@ -1,0 +1,52 @@
+// Runs the developer's test command.
+import error
+import exec
+import io
+import tasks
+
+// `line` is for the shell.
+pub data TestCommand { line: Text, folder: Path }
+
+pub type Outcome = passed | failed | timed_out
+
+pub data Interrupted {}
+
+// Between SIGTERM and SIGKILL.
+const stop_grace = 2s
+
+// Returns once the command and all that it started have ended, so that no stray build can write
+// after the file is restored. They share `lock`, which holds off a recovery in the same way if this
+// program is killed.
+pub fn TestCommand.run(self, lock: io.Lock, timeout: Duration, output: exec.Stdio) -> Outcome {
+  if tasks.is_canceled() { fail Interrupted {} }
+  shared_lock = match Exec.from_file(lock.file, 0) {
+    :ok(descriptor) => descriptor
+    :failed(reason) => fail error.other("can't share the lock with the tests: {reason}")
+  }
+
+  options = exec.Start {
+    folder: @folder,
+    output,
+    error: :same_as_output,
+    group: :tree(0s),
+    extra_fds: [shared_lock.id()],
+  }
+
+  child = match exec.start(exec.any_program("sh", ["-c", @line]), options) {
+    :started(started) => started
+    :not_runnable => fail error.other("can't start sh")
+    :failed(reason) => fail error.other("can't start sh: {reason}")
+  }
+
+  ending = tasks.limit_waits(timeout, () => exec.wait_for_end(child))
+  if ending is :timed_out { _ = exec.stop(child, :term, stop_grace) }
+
+  // The signal may have reached the tests too, so their failure would say nothing of the fault.
+  if tasks.is_canceled() { fail Interrupted {} }
+  match ending {
+    :exited(0) => :passed
+    :exited(_) | :killed(_) => :failed
+    :timed_out => :timed_out
+    :gone => panic("nothing else waits for the tests")
+  }
+}
