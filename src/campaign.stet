@@ -3,15 +3,23 @@ import io
 import tasks
 import ./faults { Fault }
 import ./journal { Undo }
+import ./locate
 import ./planting { Edited, Restored }
+import ./progress { Progress }
 import ./sources { Selection, Source }
 import ./state_folder
 import ./test_command { TestCommand }
-import ./verdicts { Report, Verdict }
+import ./verdicts { Report, Trial, Verdict }
 
-pub data Plan { tests: TestCommand, selection: Selection, timeout: Duration? }
+pub data Plan { tests: TestCommand, selection: Selection, timeout: Duration?, is_fresh: Bool }
 
-pub type Refusal = in_use | no_faults | tests_fail_first(log: Text)
+pub type Refusal =
+  | in_use
+  | no_faults
+  | no_campaign
+  | other_tests(saved_line: Text)
+  | tests_fail_last(log: Text)
+  | tests_fail_first(log: Text)
 
 // The tests of a run that was just killed take a moment to die, and hold the lock until then.
 const lock_wait = 2s
@@ -32,22 +40,61 @@ pub fn LockedFolder.recover(self) -> Bool {
   true
 }
 
+// Starts a campaign, or goes on with the saved one.
 pub fn LockedFolder.run(self, plan: Plan) -> Report {
   _ = @recover()
   found = sources.find(@top, plan.selection)
-  var trials = verdicts.trials(found)
+  trials = verdicts.trials(found)
   if trials.is_empty() { fail Refusal.no_faults }
 
-  usual_time = @time_clean_run(plan) else fail Refusal.tests_fail_first(@log_name())
-  timeout = plan.timeout else max(usual_time * 10, 1m)
-  count = trials.size
-  for index, edit trial in trials {
-    verdict = @try_fault(found[trial.source_index], trial.fault, plan.tests, timeout)
-    trial.verdict = verdict
-    io.print_error("[{index + 1}/{count}] {trial.description} {verdict.label}")
+  var state = Progress {
+    test_line: plan.tests.line,
+    selection: plan.selection,
+    verdicts: @earlier_verdicts(plan),
   }
 
-  Report.of(trials)
+  untried = trials.filter(trial => not state.verdicts.has(trial.key))
+  if untried.size < trials.size {
+    io.print_error(
+      "resuming with {untried.size} of {trials.size} faults left. To try them all again, add --fresh"
+    )
+  }
+
+  if untried.is_empty() { state.save(@top) } else { @try_all(untried, found, plan, edit state) }
+  Report.of(trials, state.verdicts)
+}
+
+fn LockedFolder.earlier_verdicts(self, plan: Plan) -> Map<Text, Verdict> {
+  if plan.is_fresh { return Map() }
+  saved = progress.load(@top) else return Map()
+  if saved.test_line != plan.tests.line and not saved.verdicts.is_empty() {
+    fail Refusal.other_tests(saved.test_line)
+  }
+
+  saved.verdicts
+}
+
+fn LockedFolder.try_all(self, trials: [Trial], found: [Source], plan: Plan, edit state: Progress) {
+  usual_time = @time_clean_run(plan) else fail Refusal.tests_fail_first(@log_name())
+  timeout = plan.timeout else max(usual_time * 10, 1m)
+  state.save(@top)
+  for index, trial in trials {
+    verdict = @try_fault(found[trial.source_index], trial.fault, plan.tests, timeout)
+    state.verdicts[trial.key] = verdict
+    state.save(@top)
+    io.print_error("[{index + 1}/{trials.size}] {trial.description} {verdict.label}")
+  }
+
+  // Tests that broke along the way would seem to catch everything. This also rebuilds whatever was
+  // built from the last fault.
+  if @time_clean_run(plan) is none {
+    for trial in trials {
+      if state.verdicts[trial.key] is not :survived { _ = state.verdicts.swap_remove(trial.key) }
+    }
+
+    state.save(@top)
+    fail Refusal.tests_fail_last(@log_name())
+  }
 }
 
 fn LockedFolder.log_name(self) -> Text { @top.name_of(state_folder.log_file) }
@@ -91,4 +138,26 @@ fn LockedFolder.try_fault(
 
 fn LockedFolder.restore(self, undo: Undo) -> Restored {
   tasks.uncanceled(forever, () => planting.restore(@top, undo))
+}
+
+// This changes nothing and takes no lock, so it can be used during a run.
+pub fn report(top: io.Folder) -> Report {
+  saved = progress.load(top) else fail Refusal.no_campaign
+  Report.of(list(top, saved.selection), saved.verdicts)
+}
+
+// Returns the trials that a run would have, once it had removed any fault that's planted now.
+pub fn list(top: io.Folder, selection: Selection) -> List<Trial> {
+  var found = sources.find(top, selection)
+  if journal.load(top) is some(undo) {
+    io.print_error("{undo.file} may have a fault in it, from a run that's under way or was killed")
+    for edit source in found {
+      if source.file == undo.file
+          and locate.find(undo.fault, undo.original, source.contents) is :planted(at) {
+        source.contents = undo.fault.removed_from(source.contents, at)
+      }
+    }
+  }
+
+  verdicts.trials(found)
 }

@@ -15,6 +15,7 @@ import ./verdicts { Report }
 type Faultline =
   | list(folder: cli.File, ListOptions)  // print the faults that a run would try
   | run(folder: cli.File, RunOptions)    // try each fault, and print those that no test caught
+  | report(folder: cli.File)             // print the results so far
 
 data ListOptions {
   only: List<Text>,  // only the files that match, as in .gitignore
@@ -27,6 +28,7 @@ data RunOptions {
   skip: List<Text>,  // leave out the files that match
   // for each run of the tests (default: 10 times their usual time, or 1m if more)
   timeout: Timeout?,
+  fresh: Bool,  // forget the saved verdicts, and start over
 }
 
 type ShellLine = Text where not it.is_blank(), "can't be blank"
@@ -47,8 +49,8 @@ const exit_needs_help = 3
 
 fn list(folder: Path, options: ListOptions) -> u8 {
   top = io.Folder.open_to_read(folder)
-  found = sources.find(top, Selection { only: options.only, skip: options.skip })
-  for trial in verdicts.trials(found) { Console.print(trial.description) }
+  selection = Selection { only: options.only, skip: options.skip }
+  for trial in campaign.list(top, selection) { Console.print(trial.description) }
   0
 }
 
@@ -57,6 +59,7 @@ fn run(folder: Path, options: RunOptions) -> u8 {
     tests: TestCommand { line: options.test, folder },
     selection: Selection { only: options.only, skip: options.skip },
     timeout: options.timeout,
+    is_fresh: options.fresh,
   }
 
   conclude(LockedFolder.open(folder).run(plan))
@@ -71,6 +74,7 @@ fn execute(command: Faultline) -> u8 {
   match command {
     :list(folder, options) => list(folder.path(), options)
     :run(folder, options) => run(folder.path(), options)
+    :report(folder) => conclude(campaign.report(io.Folder.open_to_read(folder.path())))
   }
 }
 
@@ -99,6 +103,10 @@ fn explain_refusal(refusal: Refusal) -> Text {
   match refusal {
     :in_use => "another run, or a test that it started, is using this folder"
     :no_faults => "found no comparison or constant to change"
+    :no_campaign => "no campaign has been started in this folder"
+    :other_tests(saved_line) =>
+      "the saved verdicts are for `{saved_line}`. Use that command, or add --fresh"
+    :tests_fail_last(log) => "the tests have stopped passing with no fault planted, so this run's catches don't count. See {log}"
     :tests_fail_first(log) => "the tests don't pass even with no fault planted. See {log}"
   }
 }

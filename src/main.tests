@@ -17,6 +17,7 @@ fn fake_shell() -> u8 {
     "strict" => is_correct
     "weak" => source.contains("age >=")
     "hanging" => is_correct or tasks.sleep(1h) is :woke
+    "fragile" => is_correct and not (io.exists("/here/broken") catch _ { true })
     else => false
   }
 
@@ -134,5 +135,64 @@ test "a second run doesn't disturb the first" with scenarios {
     expect second.exit_code == 2 and second.stderr.contains("another run")
     expect read_file("w/age.py") == first_faulty
     expect first.wait_for_exit(5m) == 0
+  })
+}
+
+// Kills a run while its tests hang on the second fault.
+fn kill_at_second_fault() {
+  process = start_hanging()
+  expect becomes_true(2m, () => read_file("w/age.py") == adult.replace("18", "19"))
+  process.signal(:kill)
+  _ = process.wait_for_exit(1s)
+}
+
+test "after a kill and an edit, a run removes the fault and resumes" with scenarios {
+  with_project(() => {
+    kill_at_second_fault()
+    write_file("w/age.py", "import os\n{adult.replace("18", "19")}")
+    expect run_command("run w --test hanging") == CommandResult {
+      stdout: "0 caught, 2 timed out, 0 survived, 0 not tried\n",
+      stderr: """
+        age.py: removed the fault, and kept the edits around it
+        resuming with 1 of 2 faults left. To try them all again, add --fresh
+        [1/1] age.py:3:19: `18` to `19` timed out
+
+        """,
+    }
+
+    expect read_file("w/age.py") == "import os\n{adult}"
+  })
+}
+
+test "a report on a killed run warns of its fault, and isn't clean" with scenarios {
+  with_project(() => {
+    expect run_command("report w").exit_code == 2
+    kill_at_second_fault()
+    expect run_command("report w") == CommandResult {
+      exit_code: 1,
+      stdout: "0 caught, 1 timed out, 0 survived, 1 not tried\n",
+      stderr: "age.py may have a fault in it, from a run that's under way or was killed\n",
+    }
+  })
+}
+
+test "verdicts are kept for the same tests, until a fresh start" with scenarios {
+  with_project(() => {
+    _ = run_command("run w --test weak")
+    scenarios.power_loss()
+    expect run_command("report w") == CommandResult { exit_code: 1, stdout: weak_report }
+    expect run_command("run w --test weak").stderr.starts_with("resuming with 0 of 2")
+    expect run_command("run w --test strict").stderr.contains("the saved verdicts are for `weak`")
+    expect run_command("run w --test strict --fresh").stdout.starts_with("2 caught")
+  })
+}
+
+test "tests that break during a run get no credit for failing" with scenarios {
+  with_project(() => {
+    process = start_command("run w --test fragile")
+    expect becomes_true(10s, () => read_file("w/age.py") == first_faulty)
+    write_file("broken", "")
+    expect process.wait_for_exit(1m) == 2
+    expect run_command("report w").stdout == "0 caught, 0 timed out, 0 survived, 2 not tried\n"
   })
 }

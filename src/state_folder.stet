@@ -7,6 +7,7 @@ import sha256
 
 pub const undo_file = ".faultline/undo.json"
 pub const spare_file = ".faultline/spare"
+pub const progress_file = ".faultline/campaign.json"
 pub const log_file = ".faultline/tests.log"
 
 pub data Damaged { file: Text, cause: json.Error }

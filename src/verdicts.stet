@@ -2,6 +2,7 @@
 import ./faults { Fault }
 import ./lines { Lines }
 import ./sources { Source }
+import ./state_folder { digest }
 
 pub table Verdict | label: Str {
   caught          | "caught"
@@ -9,30 +10,51 @@ pub table Verdict | label: Str {
   survived        | "survived"
 }
 
-// One fault of the campaign. It has no verdict until it has been tried.
-pub data Trial { source_index: Size, fault: Fault, description: Text, verdict: Verdict? }
+// One fault of the campaign. `key` names it from one run to the next.
+pub data Trial { source_index: Size, fault: Fault, key: Text, description: Text }
 
 pub fn trials(found: [Source]) -> List<Trial> {
   var all = List<Trial>()
   for source_index, source in found {
     source_lines = Lines.of(source.contents)
+    keys = line_keys(source_lines.trimmed(), digest(source.contents))
+    var faults_on_line = Map<Int, Int>()
     for fault in faults.candidates(source.contents, source.language) {
-      description = source_lines.describe(source.file, fault)
-      all.push(Trial { source_index, fault, description, verdict: none })
+      line = source_lines.position(fault.at).line
+      faults_on_line.increment(line)
+      key = "{source.file} {keys[line - 1]} {faults_on_line[line]}"
+      all.push(Trial {
+        source_index,
+        fault,
+        key,
+        description: source_lines.describe(source.file, fault),
+      })
     }
   }
 
   all
 }
 
+// A line is known by its text, so its verdicts outlast edits elsewhere. Lines that read the same
+// can only be told apart by their numbers, so theirs last only while the whole file is unchanged.
+fn line_keys(texts: [[u8]], file_digest: Str) -> List<Text> {
+  var counts = Map<List<u8>, Int>()
+  for text in texts { counts.increment(text) }
+  List.filled_by(texts.size, index => {
+    if counts[texts[index]] == 1 { digest(texts[index]) } else { "{file_digest}:{index + 1}" }
+  })
+}
+
 pub data Report { survivors: List<Text>, caught: Int, timed_out: Int, untried: Int }
 
-pub fn Report.of(all: [Trial]) -> Report {
+pub fn Report.of(all: [Trial], known: Map<Text, Verdict>) -> Report {
   Report {
-    survivors: all.filter(trial => trial.verdict == :survived).map(trial => trial.description),
-    caught: all.count(trial => trial.verdict == :caught),
-    timed_out: all.count(trial => trial.verdict == :timed_out),
-    untried: all.count(trial => trial.verdict is none),
+    survivors: all
+      .filter(trial => known.get(trial.key) == :survived)
+      .map(trial => trial.description),
+    caught: all.count(trial => known.get(trial.key) == :caught),
+    timed_out: all.count(trial => known.get(trial.key) == :timed_out),
+    untried: all.count(trial => not known.has(trial.key)),
   }
 }
 

@@ -1,0 +1,20 @@
+fn keys_in(contents: Str) -> List<Text> {
+  trials([Source { file: "a.py", language: :python, contents: contents.bytes }])
+    .map(trial => trial.key)
+}
+
+test "no two faults share a key" (picks: List<u8>) {
+  forms: [Str] = ["x = 1", "  x = 1", "x = 1 < 1", "y = 1", ""]
+  keys = keys_in(picks.map(pick => forms[Int(pick) % forms.size]).join("\n"))
+  expect Set.of(keys).size == keys.size
+}
+
+test "a key outlasts edits to other lines, but not to its own" {
+  expect keys_in("x = 1") == keys_in("import os\n  x = 1\n")
+  expect keys_in("x = 1") != keys_in("y = 1")
+}
+
+test "twin lines can't trade verdicts" {
+  swapped = keys_in("def b():\n  return 1\ndef a():\n  return 1")
+  expect not keys_in("def a():\n  return 1\ndef b():\n  return 1").any(key => swapped.has(key))
+}
