@@ -74,7 +74,11 @@ fn Search.conclude(self) -> Finding {
   correct = suspects.filter(place => not place.is_faulty)
   mended = correct.filter(place => @is_in_position(place))
 
-  if faulty is [only] and mended.is_empty() and @is_credible(only) {
+  // Correct code that fits better on either side may be the fault's place, mended by hand.
+  if faulty is [only]
+      and mended.is_empty()
+      and correct.all(place => only.reach.covers(place.reach))
+      and @is_credible(only) {
     // A line with other neighbors may be new code, so it counts only if nothing else comes close.
     has_moved = @is_faulty_line(only)
       and correct.is_empty()
@@ -106,12 +110,17 @@ fn Search.suspects(self) -> List<Place> {
 
 // Whether a place is between the same two lines as the fault was, and in the same expression.
 fn Search.is_in_position(self, place: Place) -> Bool {
-  match_but_for_a_rename(@planted.landmarks(@fault_index), @current.landmarks(place.index))
+  margin = @planted.margin(@fault_index)
+  before = @planted.landmarks(@fault_index, margin) else panic("a margin is inside its own file")
+  after = @current.landmarks(place.index, margin) else return false
+  match_but_for_a_rename(before, after)
 }
 
 fn match_but_for_a_rename(before: [Token], after: [Token]) -> Bool {
   if not have_same_shape(before, after) { return false }
   changed = List.filled_by(before.size, at => at).filter(at => before[at].text != after[at].text)
+  if changed.is_empty() { return true }
+  if count_words(before) - changed.size < landmark_words { return false }
   changed.all(at => {
     before[at].text == before[changed[0]].text and after[at].text == after[changed[0]].text
   })
@@ -209,19 +218,25 @@ fn Version.expression(self, index: Size) -> List<Token> {
   @within(index, near)
 }
 
-// A token's expression, with a little of the code above its line and below it.
-fn Version.landmarks(self, index: Size) -> List<Token> {
+// How many tokens above a token's line, and below it, it takes to have a few words.
+fn Version.margin(self, index: Size) -> Reach {
   line = @line_around(index)
   (start, end) = (index - line.left, index + line.right + 1)
-  var above = start, below = end
-  while above > max(start - max_reach, 0) and count_words(@tokens[above..start]) < landmark_words {
-    above -= 1
-  }
+  above = @reach(start, distance => {
+    distance < 0 and count_words(@tokens[start + distance + 1..start]) < landmark_words
+  })
 
-  while below < min(end + max_reach, @tokens.size)
-      and count_words(@tokens[end..below]) < landmark_words {
-    below += 1
-  }
+  below = @reach(end - 1, distance => {
+    distance > 0 and count_words(@tokens[end..end + distance - 1]) < landmark_words
+  })
 
-  @tokens[above..start] + @expression(index) + @tokens[end..below]
+  Reach { left: above.left, right: below.right }
+}
+
+// A token's expression, with the margin around its line. Returns none if the file ends too soon.
+fn Version.landmarks(self, index: Size, margin: Reach) -> List<Token>? {
+  line = @line_around(index)
+  (start, end) = (index - line.left, index + line.right + 1)
+  if start < margin.left or end + margin.right > @tokens.size { return none }
+  @tokens[start - margin.left..start] + @expression(index) + @tokens[end..end + margin.right]
 }

@@ -42,9 +42,15 @@ test "a fault is found after edits around it" {
   expect comparison_after([("\n", "\r\n"), ("    ", "\t"), (" >= ", ">=")]) == "line 3"
 }
 
-test "a line of one word is recognized only with some of its context" {
+test "a fault is found on the first or the last line, once it no longer is" {
   expect after_edits("x = 0\nshow(x)", "0", [("x = 1", "import os\nx = 1")]) == "line 2"
-  expect after_edits("x = 0", "0", [("x = 1", "import os\nx = 1\ny = 1")]) == "unclear [2]"
+  expect after_edits("x = 0", "0", [("x = 1", "import os\nx = 1\ny = 1")]) == "line 2"
+  expect after_edits("x = 0", "0", [("x = 1", "y = 1")]) == "unclear []"
+}
+
+test "a copy at the end of the file isn't taken for a mended fault that used to be there" {
+  edited = "a < b\ndef g(a, b):\n  return a >= b"
+  expect after_edits("def f(a, b):\n  return a < b", "<", [("a >= b", edited)]) == "unclear [4]"
 }
 
 test "a fault is found after a rename or a comment on its line" {
