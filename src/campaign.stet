@@ -21,6 +21,8 @@ pub type Refusal =
   | tests_fail_last(log: Text)
   | tests_fail_first(log: Text)
 
+pub data NotRestored { cause: io.Error }
+
 // The tests of a run that was just killed take a moment to die, and hold the lock until then.
 const lock_wait = 2s
 
@@ -35,7 +37,7 @@ pub fn LockedFolder.open(path: Path) -> LockedFolder {
 
 // Removes the fault that an earlier run left, and says so. Returns false if there was none.
 pub fn LockedFolder.recover(self) -> Bool {
-  (file, restored) = tasks.uncanceled(forever, () => planting.recover(@top)) else return false
+  (file, restored) = removing_fault(() => planting.recover(@top)) else return false
   io.print_error("{file}: {restored.description}")
   true
 }
@@ -137,7 +139,12 @@ fn LockedFolder.try_fault(
 }
 
 fn LockedFolder.restore(self, undo: Undo) -> Restored {
-  tasks.uncanceled(forever, () => planting.restore(@top, undo))
+  removing_fault(() => planting.restore(@top, undo))
+}
+
+// A signal doesn't cut this work short, and if the disk does, the user hears what that means.
+fn removing_fault<T: Owned, E>(work: fn() -> T fails E | io.Error) -> T {
+  tasks.uncanceled(forever, () => work()) catch io.Error(cause) { fail NotRestored { cause } }
 }
 
 // This changes nothing and takes no lock, so it can be used during a run.

@@ -16,6 +16,8 @@ type Faultline =
   | list(folder: cli.File, ListOptions)  // print the faults that a run would try
   | run(folder: cli.File, RunOptions)    // try each fault, and print those that no test caught
   | report(folder: cli.File)             // print the results so far
+  | recover(folder: cli.File)            // remove the fault that a killed run left
+  | resolved(folder: cli.File)           // say that you have removed that fault by hand
 
 data ListOptions {
   only: List<Text>,  // only the files that match, as in .gitignore
@@ -65,6 +67,21 @@ fn run(folder: Path, options: RunOptions) -> u8 {
   conclude(LockedFolder.open(folder).run(plan))
 }
 
+fn recover(folder: Path) -> u8 {
+  if not LockedFolder.open(folder).recover() { io.print_error("no fault is planted") }
+  0
+}
+
+fn mark_resolved(folder: Path) -> u8 {
+  locked = LockedFolder.open(folder)
+  io.print_error(match planting.accept_as_mended(locked.top) {
+    some(file) => "{file}: taken as mended"
+    none => "no fault is planted"
+  })
+
+  0
+}
+
 fn conclude(report: Report) -> u8 {
   report.print()
   if report.is_clean() { 0 } else { exit_not_all_caught }
@@ -74,6 +91,8 @@ fn execute(command: Faultline) -> u8 {
   match command {
     :list(folder, options) => list(folder.path(), options)
     :run(folder, options) => run(folder.path(), options)
+    :recover(folder) => recover(folder.path())
+    :resolved(folder) => mark_resolved(folder.path())
     :report(folder) => conclude(campaign.report(io.Folder.open_to_read(folder.path())))
   }
 }
@@ -83,7 +102,16 @@ fn execute_and_explain(command: Faultline) -> u8 {
     match failure {
       planting.Unclear(unclear) => stop(exit_needs_help, explain_unclear(unclear))
       exchange.TwoVersions(versions) => stop(exit_needs_help, explain_two_versions(versions))
-      state_folder.Damaged(e) => stop(exit_needs_help, "{e.file} is damaged: {e.cause}")
+      state_folder.Damaged(e) => stop(
+        exit_needs_help,
+        "{e.file} is damaged: {e.cause}. Check your sources for a fault, and then delete it.",
+      )
+      campaign.NotRestored(e) => stop(
+        exit_needs_help,
+        "a fault may still be planted: {e.cause}. Put that right, and run `faultline recover`.",
+      )
+      planting.NotMended(e) =>
+        stop(exit_needs_help, "{e.file} still has its fault. Run `faultline recover`.")
       planting.Edited(e) =>
         stop(exit_failed, "{e.file} is being edited. It has no fault in it. Run again to go on.")
       Refusal(refusal) => stop(exit_failed, explain_refusal(refusal))
@@ -116,7 +144,7 @@ fn explain_unclear(unclear: planting.Unclear) -> Text {
   var text = "can't tell where the fault in {file} is now, so nothing was changed.\n"
   text += "{unclear.planted_at.in_file(file)}: `{fault.correct}` was changed to `{fault.faulty}` here"
   for guess in unclear.guesses { text += "\n{guess.in_file(file)}: it may be here now" }
-  text
+  text + "\nTake the fault out by hand, and then run `faultline resolved`."
 }
 
 fn explain_two_versions(versions: exchange.TwoVersions) -> Text {

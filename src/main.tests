@@ -196,3 +196,53 @@ test "tests that break during a run get no credit for failing" with scenarios {
     expect run_command("report w").stdout == "0 caught, 0 timed out, 0 survived, 2 not tried\n"
   })
 }
+
+fn kill_at_first_fault() {
+  process = start_hanging()
+  process.signal(:kill)
+  _ = process.wait_for_exit(1s)
+}
+
+test "recover removes the fault, and runs no tests" with scenarios {
+  with_project(() => {
+    kill_at_first_fault()
+    expect run_command("resolved w").exit_code == 3
+    expect run_command("recover w") == CommandResult { stderr: "age.py: removed the fault\n" }
+    expect read_file("w/age.py") == adult
+    expect run_command("recover w") == CommandResult { stderr: "no fault is planted\n" }
+  })
+}
+
+test "a copied fault stops every command until the developer has resolved it" with scenarios {
+  with_project(() => {
+    kill_at_first_fault()
+    own_copy = first_faulty.replace("is_adult", "is_minor")
+    write_file("w/age.py", first_faulty + own_copy)
+    expect run_command(each("recover w", "run w --test weak --fresh")) == CommandResult {
+      exit_code: 3,
+      stderr: """
+        faultline: can't tell where the fault in w/age.py is now, so nothing was changed.
+        w/age.py:2:16: `>=` was changed to `<` here
+        w/age.py:2:16: it may be here now
+        w/age.py:4:16: it may be here now
+        Take the fault out by hand, and then run `faultline resolved`.
+
+        """,
+    }
+
+    expect read_file("w/age.py") == first_faulty + own_copy
+
+    write_file("w/age.py", adult + own_copy)
+    expect run_command("recover w").exit_code == 3
+    expect run_command("resolved w") == CommandResult { stderr: "age.py: taken as mended\n" }
+    expect run_command("recover w") == CommandResult { stderr: "no fault is planted\n" }
+    expect read_file("w/age.py") == adult + own_copy
+  })
+}
+
+test "two recoveries at once remove the fault once" with scenarios {
+  with_project(() => {
+    kill_at_first_fault()
+    scenarios.check_concurrent("recover w", "recover w", busy: ["another run"])
+  })
+}

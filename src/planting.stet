@@ -22,6 +22,9 @@ pub data Unclear { file: Text, fault: Fault, planted_at: Position, guesses: List
 // The file isn't as the campaign read it, or another program has it open to write.
 pub data Edited { file: Text }
 
+// The file is exactly as it was when the fault was planted.
+pub data NotMended { file: Text }
+
 // After a failure there may be an undo record, which `recover` deals with.
 pub fn plant(top: io.Folder, file: Str, original: [u8], fault: Fault) -> Undo {
   edited = Edited { file: top.name_of(file) }
@@ -46,6 +49,22 @@ pub fn restore(top: io.Folder, take undo: Undo) -> Restored {
   restored = remove_fault(top, edit undo)
   close_record(top, undo)
   restored
+}
+
+// Closes the record on the developer's word that they took the fault out. Returns its file.
+pub fn accept_as_mended(top: io.Folder) -> Text? {
+  var undo = try journal.load(top)
+  if undo.exchange is some(pending) { _ = exchange.settle(top, edit undo, pending) }
+  if read_if_present(top, undo.file) is some(current) {
+    if current == undo.fault.planted_in(undo.original) {
+      fail NotMended { file: top.name_of(undo.file) }
+    }
+
+    mark_newer(top, edit undo)
+  }
+
+  close_record(top, undo)
+  undo.file
 }
 
 fn remove_fault(top: io.Folder, edit undo: Undo) -> Restored {
