@@ -78,7 +78,7 @@ fn LockedFolder.earlier_verdicts(self, plan: Plan) -> Map<Text, Verdict> {
 
 fn LockedFolder.try_all(self, trials: [Trial], found: [Source], plan: Plan, edit state: Progress) {
   usual_time = @time_clean_run(plan) else fail Refusal.tests_fail_first(@log_name())
-  timeout = plan.timeout else max(usual_time * 10, 1m)
+  timeout = plan.timeout else max(usual_time * 10, 30s)
   state.save(@top)
   for index, trial in trials {
     verdict = @try_fault(found[trial.source_index], trial.fault, plan.tests, timeout)

@@ -1,5 +1,7 @@
 // These tests run the real main on a simulated machine.
+import backoff
 import io
+import sim
 import tasks
 import server/scenarios {
   CommandResult, HostProcess, becomes_true, read_file, run_command, start_command, write_file,
@@ -11,7 +13,9 @@ const first_faulty = "def is_adult(age):\n    return age < 18\n"
 
 // Plays `sh -c LINE`. Each line is the name of a kind of test suite for age.py.
 fn fake_shell() -> u8 {
-  source = io.read_text("/here/w/age.py") catch _ { return 1 }
+  // A suite that failed at a passing read error would be flaky, and no tester could tell that from
+  // a catch.
+  source = backoff.retry_any_failure(() => io.read_text("/here/w/age.py")) catch _ { return 1 }
   is_correct = source.contains("age >= 18")
   passes = match "{Env.args()[1]}" {
     "strict" => is_correct
@@ -244,5 +248,63 @@ test "two recoveries at once remove the fault once" with scenarios {
   with_project(() => {
     kill_at_first_fault()
     scenarios.check_concurrent("recover w", "recover w", busy: ["another run"])
+  })
+}
+
+// Adds a line to whichever version the file holds, as an editor would.
+fn prepend(line: Str) {
+  write_file("w/age.py", line + (read_file("w/age.py") else panic("age.py is never missing")))
+}
+
+test "whatever stops a run, recovery removes its fault and keeps a later edit" with scenarios {
+  with_project(() => {
+    _ = simulate(() => run_command("run w --test weak"))
+    prepend("import os\n")
+    expect run_command("recover w").exit_code == 0
+    scenarios.power_loss()
+    expect read_file("w/age.py") == "import os\n{adult}"
+  })
+}
+
+test "whatever stops a run, the resumed campaign has the same report" with scenarios {
+  with_project(() => {
+    // `:slow` can hang the tests twice running, which can't be told from a fault that loops.
+    _ = simulate(except: [:slow], () => run_command("run w --test weak"))
+    expect run_command("run w --test weak").stdout == weak_report
+    expect read_file("w/age.py") == adult
+  })
+}
+
+test "whatever stops a recovery, the next one finishes it" with scenarios {
+  with_project(() => {
+    kill_at_first_fault()
+    prepend("import os\n")
+    _ = simulate(() => run_command("recover w"))
+    expect run_command("recover w").exit_code == 0
+    scenarios.power_loss()
+    expect read_file("w/age.py") == "import os\n{adult}"
+  })
+}
+
+test "an edit that lands between any two file operations is kept" with scenarios {
+  with_project(() => {
+    operation = each(1..=900)
+    (_, edited) = sim.pause_at_file_operation(
+      operation,
+      1m,
+      () => run_command("run w --test weak"),
+      _ => prepend("import os\n"),
+    )
+
+    if operation == 900 { expect edited is none }  // So no operation was left out.
+    expect read_file("w/age.py") == if edited is none { adult } else { "import os\n{adult}" }
+  })
+}
+
+test "tests that are killed or hang just once haven't caught the fault" with scenarios {
+  with_project(() => {
+    mishap = each("killed(child_halfway, 3)", "hangs(child_halfway, 3)")
+    result = simulate(replay: mishap, () => run_command("run w --test weak"))
+    expect result.stdout == weak_report
   })
 }

@@ -106,3 +106,37 @@ test "the power can fail at any change" {
   Disk.restart(0)
   expect source() == correct and recovered() is none
 }
+
+// Leaves the disk as a kill does, just after a swap that displaced the developer's save.
+fn displace_a_save() {
+  _ = plant_one()
+  top().save(spare_file, "import os\n{correct}")
+}
+
+test "a save that a swap displaced is put back, with a newer time" {
+  displace_a_save()
+  planted_second = modified_second()
+  expect recovered() == :never_planted
+  expect source() == "import os\n{correct}" and modified_second() > planted_second
+}
+
+test "if the file was edited after that, both versions are kept for the developer to merge" {
+  displace_a_save()
+  io.save("src/age.py", "import sys\n{faulty}")
+  expect recovered() fails exchange.TwoVersions { .. }
+  expect accept_as_mended(top()) fails exchange.TwoVersions { .. }
+  expect source() == "import sys\n{faulty}"
+    and top().read_text(spare_file) == "import os\n{correct}"
+
+  io.save("src/age.py", "import os, sys\n{faulty}")
+  top().remove(spare_file)
+  expect recovered() == :among_edits and source() == "import os, sys\n{correct}"
+}
+
+test "a fault that comes back after its removal is unclear" {
+  var undo = plant_one()
+  undo.exchange = none
+  exchange.attempt(top(), edit undo, :remove, faulty, correct)
+  io.save("src/age.py", "import os\n{faulty}")
+  expect recovered() fails Unclear { .. }
+}

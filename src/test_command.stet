@@ -14,10 +14,33 @@ pub data Interrupted {}
 // Between SIGTERM and SIGKILL.
 const stop_grace = 2s
 
+// Tests that hang or are killed get a second try. A fault that loops or uses up the memory does so
+// again, but a stray `kill` or a stalled machine doesn't, and mustn't hide a survivor.
+pub fn TestCommand.run(self, lock: io.Lock, timeout: Duration, output: exec.Stdio) -> Outcome {
+  var ending = @run_once(lock, timeout, output)
+  if ending is :timed_out or was_killed(ending) { ending = @run_once(lock, timeout, output) }
+  match ending {
+    :exited(0) => :passed
+    :exited(_) | :killed(_) => :failed
+    :timed_out => :timed_out
+    :gone => panic("nothing else waits for the tests")
+  }
+}
+
+// By SIGHUP, SIGINT, SIGKILL or SIGTERM. A shell reports its child's signal as 128 more.
+fn was_killed(ending: exec.StopResult) -> Bool {
+  ending is :killed(1 | 2 | 9 | 15) | :exited(129 | 130 | 137 | 143)
+}
+
 // Returns once the command and all that it started have ended, so that no stray build can write
 // after the file is restored. They share `lock`, which holds off a recovery in the same way if this
 // program is killed.
-pub fn TestCommand.run(self, lock: io.Lock, timeout: Duration, output: exec.Stdio) -> Outcome {
+fn TestCommand.run_once(
+  self,
+  lock: io.Lock,
+  timeout: Duration,
+  output: exec.Stdio,
+) -> exec.StopResult {
   if tasks.is_canceled() { fail Interrupted {} }
   shared_lock = match Exec.from_file(lock.file, 0) {
     :ok(descriptor) => descriptor
@@ -43,10 +66,5 @@ pub fn TestCommand.run(self, lock: io.Lock, timeout: Duration, output: exec.Stdi
 
   // The signal may have reached the tests too, so their failure would say nothing of the fault.
   if tasks.is_canceled() { fail Interrupted {} }
-  match ending {
-    :exited(0) => :passed
-    :exited(_) | :killed(_) => :failed
-    :timed_out => :timed_out
-    :gone => panic("nothing else waits for the tests")
-  }
+  ending
 }
