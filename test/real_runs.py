@@ -1,0 +1,110 @@
+#!/usr/bin/env python3
+"""Tries the built program, $PROGRAM, with real builds, processes and signals."""
+import fcntl
+import os
+import signal
+import subprocess
+import tempfile
+import time
+import unittest
+from pathlib import Path
+
+PROGRAM = os.environ["PROGRAM"]
+CORRECT = "def is_adult(age):\n    return age >= 18\n"
+FAULTY = CORRECT.replace(">=", "<")
+
+# Python keeps its bytecode while a source has the same size, and a time in the same second.
+CACHING_TESTS = (
+    "env -u PYTHONDONTWRITEBYTECODE python3 -c 'import age; assert age.is_adult(18)'"
+)
+
+# The first time that these see the fault, they hang, with a child that has left their group.
+HANGING_TESTS = """
+    grep -q '>=' age.py && exit 0
+    [ -e hanging ] && exit 1
+    setsid flock stray sh -c 'touch hanging; sleep 40' &
+    sleep 40
+"""
+
+
+class RealRuns(unittest.TestCase):
+    def setUp(self):
+        self.folder = Path(tempfile.mkdtemp(dir="."))
+        self.source = self.folder / "age.py"
+        self.source.write_text(CORRECT)
+
+    def faultline(self, exit_code, command, *options):
+        result = subprocess.run(
+            [PROGRAM, command, self.folder, *options], capture_output=True, text=True, timeout=50
+        )
+        self.assertEqual(result.returncode, exit_code, result.stderr)
+        return result
+
+    def start_hanging(self):
+        process = subprocess.Popen([PROGRAM, "run", self.folder, "--test", HANGING_TESTS])
+        self.addCleanup(process.kill)
+        deadline = time.monotonic() + 30
+        while not (self.folder / "hanging").exists():
+            self.assertLess(time.monotonic(), deadline)
+            time.sleep(0.02)
+        self.assertEqual(self.source.read_text(), FAULTY)
+        return process
+
+    def assert_no_stray_process(self):
+        with open(self.folder / "stray") as stray:
+            fcntl.flock(stray, fcntl.LOCK_EX | fcntl.LOCK_NB)
+
+    def test_bytecode_is_never_stale(self):
+        result = self.faultline(0, "run", "--test", CACHING_TESTS)
+        self.assertEqual(result.stdout, "2 caught, 0 timed out, 0 survived, 0 not tried\n")
+        self.assertEqual(self.source.read_text(), CORRECT)
+
+    def test_kill_then_edit(self):
+        self.source.chmod(0o750)
+        process = self.start_hanging()
+        process.kill()
+        process.wait()
+        self.source.write_text("import os\n" + FAULTY)
+
+        result = self.faultline(1, "run", "--test", HANGING_TESTS)
+        self.assertIn("age.py:3:19: `18` to `19` survived", result.stdout)
+        self.assertEqual(self.source.read_text(), "import os\n" + CORRECT)
+        self.assertEqual(self.source.stat().st_mode & 0o777, 0o750)
+
+    def test_recovery_outdates_the_killed_build(self):
+        process = self.start_hanging()
+        process.kill()
+        process.wait()
+        self.faultline(0, "recover")
+        self.assert_no_stray_process()
+        built = (self.folder / "hanging").stat().st_mtime
+        self.assertGreater(int(self.source.stat().st_mtime), int(built))
+        self.assertLessEqual(self.source.stat().st_mtime, time.time())
+
+    def test_signal_restores_the_file(self):
+        process = self.start_hanging()
+        process.terminate()
+        self.assertEqual(process.wait(20), -signal.SIGTERM)
+        self.assertEqual(self.source.read_text(), CORRECT)
+        self.assert_no_stray_process()
+
+    def test_endless_loop_times_out(self):
+        tests = "grep -q '>=' age.py || yes"
+        result = self.faultline(1, "run", "--test", tests, "--timeout", "2s")
+        self.assertIn("0 caught, 1 timed out, 1 survived", result.stdout)
+
+    def test_open_file_is_left_alone(self):
+        with open(self.source, "a") as writer:
+            self.faultline(2, "run", "--test", "true")
+            writer.write("# late\n")
+        self.assertEqual(self.source.read_text(), CORRECT + "# late\n")
+
+    def test_large_repetitive_file(self):
+        rest = "table = [" + "a < b, " * 100_000 + "]\n"
+        self.source.write_text(CORRECT + rest)
+        edits_and_fails = "grep -q '>=' age.py || { sed -i '1i import os' age.py; false; }"
+        self.faultline(2, "run", "--test", edits_and_fails)
+        self.assertTrue(self.source.read_text() == "import os\n" + CORRECT + rest)
+
+
+unittest.main()
