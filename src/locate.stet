@@ -80,14 +80,12 @@ fn Search.conclude(self) -> Finding {
       and correct.all(place => only.reach.covers(place.reach))
       and @is_credible(only) {
     // A line with other neighbors may be new code, so it counts only if nothing else comes close.
-    has_moved = @is_faulty_line(only)
-      and correct.is_empty()
-      and not @has_new_faulty_line(apart_from: only.index)
+    has_moved = @is_faulty_line(only) and correct.is_empty() and @extra_faulty_lines() == 1
     if @is_in_position(only) or has_moved { return :planted(@current.tokens[only.index].at) }
   }
 
   is_mended = mended.any(place => @is_credible(place))
-  if is_mended and faulty.is_empty() and not @has_new_faulty_line() { return :removed }
+  if is_mended and faulty.is_empty() and @extra_faulty_lines() <= 0 { return :removed }
 
   guesses = if faulty.is_empty() { @places.filter(place => @is_faulty_line(place)) } else { faulty }
   :unclear(guesses.map(place => @current.tokens[place.index].at))
@@ -157,9 +155,10 @@ fn Search.is_faulty_line(self, place: Place) -> Bool {
   place.is_faulty and place.reach.covers(@line)
 }
 
-fn Search.has_new_faulty_line(self, apart_from: Size? = none) -> Bool {
-  @places.count(place => @is_faulty_line(place) and place.index != apart_from)
-    > @old_places.count(place => @is_faulty_line(place))
+// How many more lines read like the fault's than did before it was planted.
+fn Search.extra_faulty_lines(self) -> Int {
+  @places.count(place => @is_faulty_line(place))
+    - @old_places.count(place => @is_faulty_line(place))
 }
 
 // One version of the file.

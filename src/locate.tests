@@ -88,6 +88,11 @@ test "a deleted fault is unclear, and its twin is left alone" {
   ]) == "unclear [9]"
 }
 
+test "when one of two twin lines is deleted, it's unclear which" {
+  source = "if is_cached(name, size):\n  return True\nreturn False\n"
+  expect after_edits(source, "True", [("  return False\n", "")]) == "unclear [2]"
+}
+
 test "a fault that the developer has built on is unclear" {
   expect comparison_after([("if weight", "if not weight")]) == "unclear [3]"
   expect comparison_after([(">=", "<=")]) == "unclear []"
