@@ -34,6 +34,17 @@ pub type Settled = made | not_made | unknown
 // Finds out whether the exchange was made, and takes it back if it displaced an edit. Once this has
 // returned, the spare holds nothing of the developer's.
 pub fn settle(top: io.Folder, edit undo: Undo, exchange: Exchange) -> Settled {
+  // The spare is only given up after it was seen to be one of the two known versions, or missing.
+  claim if succeeds {
+    any read_if_present(_, file) returned spare {
+      file == spare_file and match result {
+        :made => spare is some(contents) and digest(contents) == exchange.outgoing
+        :not_made => spare is some(contents) and digest(contents) == exchange.incoming
+        :unknown => spare is none
+      }
+    }
+  }
+
   for _ in 0..max_attempts {
     // A program that opened the file just before the swap is now writing to the spare.
     if top.exists(spare_file) and top.is_open_for_writing(spare_file) == true {

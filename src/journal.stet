@@ -22,5 +22,15 @@ pub type Purpose = plant | remove
 pub Undo is Json { is_saved = true }
 
 pub fn load(top: io.Folder) -> Undo? { state_folder.load<Undo>(top, undo_file) }
-pub fn save(top: io.Folder, undo: Undo) { top.save(undo_file, json.encode(undo)) }
+
+pub fn save(top: io.Folder, undo: Undo) {
+  claim if succeeds {
+    any io.Folder.save(_, path, saved, _, is_durable) returned _ {
+      path == undo_file and saved == json.encode(undo).bytes and is_durable
+    }
+  }
+
+  top.save(undo_file, json.encode(undo))
+}
+
 pub fn clear(top: io.Folder) { top.remove(undo_file) }

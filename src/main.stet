@@ -5,11 +5,17 @@ import io
 import sockets
 import ./campaign { LockedFolder, Plan, Refusal }
 import ./exchange
+import ./journal
 import ./planting
 import ./sources { Selection }
 import ./state_folder
 import ./test_command { TestCommand }
 import ./verdicts { Report }
+
+// Every swap goes through the function that saves the undo record first.
+claim before io.Folder.swap(_, _, target, _) inside exchange.swap_with_spare {
+  last journal.save(_, saved) returned _ and saved.file == target
+}
 
 // Plants small faults in the source files of FOLDER, to see whether the tests catch them.
 type Faultline =

@@ -27,6 +27,19 @@ pub data NotMended { file: Text }
 
 // After a failure there may be an undo record, which `recover` deals with.
 pub fn plant(top: io.Folder, file: Str, original: [u8], fault: Fault) -> Undo {
+  // No fault is planted before its undo record is durable.
+  claim before io.Folder.swap(_, _, target, _) {
+    last journal.save(_, saved) returned _
+      and saved.file == target
+      and saved.original == original
+      and saved.fault == fault
+  }
+
+  claim journal.clear never called
+  claim before io.Folder.stage(_, _, contents, _, _, _, _) {
+    contents == fault.planted_in(original)
+  }
+
   edited = Edited { file: top.name_of(file) }
   if (read_if_present(top, file) else fail edited) != original { fail edited }
 
@@ -68,6 +81,13 @@ pub fn accept_as_mended(top: io.Folder) -> Text? {
 }
 
 fn remove_fault(top: io.Folder, edit undo: Undo) -> Restored {
+  // A version is replaced only if the fault was found in it, and only by itself less the fault.
+  claim before exchange.attempt(_, record, _, outgoing, incoming) {
+    last locate.find(_, _, searched) returned :planted(at)
+      and searched == outgoing
+      and incoming == record.fault.removed_from(outgoing, at)
+  }
+
   for _ in 0..exchange.max_attempts {
     if finish_exchange(top, edit undo) is some(restored) { return restored }
     current = read_if_present(top, undo.file) else fail unclear(top, undo, [], [])

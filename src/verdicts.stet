@@ -48,6 +48,14 @@ fn line_keys(texts: [[u8]], file_digest: Str) -> List<Text> {
 pub data Report { survivors: List<Text>, caught: Int, timed_out: Int, untried: Int }
 
 pub fn Report.of(all: [Trial], known: Map<Text, Verdict>) -> Report {
+  // No survivor is left out, and a fault that's untried doesn't pass for caught.
+  claim every trial in all {
+    if known.get(trial.key) == :survived { result.survivors.has(trial.description) }
+  }
+
+  claim result.is_clean()
+    == every trial in all { known.get(trial.key) is some(:caught | :timed_out) }
+
   Report {
     survivors: all
       .filter(trial => known.get(trial.key) == :survived)
