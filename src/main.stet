@@ -122,6 +122,10 @@ fn execute_and_explain(command: Faultline) -> u8 {
         stop(exit_failed, "{e.file} is being edited. It has no fault in it. Run again to go on.")
       Refusal(refusal) => stop(exit_failed, explain_refusal(refusal))
       test_command.Interrupted(_) => stop(exit_failed, "interrupted, with no fault left behind")
+      io.Error(e) if e.reason is :unsupported => stop(
+        exit_failed,
+        "{e}. The disk has to be able to swap two files, and keep their times to the second.",
+      )
       io.Error(e) => stop(exit_failed, "{e}")
       error.Error(e) => stop(exit_failed, "{e}")
     }

@@ -308,3 +308,12 @@ test "tests that are killed or hang just once haven't caught the fault" with sce
     expect result.stdout == weak_report
   })
 }
+
+test "a disk that can't swap is refused, with the reason" with scenarios {
+  with_project(() => {
+    scenarios.main_host().edit_disk((edit disk) => disk.supports_swaps = false)
+    result = run_command("run w --test weak")
+    expect result.exit_code == 2 and result.stderr.contains("able to swap two files")
+    expect read_file("w/age.py") == adult and read_file("w/.faultline/undo.json") is none
+  })
+}
