@@ -13,3 +13,18 @@
 5. A restored file is newer than the faulty one, and than anything that was built from it.
 6. Comments and strings are never changed.
 7. A resumed campaign loses no verdict, and reports every fault that no test caught.
+
+## Other rules
+- A comparison becomes its negation, `true` and `false` trade places, and a number's whole part or exponent has its lowest bit flipped.
+- In languages with `<T>` generics, and in .h files, a bare `<` or `>` counts only with a space on each side.
+- Code that's interpolated into a string counts as string. JSX isn't understood, so .jsx and .tsx files are left out, and .js files that hold it should be skipped by hand.
+- Symbolic links aren't followed, and a file with several hard links is skipped with a warning.
+- A restored file keeps its mode and group, but is a new inode. A colleague's file becomes yours, unless you're root.
+- The disk has to swap two files atomically, which NFS can't, and the sources have to be on the same mount as the folder. Otherwise nothing is planted.
+- Each version of a file is dated the next whole second, which is then waited for. So a fault takes up to two seconds beyond its tests.
+- The tests have to pass with no fault planted, before the first fault and after the last. If they fail afterward, that run's catches are forgotten. Only the output of those runs is kept, in .faultline/tests.log.
+- Any failure of the test command is a catch, including a build error. Tests that time out or are killed get one more try, and count as noticing the fault if it happens again.
+- Whatever the test command leaves running is killed when it ends.
+- If a file is edited before its faults are done, the edit is kept, the fault is removed and the run stops with 2. Running it again resumes.
+- A verdict lasts until its own line changes. If another line of the file reads the same, it lasts until the file changes. A different test command needs `--fresh`.
+- Only one command at a time changes a folder. Another waits two seconds, and then exits with 2.
