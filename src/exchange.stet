@@ -20,6 +20,15 @@ pub data TwoVersions { file: Text, spare: Text }
 pub fn attempt(top: io.Folder, edit undo: Undo, purpose: Purpose, outgoing: [u8], incoming: [u8]) {
   // While an exchange is on record, the spare may be the only copy of an edit.
   require undo.exchange is none
+  claim before io.Folder.stage(_, _, contents, at, _, _, _) {
+    contents == incoming and at == spare_file
+  }
+
+  claim before journal.save(_, saved) {
+    saved.exchange is some(pending)
+      and pending.outgoing == digest(outgoing)
+      and pending.incoming == digest(incoming)
+  }
 
   state_folder.prepare(top)
   top.remove(spare_file)
