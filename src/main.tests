@@ -257,6 +257,7 @@ fn prepend(line: Str) {
 }
 
 test "whatever stops a run, recovery removes its fault and keeps a later edit" with scenarios {
+  set_time_limit(120s)
   with_project(() => {
     _ = simulate(() => run_command("run w --test weak"))
     prepend("import os\n")
@@ -267,6 +268,7 @@ test "whatever stops a run, recovery removes its fault and keeps a later edit" w
 }
 
 test "whatever stops a run, the resumed campaign has the same report" with scenarios {
+  set_time_limit(120s)
   with_project(() => {
     // `:slow` can hang the tests twice running, which can't be told from a fault that loops.
     _ = simulate(except: [:slow], () => run_command("run w --test weak"))
@@ -276,6 +278,7 @@ test "whatever stops a run, the resumed campaign has the same report" with scena
 }
 
 test "whatever stops a recovery, the next one finishes it" with scenarios {
+  set_time_limit(120s)
   with_project(() => {
     kill_at_first_fault()
     prepend("import os\n")
@@ -287,6 +290,7 @@ test "whatever stops a recovery, the next one finishes it" with scenarios {
 }
 
 test "an edit that lands between any two file operations is kept" with scenarios {
+  set_time_limit(120s)
   with_project(() => {
     operation = each(1..=900)
     (_, edited) = sim.pause_at_file_operation(
