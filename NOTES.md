@@ -11,7 +11,7 @@
 3. Recovery never discards my edit. It changes the fault's own bytes and no others.
 4. If it isn't clear where the fault is, the tester leaves the file alone and stops for help.
 5. A restored file is newer than the faulty one, and than anything that was built from it.
-6. Comments and strings are never changed.
+6. No fault is planted in a comment or a string.
 7. A resumed campaign loses no verdict, and reports every fault that no test caught.
 
 ## Other rules

@@ -110,7 +110,7 @@ fn execute_and_explain(command: Faultline) -> u8 {
       exchange.TwoVersions(versions) => stop(exit_needs_help, explain_two_versions(versions))
       state_folder.Damaged(e) => stop(
         exit_needs_help,
-        "{e.file} is damaged: {e.cause}. Check your sources for a fault, and then delete it.",
+        "{e.file} is damaged: {e.cause}. Delete it once you have checked your sources for a fault.",
       )
       campaign.NotRestored(e) => stop(
         exit_needs_help,
