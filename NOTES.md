@@ -4,6 +4,7 @@
 - **Is an edit right beside the fault ambiguous?** We say yes. If `a >= b` has become `not a >= b`, the developer may have built on the fault, so recovery stops for help. A renamed operand or a new comment doesn't stop it.
 - **Is a fault that can't be found gone?** We say no, since it may have moved to another file. Recovery stops for help unless it sees the correct code back in its place.
 - **What about a copy of the fault outside its file,** in a commit, a stash, another file or an editor's buffer that's saved after recovery? The spec speaks only of edits to that file, so nothing else is searched.
+- **Do a stopped run's catches count, if the tests pass when it resumes?** We say yes, so that no verdict is lost. But tests that broke before the stop and were mended after it look the same. Telling them apart would take a run with no fault after every catch, or trying those faults again. So the resumed run says that it's counting them, and to add `--fresh` if the tests were broken.
 
 ## Rules that must always hold
 1. No fault is planted before its undo record is durable, and the record stays until the fault is durably gone.
@@ -22,7 +23,7 @@
 - A restored file keeps its mode and group, but is a new inode. A colleague's file becomes yours, unless you're root.
 - The disk has to swap two files atomically, which NFS can't, and the sources have to be on the same mount as the folder. Otherwise nothing is planted.
 - Each version of a file is dated the next whole second, which is then waited for. So a fault takes up to two seconds beyond its tests.
-- The tests have to pass with no fault planted, before the first fault and after the last. If they fail afterward, that run's catches are forgotten. Only the output of those runs is kept, in .faultline/tests.log.
+- The tests have to pass with no fault planted, before the first fault and after the last. If they fail afterward, that run's catches are forgotten. If it's stopped first, its catches are unconfirmed, and the next run's first try with no fault keeps them or forgets them. Only the output of those runs is kept, in .faultline/tests.log.
 - Any failure of the test command is a catch, including a build error. Tests that time out or are killed get one more try, and count as noticing the fault if it happens again.
 - Whatever the test command leaves running is killed when it ends.
 - If a file is edited before its faults are done, the edit is kept, the fault is removed and the run stops with 2. Running it again resumes.

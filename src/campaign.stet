@@ -18,7 +18,7 @@ pub type Refusal =
   | no_faults
   | no_campaign
   | other_tests(saved_line: Text)
-  | tests_fail_last(log: Text)
+  | tests_broke(log: Text)
   | tests_fail_first(log: Text)
 
 pub data NotRestored { cause: io.Error }
@@ -49,12 +49,7 @@ pub fn LockedFolder.run(self, plan: Plan) -> Report {
   trials = verdicts.trials(found)
   if trials.is_empty() { fail Refusal.no_faults }
 
-  var state = Progress {
-    test_line: plan.tests.line,
-    selection: plan.selection,
-    verdicts: @earlier_verdicts(plan),
-  }
-
+  var state = @starting_progress(plan)
   untried = trials.filter(trial => not state.verdicts.has(trial.key))
   if untried.size < trials.size {
     io.print_error(
@@ -62,46 +57,70 @@ pub fn LockedFolder.run(self, plan: Plan) -> Report {
     )
   }
 
-  if untried.is_empty() { state.save(@top) } else { @try_all(untried, found, plan, edit state) }
-  Report.of(trials, state.verdicts)
+  if untried.is_empty() and state.unconfirmed.is_empty() {
+    state.save(@top)
+  } else {
+    @try_all(untried, found, plan, edit state)
+  }
+
+  Report.of(trials, state.verdicts, state.unconfirmed)
 }
 
-fn LockedFolder.earlier_verdicts(self, plan: Plan) -> Map<Text, Verdict> {
-  if plan.is_fresh { return Map() }
-  saved = progress.load(@top) else return Map()
+fn LockedFolder.starting_progress(self, plan: Plan) -> Progress {
+  empty = Progress { test_line: plan.tests.line, selection: plan.selection, verdicts: Map() }
+  if plan.is_fresh { return empty }
+  saved = progress.load(@top) else return empty
   if saved.test_line != plan.tests.line and not saved.verdicts.is_empty() {
     fail Refusal.other_tests(saved.test_line)
   }
 
-  saved.verdicts
+  Progress { ..empty, verdicts: saved.verdicts, unconfirmed: saved.unconfirmed }
 }
 
 fn LockedFolder.try_all(self, trials: [Trial], found: [Source], plan: Plan, edit state: Progress) {
-  usual_time = @time_clean_run(plan) else fail Refusal.tests_fail_first(@log_name())
+  is_after_a_stop = not state.unconfirmed.is_empty()
+  usual_time = @check_tests(plan, edit state) else {
+    log = @log_name()
+    fail if is_after_a_stop { Refusal.tests_broke(log) } else { Refusal.tests_fail_first(log) }
+  }
+
+  if is_after_a_stop {
+    io.print_error(
+      "the stopped run's catches now count. If the tests were broken then, add --fresh"
+    )
+  }
+
+  if trials.is_empty() { return }
+
   timeout = plan.timeout else max(usual_time * 10, 30s)
-  state.save(@top)
   for index, trial in trials {
     verdict = @try_fault(found[trial.source_index], trial.fault, plan.tests, timeout)
-    state.verdicts[trial.key] = verdict
+    state.record(trial.key, verdict)
     state.save(@top)
     io.print_error("[{index + 1}/{trials.size}] {trial.description} {verdict.label}")
   }
 
-  // Tests that broke along the way would seem to catch everything. This also rebuilds whatever was
-  // built from the last fault.
-  if @time_clean_run(plan) is none {
-    for trial in trials {
-      if state.verdicts[trial.key] is not :survived { _ = state.verdicts.swap_remove(trial.key) }
-    }
+  // This also rebuilds whatever was built from the last fault.
+  if @check_tests(plan, edit state) is none { fail Refusal.tests_broke(@log_name()) }
+}
 
+// Runs the tests with no fault planted, which confirms the latest catches or discredits them.
+// Returns how long they took, or none if they didn't pass.
+fn LockedFolder.check_tests(self, plan: Plan, edit state: Progress) -> Duration? {
+  time = @time_clean_run(plan)
+  if time is not none {
+    state.confirm()
     state.save(@top)
-    fail Refusal.tests_fail_last(@log_name())
+  } else if not state.unconfirmed.is_empty() {
+    state.forget_unconfirmed()
+    state.save(@top)
   }
+
+  time
 }
 
 fn LockedFolder.log_name(self) -> Text { @top.name_of(state_folder.log_file) }
 
-// Runs the tests with no fault planted. Returns how long they took, or none if they didn't pass.
 fn LockedFolder.time_clean_run(self, plan: Plan) -> Duration? {
   state_folder.prepare(@top)
   log = plan.tests.folder.inside(state_folder.log_file) else panic("the log's name is valid")
@@ -150,7 +169,7 @@ fn removing_fault<T: Owned, E>(work: fn() -> T fails E | io.Error) -> T {
 // This changes nothing and takes no lock, so it can be used during a run.
 pub fn report(top: io.Folder) -> Report {
   saved = progress.load(top) else fail Refusal.no_campaign
-  Report.of(list(top, saved.selection), saved.verdicts)
+  Report.of(list(top, saved.selection), saved.verdicts, saved.unconfirmed)
 }
 
 // Returns the trials that a run would have, once it had removed any fault that's planted now.

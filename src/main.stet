@@ -144,7 +144,7 @@ fn explain_refusal(refusal: Refusal) -> Text {
     :no_campaign => "no campaign has been started in this folder"
     :other_tests(saved_line) =>
       "the saved verdicts are for `{saved_line}`. Use that command, or add --fresh"
-    :tests_fail_last(log) => "the tests have stopped passing with no fault planted, so this run's catches don't count. See {log}"
+    :tests_broke(log) => "the tests have stopped passing with no fault planted, so the latest run's catches don't count. See {log}"
     :tests_fail_first(log) => "the tests don't pass even with no fault planted. See {log}"
   }
 }

@@ -3,6 +3,7 @@ import backoff
 import io
 import sim
 import tasks
+import unix
 import server/scenarios {
   CommandResult, HostProcess, becomes_true, read_file, run_command, start_command, write_file,
 }
@@ -10,6 +11,10 @@ import server/scenarios {
 const adult = "def is_adult(age):\n    return age >= 18\n"
 
 const first_faulty = "def is_adult(age):\n    return age < 18\n"
+
+fn is_broken() -> Bool {
+  io.exists("/here/broken") catch _ { true }
+}
 
 // Plays `sh -c LINE`. Each line is the name of a kind of test suite for age.py.
 fn fake_shell() -> u8 {
@@ -21,7 +26,8 @@ fn fake_shell() -> u8 {
     "strict" => is_correct
     "weak" => source.contains("age >=")
     "hanging" => is_correct or tasks.sleep(1h) is :woke
-    "fragile" => is_correct and not (io.exists("/here/broken") catch _ { true })
+    "fragile" => is_correct and not is_broken()
+    "slow-fragile" => tasks.sleep(10s) is :woke and source.contains("age >=") and not is_broken()
     else => false
   }
 
@@ -159,6 +165,7 @@ test "after a kill and an edit, a run removes the fault and resumes" with scenar
       stderr: """
         age.py: removed the fault, and kept the edits around it
         resuming with 1 of 2 faults left. To try them all again, add --fresh
+        the stopped run's catches now count. If the tests were broken then, add --fresh
         [1/1] age.py:3:19: `18` to `19` timed out
 
         """,
@@ -175,7 +182,11 @@ test "a report on a killed run warns of its fault, and isn't clean" with scenari
     expect run_command("report w") == CommandResult {
       exit_code: 1,
       stdout: "0 caught, 1 timed out, 0 survived, 1 not tried\n",
-      stderr: "age.py may have a fault in it, from a run that's under way or was killed\n",
+      stderr: """
+        age.py may have a fault in it, from a run that's under way or was killed
+        1 catch can't be trusted until a run sees the tests pass with no fault planted
+
+        """,
     }
   })
 }
@@ -198,6 +209,55 @@ test "tests that break during a run get no credit for failing" with scenarios {
     write_file("broken", "")
     expect process.wait_for_exit(1m) == 2
     expect run_command("report w").stdout == "0 caught, 0 timed out, 0 survived, 2 not tried\n"
+  })
+}
+
+// Breaks the tests at the first fault, and stops the run soon after it has printed `last_step`.
+fn break_tests_and_stop(last_step: Str, signal: unix.SignalKind) {
+  process = start_command("run w --test slow-fragile")
+  expect becomes_true(1m, () => read_file("w/age.py") == first_faulty)
+  write_file("broken", "")
+  expect becomes_true(1m, () => process.stderr().contains(last_step))
+  scenarios.wait(3s)
+  process.signal(signal)
+  _ = process.wait_for_exit(10s)
+}
+
+test "broken tests get no credit from a run that's stopped before its end" with scenarios {
+  with_project(() => {
+    break_tests_and_stop(each("[1/2]", "[2/2]"), each(:int, :kill))
+    expect run_command("report w").exit_code == 1
+
+    resumed = run_command("run w --test slow-fragile")
+    expect resumed.exit_code == 2 and resumed.stderr.contains("catches don't count")
+    scenarios.power_loss()
+    expect run_command("report w").stdout == "0 caught, 0 timed out, 0 survived, 2 not tried\n"
+
+    scenarios.remove_file("broken")
+    expect run_command("run w --test slow-fragile").stdout == weak_report
+  })
+}
+
+test "a kill during the last run with no fault loses no verdict" with scenarios {
+  with_project(() => {
+    process = start_command("run w --test slow-fragile")
+    expect becomes_true(1m, () => process.stderr().contains("[2/2]"))
+    process.signal(:kill)
+    _ = process.wait_for_exit(1s)
+
+    resumed = run_command("run w --test slow-fragile")
+    expect resumed.stdout == weak_report and resumed.stderr.starts_with("resuming with 0 of 2")
+    expect run_command("report w") == CommandResult { exit_code: 1, stdout: weak_report }
+  })
+}
+
+test "confirmed catches outlast tests that break later" with scenarios {
+  with_project(() => {
+    expect run_command("run w --test fragile").exit_code == 0
+    write_file("w/more.py", "x = 1")
+    write_file("broken", "")
+    expect run_command("run w --test fragile {each("", "--fresh")}").exit_code == 2
+    expect run_command("report w").stdout == "2 caught, 0 timed out, 0 survived, 1 not tried\n"
   })
 }
 

@@ -5,10 +5,28 @@ import ./sources { Selection }
 import ./state_folder { progress_file }
 import ./verdicts { Verdict }
 
-// `verdicts` is by each trial's key.
-pub data Progress { test_line: Text, selection: Selection, verdicts: Map<Text, Verdict> }
+pub data Progress {
+  test_line: Text,
+  selection: Selection,
+  verdicts: Map<Text, Verdict>,  // by each trial's key
+  // Tests that have broken seem to catch everything. So these are the keys of the catches that were
+  // made since the tests last passed with no fault planted.
+  unconfirmed: Set<Text> = Set(),
+}
 
 pub Progress is Json { is_saved = true }
+
+pub fn Progress.record(edit self, key: Str, verdict: Verdict) {
+  @verdicts[key] = verdict
+  if verdict is not :survived { _ = @unconfirmed.add(key) }
+}
+
+pub fn Progress.confirm(edit self) { @unconfirmed = Set() }
+
+pub fn Progress.forget_unconfirmed(edit self) {
+  @verdicts.retain((key, _) => not @unconfirmed.has(key))
+  @unconfirmed = Set()
+}
 
 pub fn load(top: io.Folder) -> Progress? { state_folder.load<Progress>(top, progress_file) }
 

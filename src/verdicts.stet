@@ -1,4 +1,5 @@
 // What the tests made of each fault, and the report on that.
+import io
 import ./faults { Fault }
 import ./lines { Lines }
 import ./sources { Source }
@@ -45,16 +46,24 @@ fn line_keys(texts: [[u8]], file_digest: Str) -> List<Text> {
   })
 }
 
-pub data Report { survivors: List<Text>, caught: Int, timed_out: Int, untried: Int }
+// `unconfirmed` counts those of the caught and timed out faults that broken tests might explain.
+pub data Report {
+  survivors: List<Text>,
+  caught: Int,
+  timed_out: Int,
+  untried: Int,
+  unconfirmed: Int,
+}
 
-pub fn Report.of(all: [Trial], known: Map<Text, Verdict>) -> Report {
-  // No survivor is left out, and a fault that's untried doesn't pass for caught.
+pub fn Report.of(all: [Trial], known: Map<Text, Verdict>, unconfirmed: Set<Text>) -> Report {
+  // No survivor is left out, and a fault that's untried or unconfirmed doesn't pass for caught.
   claim every trial in all {
     if known.get(trial.key) == :survived { result.survivors.has(trial.description) }
   }
 
-  claim result.is_clean()
-    == every trial in all { known.get(trial.key) is some(:caught | :timed_out) }
+  claim result.is_clean() == every trial in all {
+    known.get(trial.key) is some(:caught | :timed_out) and not unconfirmed.has(trial.key)
+  }
 
   Report {
     survivors: all
@@ -63,14 +72,24 @@ pub fn Report.of(all: [Trial], known: Map<Text, Verdict>) -> Report {
     caught: all.count(trial => known.get(trial.key) == :caught),
     timed_out: all.count(trial => known.get(trial.key) == :timed_out),
     untried: all.count(trial => not known.has(trial.key)),
+    unconfirmed: all.count(trial => unconfirmed.has(trial.key)),
   }
 }
 
-pub fn Report.is_clean(self) -> Bool { @survivors.is_empty() and @untried == 0 }
+pub fn Report.is_clean(self) -> Bool {
+  @survivors.is_empty() and @untried == 0 and @unconfirmed == 0
+}
 
 pub fn Report.print(self) {
   for survivor in @survivors { Console.print("{survivor} survived") }
   Console.print(
     "{@caught} caught, {@timed_out} timed out, {@survivors.size} survived, {@untried} not tried"
   )
+
+  if @unconfirmed > 0 {
+    catches = @unconfirmed.with_noun("catch", "catches")
+    io.print_error(
+      "{catches} can't be trusted until a run sees the tests pass with no fault planted"
+    )
+  }
 }
