@@ -44,6 +44,14 @@ pub fn LockedFolder.recover(self) -> Bool {
 
 // Starts a campaign, or goes on with the saved one.
 pub fn LockedFolder.run(self, plan: Plan) -> Report {
+  // Catches are only confirmed when the latest run of the tests passed with no fault planted.
+  claim before Progress.confirm {
+    last TestCommand.run returned :passed and last LockedFolder.time_clean_run returned some(_)
+  }
+
+  // A run that reaches its report has no catch left in doubt.
+  claim before Report.of(_, _, unconfirmed) { unconfirmed.is_empty() }
+
   _ = @recover()
   found = sources.find(@top, plan.selection)
   trials = verdicts.trials(found)
@@ -78,6 +86,19 @@ fn LockedFolder.starting_progress(self, plan: Plan) -> Progress {
 }
 
 fn LockedFolder.try_all(self, trials: [Trial], found: [Source], plan: Plan, edit state: Progress) {
+  // Each verdict is saved before the next fault is planted, so a stop loses none.
+  claim before planting.plant {
+    after LockedFolder.try_fault returned verdict {
+      any Progress.record(_, _, recorded) returned _ { recorded == verdict }
+    }
+  }
+
+  claim before planting.plant {
+    after Progress.record returned _ { Progress.save returned _ }
+  }
+
+  claim if succeeds { state.unconfirmed.is_empty() }
+
   is_after_a_stop = not state.unconfirmed.is_empty()
   usual_time = @check_tests(plan, edit state) else {
     log = @log_name()
@@ -136,6 +157,19 @@ fn LockedFolder.try_fault(
   tests: TestCommand,
   timeout: Duration,
 ) -> Verdict {
+  // The tests run with this fault planted, and their outcome counts only if nobody edited its file.
+  claim before TestCommand.run {
+    last planting.plant(_, file, _, planted) returned _
+      and file == source.file
+      and planted == fault
+      and planting.restore never called
+  }
+
+  claim if succeeds { last planting.restore returned :exactly }
+  claim if succeeds {
+    (result is :survived) == last TestCommand.run returned :passed
+  }
+
   undo = planting.plant(@top, source.file, source.contents, fault) catch e {
     _ = @recover()
     fail e

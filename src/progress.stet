@@ -17,13 +17,26 @@ pub data Progress {
 pub Progress is Json { is_saved = true }
 
 pub fn Progress.record(edit self, key: Str, verdict: Verdict) {
+  claim @verdicts.get(key) == verdict
+  claim verdict is :survived or @unconfirmed.has(key)
+  claim every other, earlier in old @verdicts { other == key or @verdicts.get(other) == earlier }
+  claim every other in old @unconfirmed { @unconfirmed.has(other) }
+
   @verdicts[key] = verdict
   if verdict is not :survived { _ = @unconfirmed.add(key) }
 }
 
-pub fn Progress.confirm(edit self) { @unconfirmed = Set() }
+pub fn Progress.confirm(edit self) {
+  claim identical(@verdicts, old @verdicts) and @unconfirmed.is_empty()
+
+  @unconfirmed = Set()
+}
 
 pub fn Progress.forget_unconfirmed(edit self) {
+  claim every key: Text {
+    @verdicts.get(key) == if (old @unconfirmed).has(key) { none } else { (old @verdicts).get(key) }
+  }
+
   @verdicts.retain((key, _) => not @unconfirmed.has(key))
   @unconfirmed = Set()
 }
@@ -31,6 +44,12 @@ pub fn Progress.forget_unconfirmed(edit self) {
 pub fn load(top: io.Folder) -> Progress? { state_folder.load<Progress>(top, progress_file) }
 
 pub fn Progress.save(self, top: io.Folder) {
+  claim if succeeds {
+    any io.Folder.save(_, path, saved, _, is_durable) returned _ {
+      path == progress_file and saved == json.encode(self).bytes and is_durable
+    }
+  }
+
   state_folder.prepare(top)
   top.save(progress_file, json.encode(self))
 }
