@@ -1,6 +1,7 @@
 // Tries each fault in turn against the tests.
 import io
 import tasks
+import ./backup
 import ./faults { Fault }
 import ./journal { Undo }
 import ./locate
@@ -53,6 +54,7 @@ pub fn LockedFolder.run(self, plan: Plan) -> Report {
   claim before Report.of(_, _, unconfirmed) { unconfirmed.is_empty() }
 
   _ = @recover()
+  backup.check_place(plan.tests.folder)
   found = sources.find(@top, plan.selection)
   trials = verdicts.trials(found)
   if trials.is_empty() { fail Refusal.no_faults }

@@ -2,6 +2,7 @@
 import io
 import json { Json }
 import system { FileTime }
+import ./backup
 import ./faults { Fault, has_text_at }
 import ./state_folder { undo_file }
 
@@ -21,7 +22,11 @@ pub type Purpose = plant | remove
 
 pub Undo is Json { is_saved = true }
 
-pub fn load(top: io.Folder) -> Undo? { state_folder.load<Undo>(top, undo_file) }
+pub fn Undo.is_planting(self) -> Bool { @exchange is some(pending) and pending.purpose is :plant }
+
+pub fn load(top: io.Folder) -> Undo? {
+  state_folder.load<Undo>(top, undo_file) else backup.load<Undo>(top, undo_file)
+}
 
 pub fn save(top: io.Folder, undo: Undo) {
   claim if succeeds {
@@ -30,7 +35,22 @@ pub fn save(top: io.Folder, undo: Undo) {
     }
   }
 
-  top.save(undo_file, json.encode(undo))
+  claim if succeeds and undo.is_planting() {
+    any backup.save(_, path, saved) returned _ {
+      path == undo_file and saved == json.encode(undo).bytes
+    }
+  }
+
+  encoded = json.encode(undo)
+  top.save(undo_file, encoded)
+
+  // The first copy has all that recovery needs, and trouble with a later one would hold up the
+  // fault's removal.
+  if undo.is_planting() { backup.save(top, undo_file, encoded) }
 }
 
-pub fn clear(top: io.Folder) { top.remove(undo_file) }
+// The copy goes first, since alone it couldn't tell that the fault had been removed.
+pub fn clear(top: io.Folder) {
+  backup.remove(top, undo_file)
+  top.remove(undo_file)
+}

@@ -2,7 +2,9 @@
 import cli
 import error
 import io
+import settings
 import sockets
+import ./backup
 import ./campaign { LockedFolder, Plan, Refusal }
 import ./exchange
 import ./journal
@@ -121,6 +123,11 @@ fn execute_and_explain(command: Faultline) -> u8 {
       planting.Edited(e) =>
         stop(exit_failed, "{e.file} is being edited. It has no fault in it. Run again to go on.")
       Refusal(refusal) => stop(exit_failed, explain_refusal(refusal))
+      backup.NoPlace(_) => stop(
+        exit_failed,
+        "a copy of the undo record has to be kept outside the folder. Set XDG_STATE_HOME to a place for it.",
+      )
+      settings.Invalid(e) => stop(exit_failed, "{e}")
       test_command.Interrupted(_) => stop(exit_failed, "interrupted, with no fault left behind")
       io.Error(e) if e.reason is :unsupported => stop(
         exit_failed,

@@ -18,11 +18,17 @@ fn is_broken() -> Bool {
 
 // Plays `sh -c LINE`. Each line is the name of a kind of test suite for age.py.
 fn fake_shell() -> u8 {
+  // As `git clean -xfd` does. If the disk fails, the suite goes on all the same.
+  line = "{Env.args()[1]}"
+  if line.starts_with("clean;") {
+    io.remove_tree("/here/w/.faultline") catch _ {}
+  }
+
   // A suite that failed at a passing read error would be flaky, and no tester could tell that from
   // a catch.
   source = backoff.retry_any_failure(() => io.read_text("/here/w/age.py")) catch _ { return 1 }
   is_correct = source.contains("age >= 18")
-  passes = match "{Env.args()[1]}" {
+  passes = match line.trim_prefix("clean;") {
     "strict" => is_correct
     "weak" => source.contains("age >=")
     "hanging" => is_correct or tasks.sleep(1h) is :woke
@@ -38,6 +44,7 @@ fn with_project(scene: fn()) {
   scenarios.run(
     main,
     autostart: false,
+    settings: ["HOME=/here/home"],
     files: [("w/age.py", adult)],
     other_programs: _ => fake_shell(),
     scene,
@@ -77,8 +84,8 @@ const weak_report =
   "age.py:2:19: `18` to `19` survived\n1 caught, 0 timed out, 1 survived, 0 not tried\n"
 
 // Starts a run, and returns while its tests hang on the first fault.
-fn start_hanging() -> HostProcess {
-  process = start_command("run w --test hanging")
+fn start_hanging(tests: Str = "hanging") -> HostProcess {
+  process = start_command("run w --test '{tests}'")
   expect becomes_true(10s, () => read_file("w/age.py") == first_faulty)
   scenarios.wait(5s)
   process
@@ -261,8 +268,8 @@ test "confirmed catches outlast tests that break later" with scenarios {
   })
 }
 
-fn kill_at_first_fault() {
-  process = start_hanging()
+fn kill_at_first_fault(tests: Str = "hanging") {
+  process = start_hanging(tests)
   process.signal(:kill)
   _ = process.wait_for_exit(1s)
 }
@@ -304,6 +311,47 @@ test "a copied fault stops every command until the developer has resolved it" wi
   })
 }
 
+test "a fault is recovered after a kill, though the tests had removed its record" with scenarios {
+  with_project(() => {
+    kill_at_first_fault("clean;hanging")
+    expect read_file("w/.faultline/undo.json") is none
+    scenarios.power_loss()
+    expect run_command("list w").stderr.contains("may have a fault in it")
+
+    edit_line = each("", "import os\n")
+    prepend(edit_line)
+    expect run_command("recover {each("w", "/here/w/")}").stderr
+      .starts_with("age.py: removed the fault")
+    expect read_file("w/age.py") == edit_line + adult
+    expect run_command("recover w") == CommandResult { stderr: "no fault is planted\n" }
+  })
+}
+
+test "one folder's copy of its record isn't taken for another's" with scenarios {
+  with_project(() => {
+    kill_at_first_fault("clean;hanging")
+    write_file("other/age.py", first_faulty)
+    expect run_command("recover other") == CommandResult { stderr: "no fault is planted\n" }
+    expect read_file("other/age.py") == first_faulty
+  })
+}
+
+test "nothing is planted without a place outside the folder for the copy" with scenarios {
+  with_project(() => {
+    result = run_command("{each("HOME=", "XDG_STATE_HOME=/here/w/state")} run w --test weak")
+    expect result.exit_code == 2 and result.stderr.contains("Set XDG_STATE_HOME")
+    expect read_file("w/age.py") == adult and read_file("w/.faultline/undo.json") is none
+  })
+}
+
+test "recovery needs no copy while the record is there" with scenarios {
+  with_project(() => {
+    kill_at_first_fault()
+    expect run_command("{each("HOME=", "HOME=/here/nowhere")} recover w").exit_code == 0
+    expect read_file("w/age.py") == adult
+  })
+}
+
 test "two recoveries at once remove the fault once" with scenarios {
   with_project(() => {
     kill_at_first_fault()
@@ -319,7 +367,8 @@ fn prepend(line: Str) {
 test "whatever stops a run, recovery removes its fault and keeps a later edit" with scenarios {
   set_time_limit(120s)
   with_project(() => {
-    _ = simulate(() => run_command("run w --test weak"))
+    tests = each("weak", "clean;weak")
+    _ = simulate(() => run_command("run w --test '{tests}'"))
     prepend("import os\n")
     expect run_command("recover w").exit_code == 0
     scenarios.power_loss()

@@ -33,6 +33,7 @@ pub fn plant(top: io.Folder, file: Str, original: [u8], fault: Fault) -> Undo {
       and saved.file == target
       and saved.original == original
       and saved.fault == fault
+      and saved.is_planting()
   }
 
   claim journal.clear never called

@@ -1,5 +1,5 @@
 import file_details
-import system { FakeDisk, FileTime }
+import system { FakeDisk, FakeEnv, FileTime }
 
 const correct = "def is_adult(age, limit):\n    return age >= limit\n"
 const faulty = "def is_adult(age, limit):\n    return age < limit\n"
@@ -11,6 +11,7 @@ fn project() -> FakeDisk {
 }
 
 with Fs, Disk, FileInfo, FileControl = project()
+with Env = FakeEnv { vars: Map.of_pairs([("HOME", "/home")]) }
 
 fn top() -> io.Folder { io.Folder.open_to_edit(".") }
 fn source() -> Text { io.read_text("src/age.py") }

@@ -20,7 +20,11 @@ pub fn prepare(top: io.Folder) {
 
 pub fn load<T: Json + Owned>(top: io.Folder, file: Str) -> T? {
   saved = top.read(file) catch io.Error { reason: :missing, .. } { return none }
-  json.decode_saved<T>(saved) catch cause { fail Damaged { file: top.name_of(file), cause } }
+  decode<T>(top.name_of(file), saved)
+}
+
+pub fn decode<T: Json + Owned>(name: Str, saved: [u8]) -> T {
+  json.decode_saved<T>(saved) catch cause { fail Damaged { file: name, cause } }
 }
 
 pub fn digest(contents: [u8]) -> Text { codec.hex(sha256.sha256(contents)) }

@@ -10,6 +10,8 @@ import unittest
 from pathlib import Path
 
 PROGRAM = os.environ["PROGRAM"]
+STATE = Path("state").absolute()
+os.environ["XDG_STATE_HOME"] = str(STATE)
 CORRECT = "def is_adult(age):\n    return age >= 18\n"
 FAULTY = CORRECT.replace(">=", "<")
 
@@ -40,8 +42,8 @@ class RealRuns(unittest.TestCase):
         self.assertEqual(result.returncode, exit_code, result.stderr)
         return result
 
-    def start_hanging(self):
-        process = subprocess.Popen([PROGRAM, "run", self.folder, "--test", HANGING_TESTS])
+    def start_hanging(self, tests=HANGING_TESTS):
+        process = subprocess.Popen([PROGRAM, "run", self.folder, "--test", tests])
         self.addCleanup(process.kill)
         deadline = time.monotonic() + 30
         while not (self.folder / "hanging").exists():
@@ -70,6 +72,17 @@ class RealRuns(unittest.TestCase):
         self.assertIn("age.py:3:19: `18` to `19` survived", result.stdout)
         self.assertEqual(self.source.read_text(), "import os\n" + CORRECT)
         self.assertEqual(self.source.stat().st_mode & 0o777, 0o750)
+
+    def test_kill_after_git_clean(self):
+        subprocess.run("git init -q && git add age.py", shell=True, cwd=self.folder, check=True)
+        process = self.start_hanging("git clean -xfdq;" + HANGING_TESTS)
+        process.kill()
+        process.wait()
+        self.assertFalse((self.folder / ".faultline").exists())
+
+        self.faultline(0, "recover")
+        self.assertEqual(self.source.read_text(), CORRECT)
+        self.assertEqual(self.faultline(0, "recover").stderr, "no fault is planted\n")
 
     def test_recovery_outdates_the_killed_build(self):
         process = self.start_hanging()

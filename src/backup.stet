@@ -1,0 +1,49 @@
+// Second copies of the tester's files, outside the working folder. A test command that begins with
+// `git clean -xfd` removes the first ones, and a kill may come before they're saved again.
+import io
+import json { Json }
+import settings
+import ./state_folder { digest }
+
+pub data NoPlace {}
+
+fn folder() -> Path? {
+  settings.path("XDG_STATE_HOME/faultline") else settings.path("HOME/.local/state/faultline")
+}
+
+// A working folder is known by its real path, however the command line spelled it.
+fn path_of(top: io.Folder, file: Str) -> Path? {
+  copies = try folder()
+  real_path = match FileInfo.real_path_of(top.handle) {
+    :ok(path) => path
+    :failed(reason) => fail top.error("", reason)
+  }
+
+  "{copies}/{digest(concat([real_path, "/", file]))}.json"
+}
+
+// Fails unless the copies would outlast anything that's done to the working folder.
+pub fn check_place(working_folder: Path) {
+  copies = folder() else fail NoPlace {}
+  if io.is_within(copies, working_folder) { fail NoPlace {} }
+}
+
+pub fn save(top: io.Folder, file: Str, contents: [u8]) {
+  claim if succeeds {
+    any io.save_private(_, saved) returned _ { saved == contents }
+  }
+
+  io.make_private_folders(folder() else fail NoPlace {})
+  io.save_private(path_of(top, file) else fail NoPlace {}, contents)
+}
+
+pub fn load<T: Json + Owned>(top: io.Folder, file: Str) -> T? {
+  path = try path_of(top, file)
+  saved = io.read(path) catch io.Error { reason: :missing | :not_folder, .. } { return none }
+  state_folder.decode<T>(path.display(), saved)
+}
+
+pub fn remove(top: io.Folder, file: Str) {
+  path = path_of(top, file) else return
+  io.remove(path) catch io.Error { reason: :missing | :not_folder, .. } {}
+}
