@@ -67,12 +67,13 @@ pub fn LockedFolder.run(self, plan: Plan) -> Report {
     )
   }
 
-  if untried.is_empty() and state.unconfirmed.is_empty() {
-    state.save(@top)
-  } else {
+  // The tests may remove the saved verdicts, so those need their backup first.
+  if not state.verdicts.is_empty() { state.save(@top) }
+  if not untried.is_empty() or not state.unconfirmed.is_empty() {
     @try_all(untried, found, plan, edit state)
   }
 
+  progress.drop_backup(@top)
   Report.of(trials, state.verdicts, state.unconfirmed)
 }
 

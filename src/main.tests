@@ -156,8 +156,8 @@ test "a second run doesn't disturb the first" with scenarios {
 }
 
 // Kills a run while its tests hang on the second fault.
-fn kill_at_second_fault() {
-  process = start_hanging()
+fn kill_at_second_fault(tests: Str = "hanging") {
+  process = start_hanging(tests)
   expect becomes_true(2m, () => read_file("w/age.py") == adult.replace("18", "19"))
   process.signal(:kill)
   _ = process.wait_for_exit(1s)
@@ -165,9 +165,10 @@ fn kill_at_second_fault() {
 
 test "after a kill and an edit, a run removes the fault and resumes" with scenarios {
   with_project(() => {
-    kill_at_second_fault()
+    tests = each("hanging", "clean;hanging")
+    kill_at_second_fault(tests)
     write_file("w/age.py", "import os\n{adult.replace("18", "19")}")
-    expect run_command("run w --test hanging") == CommandResult {
+    expect run_command("run w --test '{tests}'") == CommandResult {
       stdout: "0 caught, 2 timed out, 0 survived, 0 not tried\n",
       stderr: """
         age.py: removed the fault, and kept the edits around it
@@ -206,6 +207,29 @@ test "verdicts are kept for the same tests, until a fresh start" with scenarios 
     expect run_command("run w --test weak").stderr.starts_with("resuming with 0 of 2")
     expect run_command("run w --test strict").stderr.contains("the saved verdicts are for `weak`")
     expect run_command("run w --test strict --fresh").stdout.starts_with("2 caught")
+  })
+}
+
+test "tests that remove the saved verdicts lose none of a finished campaign's" with scenarios {
+  with_project(() => {
+    _ = run_command("run w --test 'clean;fragile'")
+    expect run_command("report w").stdout == "2 caught, 0 timed out, 0 survived, 0 not tried\n"
+
+    // This run gets no further than its first try of the tests.
+    write_file("w/age.py", adult + "x = 1")
+    write_file("broken", "")
+    expect run_command("run w --test 'clean;fragile'").exit_code == 2
+    expect read_file("w/.faultline/campaign.json") is none
+    expect run_command("report w").stdout == "2 caught, 0 timed out, 0 survived, 1 not tried\n"
+  })
+}
+
+test "a finished campaign leaves nothing outside its folder" with scenarios {
+  with_project(() => {
+    _ = run_command("run w --test weak")
+    scenarios.remove_file("w/.faultline/campaign.json")
+    expect run_command("report w").stderr.contains("no campaign has been started")
+    expect run_command("recover w") == CommandResult { stderr: "no fault is planted\n" }
   })
 }
 

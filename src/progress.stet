@@ -1,6 +1,7 @@
 // What a campaign saves, so that it can be resumed and reported on.
 import io
 import json { Json }
+import ./backup
 import ./sources { Selection }
 import ./state_folder { progress_file }
 import ./verdicts { Verdict }
@@ -41,7 +42,9 @@ pub fn Progress.forget_unconfirmed(edit self) {
   @unconfirmed = Set()
 }
 
-pub fn load(top: io.Folder) -> Progress? { state_folder.load<Progress>(top, progress_file) }
+pub fn load(top: io.Folder) -> Progress? {
+  state_folder.load<Progress>(top, progress_file) else backup.load<Progress>(top, progress_file)
+}
 
 pub fn Progress.save(self, top: io.Folder) {
   claim if succeeds {
@@ -51,5 +54,10 @@ pub fn Progress.save(self, top: io.Folder) {
   }
 
   state_folder.prepare(top)
-  top.save(progress_file, json.encode(self))
+  encoded = json.encode(self)
+  top.save(progress_file, encoded)
+  backup.save(top, progress_file, encoded)
 }
+
+// For when no more tests will run. A copy that stayed would give its verdicts to a new clone.
+pub fn drop_backup(top: io.Folder) { backup.remove(top, progress_file) }
