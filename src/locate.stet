@@ -26,6 +26,18 @@ pub fn find(fault: Fault, original: [u8], current: [u8]) -> Finding {
   finding
 }
 
+// Returns where the fault plainly still is, or none if it may be gone. Unlike `find`, this needn't
+// be sure which of several faulty lines is the planted one, since nothing is changed there.
+pub fn find_unmended(fault: Fault, original: [u8], current: [u8]) -> Size? {
+  require has_text_at(original, fault.at, fault.correct)
+
+  match find(fault, original, current) {
+    :planted(at) => at
+    :removed => none
+    :unclear(_) => Search.new(fault, fault.planted_in(original), current).unmended_line()
+  }
+}
+
 // How many tokens are compared on each side. The limit keeps a repetitive file from taking
 // quadratic time.
 const max_reach = 100
@@ -89,6 +101,17 @@ fn Search.conclude(self) -> Finding {
 
   guesses = if faulty.is_empty() { @places.filter(place => @is_faulty_line(place)) } else { faulty }
   :unclear(guesses.map(place => @current.tokens[place.index].at))
+}
+
+// The likeliest of the lines that read as the fault's, unless the correct code has come back.
+fn Search.unmended_line(self) -> Size? {
+  is_mended = @extra_correct_lines() > 0
+    or @suspects().any(place => not place.is_faulty and @is_in_position(place))
+  if is_mended or @extra_faulty_lines() <= 0 { return none }
+
+  faulty_lines = @places.filter(place => @is_faulty_line(place))
+  likeliest = try faulty_lines.max_by(place => place.reach.left + place.reach.right)
+  @current.tokens[likeliest.index].at
 }
 
 // The places that look like the fault's, and more so than any other did when it was planted.
@@ -159,6 +182,15 @@ fn Search.is_faulty_line(self, place: Place) -> Bool {
 fn Search.extra_faulty_lines(self) -> Int {
   @places.count(place => @is_faulty_line(place))
     - @old_places.count(place => @is_faulty_line(place))
+}
+
+fn Search.is_correct_line(self, place: Place) -> Bool {
+  not place.is_faulty and place.reach.covers(@line)
+}
+
+fn Search.extra_correct_lines(self) -> Int {
+  @places.count(place => @is_correct_line(place))
+    - @old_places.count(place => @is_correct_line(place))
 }
 
 // One version of the file.

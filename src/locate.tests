@@ -112,6 +112,16 @@ test "a different line with only one of the fault's neighbors isn't taken for it
     == "unclear [4]"
 }
 
+test "a fault whose place is unclear can still be seen to be unmended" {
+  fault = faults.candidates(shop, :python).filter(each => each.correct == "0")[0]
+  current = shop.replace("return 0", "# late\n        return 1\n        # no refund")
+  expect find(fault, shop, current) is :unclear(_)
+  expect find_unmended(fault, shop, current) is not none
+
+  // The line's twin, which was always there, isn't held against the developer.
+  expect find_unmended(fault, shop, shop.replace("return 0", each("", "return None"))) is none
+}
+
 // The model follows the faulty line through the edits, so it knows the answer without any search.
 data Line { text: Text, has_fault: Bool = false }
 type Edit = insert(at: u8, form: u8) | delete(at: u8) | move(from: u8, to: u8) | indent(at: u8)
@@ -148,4 +158,10 @@ test "whole lines can be added, moved and deleted without misleading it" (
   finding = find(fault, original, current)
   expect finding is not :removed
   if finding is :planted(at) { expect lines[current[..at].count("\n")].has_fault }
+
+  // However unclear that is, `resolved` is refused just while the faulty line is there.
+  expect find_unmended(fault, original, current).map(at => current[..at].count("\n"))
+    == lines.find_where(line => line.has_fault)
+  mended = lines.map(line => if line.has_fault { original.lines()[row] } else { line.text[..] })
+  expect find_unmended(fault, original, mended.join("\n")) is none
 }

@@ -118,8 +118,7 @@ fn execute_and_explain(command: Faultline) -> u8 {
         exit_needs_help,
         "a fault may still be planted: {e.cause}. Put that right, and run `faultline recover`.",
       )
-      planting.NotMended(e) =>
-        stop(exit_needs_help, "{e.file} still has its fault. Run `faultline recover`.")
+      planting.NotMended(e) => stop(exit_needs_help, explain_not_mended(e))
       planting.Edited(e) =>
         stop(exit_failed, "{e.file} is being edited. It has no fault in it. Run again to go on.")
       Refusal(refusal) => stop(exit_failed, explain_refusal(refusal))
@@ -162,6 +161,13 @@ fn explain_unclear(unclear: planting.Unclear) -> Text {
   text += "{unclear.planted_at.in_file(file)}: `{fault.correct}` was changed to `{fault.faulty}` here"
   for guess in unclear.guesses { text += "\n{guess.in_file(file)}: it may be here now" }
   text + "\nTake the fault out by hand, and then run `faultline resolved`."
+}
+
+fn explain_not_mended(e: planting.NotMended) -> Text {
+  """
+    {e.at.in_file(e.file)} still has its fault. Run `faultline recover`, or put `{e.fault.correct}` back by hand.
+    If you mean to have `{e.fault.faulty}` there, write it again after `faultline resolved`.
+    """
 }
 
 fn explain_two_versions(versions: exchange.TwoVersions) -> Text {

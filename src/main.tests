@@ -308,6 +308,39 @@ test "recover removes the fault, and runs no tests" with scenarios {
   })
 }
 
+test "resolved keeps the record of a fault that's still there among edits" with scenarios {
+  with_project(() => {
+    kill_at_first_fault(each("hanging", "clean;hanging"))
+    prepend("# a comment\n")
+    expect run_command("resolved w") == CommandResult {
+      exit_code: 3,
+      stderr: """
+        faultline: w/age.py:3:16 still has its fault. Run `faultline recover`, or put `>=` back by hand.
+        If you mean to have `<` there, write it again after `faultline resolved`.
+
+        """,
+    }
+
+    expect run_command("recover w").exit_code == 0
+    expect read_file("w/age.py") == "# a comment\n{adult}"
+  })
+}
+
+test "a fault can be resolved by deleting its code or its file" with scenarios {
+  with_project(() => {
+    kill_at_first_fault(each("hanging", "clean;hanging"))
+    if each(true, false) {
+      write_file("w/age.py", "pass")
+    } else {
+      scenarios.remove_file("w/age.py")
+    }
+
+    expect run_command("resolved w") == CommandResult { stderr: "age.py: taken as mended\n" }
+    scenarios.power_loss()
+    expect run_command("resolved w") == CommandResult { stderr: "no fault is planted\n" }
+  })
+}
+
 test "a copied fault stops every command until the developer has resolved it" with scenarios {
   with_project(() => {
     kill_at_first_fault()
@@ -326,6 +359,7 @@ test "a copied fault stops every command until the developer has resolved it" wi
     }
 
     expect read_file("w/age.py") == first_faulty + own_copy
+    expect run_command("resolved w").exit_code == 3
 
     write_file("w/age.py", adult + own_copy)
     expect run_command("recover w").exit_code == 3

@@ -22,8 +22,8 @@ pub data Unclear { file: Text, fault: Fault, planted_at: Position, guesses: List
 // The file isn't as the campaign read it, or another program has it open to write.
 pub data Edited { file: Text }
 
-// The file is exactly as it was when the fault was planted.
-pub data NotMended { file: Text }
+// The developer says that the fault is gone, but it can still be seen.
+pub data NotMended { file: Text, fault: Fault, at: Position }
 
 // After a failure there may be an undo record, which `recover` deals with.
 pub fn plant(top: io.Folder, file: Str, original: [u8], fault: Fault) -> Undo {
@@ -70,8 +70,9 @@ pub fn accept_as_mended(top: io.Folder) -> Text? {
   var undo = try journal.load(top)
   if undo.exchange is some(pending) { _ = exchange.settle(top, edit undo, pending) }
   if read_if_present(top, undo.file) is some(current) {
-    if current == undo.fault.planted_in(undo.original) {
-      fail NotMended { file: top.name_of(undo.file) }
+    if locate.find_unmended(undo.fault, undo.original, current) is some(offset) {
+      at = Lines.of(current).position(offset)
+      fail NotMended { file: top.name_of(undo.file), fault: undo.fault, at }
     }
 
     mark_newer(top, edit undo)
