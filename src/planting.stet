@@ -150,12 +150,20 @@ fn close_record(top: io.Folder, undo: Undo) {
 }
 
 // An editor, or a run that was killed, may have left the version that we see unsynced. A power cut
-// could then bring the fault back.
+// could then bring the fault back. So it could if the file or a folder above it was just removed.
 fn sync_source(top: io.Folder, file: Str) {
-  if read_if_present(top, file) is none { return }
-  (folder, name) = file.cut_last('/')
-  top.sync(file)
-  top.sync(if name is none { "" } else { folder })
+  sync_if_present(top, file)
+  for at, byte in reverse file.bytes {
+    if byte == '/' { sync_if_present(top, file[..at]) }
+  }
+
+  top.sync("")
+}
+
+fn sync_if_present(top: io.Folder, path: Str) {
+  top.sync(path) catch e {
+    if e.reason is not :link | :not_folder | :not_file { fail e }
+  }
 }
 
 fn unclear(top: io.Folder, undo: Undo, current: [u8], guesses: [Size]) -> Unclear {

@@ -141,3 +141,20 @@ test "a fault that comes back after its removal is unclear" {
   io.save("src/age.py", "import os\n{faulty}")
   expect recovered() fails Unclear { .. }
 }
+
+test "a power cut after the record is closed can't undo the developer's mending" {
+  _ = plant_one()
+  match each("edit", "delete", "replace the folder") {
+    "edit" => io.save("src/age.py", correct, durable: false)
+    "delete" => io.remove("src/age.py", durable: false)
+    else => {
+      io.rename("src", "old", durable: false)
+      io.make_folders("src", durable: false)
+      io.save("src/age.py", correct, durable: false)
+    }
+  }
+
+  expect accept_as_mended(top()) == "src/age.py"
+  Disk.restart(each(0..10))
+  expect read_if_present(top(), "src/age.py") != faulty.bytes and recovered() is none
+}

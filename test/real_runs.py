@@ -112,6 +112,15 @@ class RealRuns(unittest.TestCase):
             writer.write("# late\n")
         self.assertEqual(self.source.read_text(), CORRECT + "# late\n")
 
+    def test_file_replaced_by_a_pipe_or_a_link(self):
+        for replace in ["mkfifo age.py", "ln -s nowhere age.py"]:
+            tests = f"grep -q '>=' age.py || {{ rm age.py; {replace}; }}"
+            self.faultline(3, "run", "--test", tests)
+            self.faultline(0, "resolved")
+            self.assertFalse(self.source.is_file())
+            self.source.unlink()
+            self.source.write_text(CORRECT)
+
     def test_large_repetitive_file(self):
         rest = "table = [" + "a < b, " * 100_000 + "]\n"
         self.source.write_text(CORRECT + rest)
