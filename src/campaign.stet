@@ -45,6 +45,11 @@ pub fn LockedFolder.recover(self) -> Bool {
 
 // Starts a campaign, or goes on with the saved one.
 pub fn LockedFolder.run(self, plan: Plan) -> Report {
+  // A new fault's record never overwrites that of a fault that's still planted.
+  claim before planting.plant {
+    planting.recover returned _ and after planting.plant returned _ { planting.restore returned _ }
+  }
+
   // Catches are only confirmed when the latest run of the tests passed with no fault planted.
   claim before Progress.confirm {
     last TestCommand.run returned :passed and last LockedFolder.time_clean_run returned some(_)

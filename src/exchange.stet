@@ -31,7 +31,7 @@ pub fn attempt(top: io.Folder, edit undo: Undo, purpose: Purpose, outgoing: [u8]
   }
 
   state_folder.prepare(top)
-  top.remove(spare_file)
+  state_folder.remove_spare(top)
   top.stage(undo.file, incoming, at: spare_file)
   undo.exchange = Exchange { purpose, outgoing: digest(outgoing), incoming: digest(incoming) }
   swap_with_spare(top, edit undo)
@@ -76,6 +76,8 @@ pub fn settle(top: io.Folder, edit undo: Undo, exchange: Exchange) -> Settled {
 
 // Does nothing to a file that another program has open to write.
 fn swap_with_spare(top: io.Folder, edit undo: Undo) {
+  claim before io.Folder.swap(_, from, _, is_durable) { from == spare_file and is_durable }
+
   latest = max(undo.latest_time, file_times.modified(top, undo.file))
   undo.latest_time = file_times.advance(top, spare_file, latest)
   journal.save(top, undo)

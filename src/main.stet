@@ -9,15 +9,42 @@ import ./campaign { LockedFolder, Plan, Refusal }
 import ./exchange
 import ./journal
 import ./planting
+import ./progress
 import ./sources { Selection }
 import ./state_folder
 import ./test_command { TestCommand }
 import ./verdicts { Report }
+import ./file_times
 
 // Every swap goes through the function that saves the undo record first.
 claim before io.Folder.swap(_, _, target, _) inside exchange.swap_with_spare {
   last journal.save(_, saved) returned _ and saved.file == target
 }
+
+claim never uses io.Folder.stage except [exchange.attempt]
+
+// The record is only cleared by the functions that first see to it that the fault is durably gone.
+claim never uses journal.clear except [planting.close_record]
+claim never uses planting.close_record except [planting.restore, planting.accept_as_mended]
+
+claim never uses backup.remove except [journal.clear, progress.drop_backup]
+
+// There's no other way to change a source or to lose a record.
+claim never uses files except [
+  files.read,
+  io.Folder.sync,
+  LockedFolder.open,
+  TestCommand.run,
+  io.Folder.stage,
+  io.Folder.swap,
+  file_times.advance,
+  journal.save,
+  journal.clear,
+  progress.Progress.save,
+  progress.drop_backup,
+  state_folder.prepare,
+  state_folder.remove_spare,
+]
 
 // Plants small faults in the source files of FOLDER, to see whether the tests catch them.
 type Faultline =

@@ -60,6 +60,10 @@ pub fn recover(top: io.Folder) -> (Text, Restored)? {
 }
 
 pub fn restore(top: io.Folder, take undo: Undo) -> Restored {
+  claim before close_record(_, closed) {
+    last remove_fault(_, record) returned _ and record.file == closed.file
+  }
+
   restored = remove_fault(top, edit undo)
   close_record(top, undo)
   restored
@@ -67,6 +71,18 @@ pub fn restore(top: io.Folder, take undo: Undo) -> Restored {
 
 // Closes the record on the developer's word that they took the fault out. Returns its file.
 pub fn accept_as_mended(top: io.Folder) -> Text? {
+  // Their word isn't taken if the fault can be seen in the file.
+  claim before close_record(_, closed) {
+    last read_if_present(_, file) returned contents
+      and file == closed.file
+      and if contents is some(current) {
+        last locate.find_unmended(fault, original, searched) returned none
+          and fault == closed.fault
+          and original == closed.original
+          and searched == current
+      }
+  }
+
   var undo = try journal.load(top)
   if undo.exchange is some(pending) { _ = exchange.settle(top, edit undo, pending) }
   if read_if_present(top, undo.file) is some(current) {
@@ -88,6 +104,21 @@ fn remove_fault(top: io.Folder, edit undo: Undo) -> Restored {
     last locate.find(_, _, searched) returned :planted(at)
       and searched == outgoing
       and incoming == record.fault.removed_from(outgoing, at)
+  }
+
+  // It only returns once it has seen that the fault was swapped out, was never swapped in, or has
+  // been mended.
+  claim if succeeds {
+    match result {
+      :exactly | :among_edits =>
+        last exchange.settle(_, _, pending) returned :made and pending.purpose is :remove
+      :never_planted =>
+        last exchange.settle(_, _, pending) returned :not_made and pending.purpose is :plant
+      :already_mended => last locate.find(_, _, searched) returned :removed
+        and last read_if_present(_, file) returned some(current)
+        and file == undo.file
+        and searched == current
+    }
   }
 
   for _ in 0..exchange.max_attempts {
@@ -143,9 +174,18 @@ fn mark_newer(top: io.Folder, edit undo: Undo) {
 }
 
 fn close_record(top: io.Folder, undo: Undo) {
+  // The version with no fault is durable first, and so is each name on the way to it.
+  claim before journal.clear {
+    was_synced(undo.file) and was_synced("") and every at, byte in undo.file.bytes {
+      if byte == '/' { was_synced(undo.file[..at]) }
+    }
+  }
+
+  claim io.Folder.swap never called
+
   sync_source(top, undo.file)
   journal.clear(top)
-  top.remove(spare_file)
+  state_folder.remove_spare(top)
   file_times.wait_for(undo.latest_time)
 }
 
@@ -158,6 +198,13 @@ fn sync_source(top: io.Folder, file: Str) {
   }
 
   top.sync("")
+}
+
+// Or else there was no file or folder there to sync.
+spec fn was_synced(path: Str) -> Bool {
+  io.Folder.sync(_, path) returned _ or any io.Folder.sync(_, tried) failed e {
+    tried == path and e.reason is :link | :not_folder | :not_file
+  }
 }
 
 fn sync_if_present(top: io.Folder, path: Str) {
