@@ -78,6 +78,16 @@ pub fn settle(top: io.Folder, edit undo: Undo, exchange: Exchange) -> Settled {
 fn swap_with_spare(top: io.Folder, edit undo: Undo) {
   claim before io.Folder.swap(_, from, _, is_durable) { from == spare_file and is_durable }
 
+  // What goes in is dated after what comes out, and after any version that's on record.
+  claim before io.Folder.swap(_, _, target, _) {
+    last file_times.advance(_, dated, _) returned time
+      and dated == spare_file
+      and time.seconds > (old undo).latest_time.seconds
+      and any file_times.modified(_, file) returned had {
+        file == target and time.seconds > had.seconds
+      }
+  }
+
   latest = max(undo.latest_time, file_times.modified(top, undo.file))
   undo.latest_time = file_times.advance(top, spare_file, latest)
   journal.save(top, undo)

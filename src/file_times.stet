@@ -20,6 +20,15 @@ fn next_time(latest: FileTime, now: FileTime) -> FileTime {
 
 // Durably gives `file` a time in a later second than both `latest` and the present, and returns it.
 pub fn advance(top: io.Folder, file: Str, latest: FileTime) -> FileTime {
+  claim if succeeds { result.seconds > latest.seconds }
+  claim if succeeds {
+    any Clock.now returned now { result.seconds > FileTime.of(now).seconds }
+  }
+
+  claim if succeeds {
+    last modified(_, dated) returned stored and dated == file and stored >= result
+  }
+
   time = next_time(latest, FileTime.of(Clock.now()))
   file_details.set_metadata(top, file, modified: time)
 
@@ -32,6 +41,8 @@ pub fn advance(top: io.Folder, file: Str, latest: FileTime) -> FileTime {
 pub fn modified(top: io.Folder, file: Str) -> FileTime {
   (top.stat(file) else fail top.error(file, :missing)).modified
 }
+
+pub fn has_come(time: FileTime) -> Bool { FileTime.of(Clock.now()) >= time }
 
 // Waits until a time from `advance` has come. One that's far off was inherited from a file that was
 // already dated in the future, and isn't waited for.

@@ -472,6 +472,34 @@ test "an edit that lands between any two file operations is kept" with scenarios
   })
 }
 
+fn modified_second(file: Path) -> Int {
+  scenarios.main_host()
+    .run_function(() => (io.stat(file) else panic("it's there")).modified.seconds)
+}
+
+test "however late a swap comes, the restored file is newer than any build of the fault"
+    with scenarios {
+  set_time_limit(120s)
+  with_project(() => {
+    kill_at_first_fault()
+    write_file("built", "")
+    operation = each(1..=250)
+    (_, paused) = sim.pause_at_file_operation(
+      operation,
+      1m,
+      () => run_command("recover w"),
+      _ => {
+        _ = tasks.sleep(5s)
+        if read_file("w/age.py") == first_faulty { write_file("built", "again") }
+      },
+    )
+
+    if operation == 250 { expect paused is none }  // So no operation was left out.
+    expect read_file("w/age.py") == adult
+    expect modified_second("/here/w/age.py") > modified_second("/here/built")
+  })
+}
+
 test "tests that are killed or hang just once haven't caught the fault" with scenarios {
   with_project(() => {
     mishap = each("killed(child_halfway, 3)", "hangs(child_halfway, 3)")

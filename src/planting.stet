@@ -65,6 +65,13 @@ pub fn restore(top: io.Folder, take undo: Undo) -> Restored {
   }
 
   restored = remove_fault(top, edit undo)
+
+  // A version is dated before it's swapped in. If the swap came later than that date, the fault may
+  // have been built in between.
+  if file_times.has_come(undo.latest_time) and read_if_present(top, undo.file) is not none {
+    mark_newer(top, edit undo)
+  }
+
   close_record(top, undo)
   restored
 }
