@@ -18,7 +18,7 @@
 ## Other rules
 - A comparison becomes its negation, `true` and `false` trade places, and a number's whole part or exponent has its lowest bit flipped.
 - In languages with `<T>` generics, and in .h files, a bare `<` or `>` counts only with a space on each side.
-- Code that's interpolated into a string counts as string. JSX isn't understood, so .jsx and .tsx files are left out, and .js files that hold it should be skipped by hand.
+- Code that's interpolated into a string counts as string. A JavaScript regular expression counts as one too. JSX isn't understood, so .jsx and .tsx files are left out, and .js files that hold it should be skipped by hand.
 - Symbolic links aren't followed, and a file with several hard links is skipped with a warning.
 - A restored file keeps its mode and group, but is a new inode. A colleague's file becomes yours, unless you're root.
 - The disk has to swap two files atomically, which NFS can't, and the sources have to be on the same mount as the folder. Otherwise nothing is planted.

@@ -53,16 +53,21 @@ type Scanner {
   at: Size = 0,
   // The strings that the scanner is in, and their holes and the brackets in those, outermost first.
   open: List<Nesting> = [],
-  // After a value, a slash in JavaScript divides. Elsewhere it begins a regular expression.
-  is_after_value: Bool = false,
+  previous: Previous = :operator,
+  // For each open parenthesis, whether it holds the condition of a statement such as `if`.
+  parentheses: List<Bool> = [],
 }
+
+// What JavaScript's last token was. After an operator, or anything else that a value may follow, a
+// slash begins a regular expression. Elsewhere it divides.
+type Previous = operator | value | dot | word_before_condition
 
 fn Scanner.step_in_string(edit self, source: [u8], quote: Quote) {
   rest = source[@at..]
   if rest.starts_with(quote.closer) or (rest[0] == '\n' and not quote.is_multiline) {
     @at += if rest[0] == '\n' { 1 } else { quote.closer.size }
     _ = @open.pop()
-    @is_after_value = true
+    @previous = :value
   } else if rest.starts_with("\\\r\n") {
     @at += 3
   } else if (rest[0] == '\\' and not rest.starts_with(`\{`)) or rest.starts_with(`{{`) {
@@ -70,7 +75,7 @@ fn Scanner.step_in_string(edit self, source: [u8], quote: Quote) {
   } else if quote.hole is some(opener) and rest.starts_with(opener) {
     @at += opener.size
     @open.push(:hole)
-    @is_after_value = false
+    @previous = :operator
   } else {
     @at += 1
   }
@@ -81,7 +86,7 @@ fn Scanner.enter_literal(edit self, source: [u8], token: Token) -> Bool {
   rest = source[@at..]
   if (raw_string_size(rest, token, @language) else @regex_size(source)) is some(size) {
     @at += size
-    @is_after_value = true
+    @previous = :value
     return true
   }
 
@@ -94,20 +99,13 @@ fn Scanner.enter_literal(edit self, source: [u8], token: Token) -> Bool {
   true
 }
 
-const words_before_values: [Str] = [
-  "await", "case", "default", "delete", "do", "else", "in", "of", "return", "throw", "typeof",
-  "void", "yield",
-]
-
 fn Scanner.pass_code(edit self, source: [u8], token: Token) {
   rest = source[@at..]
   @at = token.end()
   if rest.starts_with("++") or rest.starts_with("--") {
     @at += 1
-  } else if token.is_word() {
-    @is_after_value = not token.is_among(words_before_values)
-  } else if not token.is_among(["!"]) {
-    @is_after_value = token.is_among([")", "]"])
+  } else if @language is :javascript {
+    @note_previous(source[..token.at], token)
   }
 
   // The quotes in 1'000'000 begin no literal.
@@ -116,6 +114,38 @@ fn Scanner.pass_code(edit self, source: [u8], token: Token) {
   }
 
   if not @open.is_empty() { @track_brackets(rest[0]) }
+}
+
+fn Scanner.note_previous(edit self, before: [u8], token: Token) {
+  @previous = match token.text {
+    ['('] => {
+      @parentheses.push(@previous is :word_before_condition)
+      :operator
+    }
+    [')'] => if @parentheses.pop() == true { :operator } else { :value }
+    [']'] => :value
+    ['.' | '#'] => if before.ends_with("..") { :operator } else { :dot }
+    // TypeScript's `a!` is a value, but a `!` on the next line begins a new statement.
+    ['!'] if @previous is :value and not before[before.trim_end().size..].has('\n') => :value
+    else => if token.is_word() { word_role(token, @previous, before) } else { :operator }
+  }
+}
+
+const words_before_values: [Str] = [
+  "await", "break", "case", "continue", "default", "delete", "do", "else", "in", "instanceof",
+  "return", "throw", "typeof", "void", "yield",
+]
+
+fn word_role(word: Token, previous: Previous, before: [u8]) -> Previous {
+  // A property may be named like any keyword, and a variable may be named `of`.
+  if previous is :dot { return :value }
+  if word.is_among(["of"]) and (previous is :value or before.trim_end().ends_with("}")) {
+    return :operator
+  }
+
+  is_for_await = previous is :word_before_condition and word.is_among(["await"])
+  if is_for_await or word.is_among(["for", "if", "while", "with"]) { return :word_before_condition }
+  if word.is_among(words_before_values) { :operator } else { :value }
 }
 
 fn Scanner.track_brackets(edit self, byte: u8) {
@@ -174,11 +204,7 @@ fn raw_string_size(rest: [u8], first: Token, language: Language) -> Int? {
 
 fn Scanner.regex_size(self, source: [u8]) -> Int? {
   rest = source[@at..]
-  if @language is not :javascript or rest[0] != '/' { return none }
-
-  // Only its spacing shows that the slash in `if (a) /b/.test(c)` doesn't divide.
-  follows_condition = source[..@at].ends_with(") ") and not rest.starts_with("/ ")
-  if @is_after_value and not follows_condition { return none }
+  if @language is not :javascript or rest[0] != '/' or @previous is not :operator { return none }
 
   var at = 1, is_in_class = false
   while at < rest.size and rest[at] != '\n' {
@@ -201,14 +227,12 @@ fn comment_size(rest: [u8], language: Language) -> Int? {
   }
 
   is_c = language is :c | :cpp
-  if rest.starts_with("//") or rest.starts_with("#!/") {
+  if rest.starts_with("//") or rest.starts_with("#!/") or rest.starts_with("#! /") {
     return if is_c { continued_line_size(rest) } else { rest.find_or_end('\n') }
   }
 
   if is_c and is_text_directive(rest) {
-    line = rest[..continued_line_size(rest)]
-    (before_comment, _) = line.cut_bytes("//")
-    return before_comment.find_bytes("/*") else line.size
+    return size_before_block_comment(rest[..continued_line_size(rest)])
   }
 
   none
@@ -220,14 +244,28 @@ fn is_text_directive(rest: [u8]) -> Bool {
   ["include", "error", "warning", "pragma"].any(name => directive.starts_with(name))
 }
 
-fn continued_line_size(rest: [u8]) -> Int {
-  for at, byte in rest {
-    if byte == '\n' and not rest[..at].ends_with("\\") and not rest[..at].ends_with("\\\r") {
-      return at
-    }
+// A block comment may go on past the end of its line, unless its opener is in a string or a
+// comment.
+fn size_before_block_comment(line: [u8]) -> Int {
+  var at = 0, is_in_string = false
+  while at < line.size {
+    if not is_in_string and line[at..].starts_with("/*") { return at }
+    if not is_in_string and line[at..].starts_with("//") { break }
+    if line[at] == '"' { is_in_string = not is_in_string }
+    at += if is_in_string and line[at] == '\\' { 2 } else { 1 }
   }
 
-  rest.size
+  line.size
+}
+
+// Compilers allow spaces between the backslash and the end of the line.
+fn continued_line_size(rest: [u8]) -> Int {
+  var start = 0
+  loop {
+    end = start + rest[start..].find_or_end('\n')
+    if end == rest.size or not rest[start..end].trim_end().ends_with("\\") { return end }
+    start = end + 1
+  }
 }
 
 fn nested_comment_size(rest: [u8]) -> Int {

@@ -42,6 +42,7 @@ test "JavaScript's templates" {
 test "JavaScript's regular expressions and divisions" {
   expect code(:javascript, `x = /1[/"]\/2/; return /3/`) == "x = ; return"
   expect code(:javascript, `if (!/1/.a) /2'/.b`) == "if ( ! . a ) . b"
+  expect code(:javascript, "if (ok)/a<2/.test(s);") == "if ( ok ) . test ( s ) ;"
   expect code(:javascript, "a / 2 / (b) / 3 // 4") == "a / 2 / ( b ) / 3"
   expect code(:javascript, "a++ / 2 // 4") == "a + / 2"
 }
