@@ -95,14 +95,17 @@ fn Search.conclude(self) -> Finding {
   if faulty is [only]
       and mended.is_empty()
       and correct.all(place => only.reach.covers(place.reach))
-      and @is_credible(only) {
+      and @is_credible(only)
+      and @explains_faulty_lines(only) {
     // A line with other neighbors may be new code, so it counts only if nothing else comes close.
     has_moved = @is_faulty_line(only) and correct.is_empty() and @extra_faulty_lines() == 1
     if @is_in_position(only) or has_moved { return :planted(@current.tokens[only.index].at) }
   }
 
   is_mended = mended.any(place => @is_credible(place))
-  if is_mended and faulty.is_empty() and @extra_faulty_lines() <= 0 { return :removed }
+  if is_mended and faulty.is_empty() and @extra_faulty_lines() <= 0 and @extra_lookalikes() <= 0 {
+    return :removed
+  }
 
   guesses = if faulty.is_empty() { @places.filter(place => @is_faulty_line(place)) } else { faulty }
   :unclear(guesses.map(place => @current.tokens[place.index].at))
@@ -110,9 +113,7 @@ fn Search.conclude(self) -> Finding {
 
 // The likeliest of the lines that read as the fault's, unless the correct code has come back.
 fn Search.unmended_line(self) -> Size? {
-  is_mended = @extra_correct_lines() > 0
-    or @suspects().any(place => not place.is_faulty and @is_in_position(place))
-  if is_mended or @extra_faulty_lines() <= 0 { return none }
+  if @extra_correct_lines() > 0 or @extra_faulty_lines() <= 0 { return none }
 
   faulty_lines = @places.filter(place => @is_faulty_line(place))
   likeliest = try faulty_lines.max_by(place => place.reach.left + place.reach.right)
@@ -189,6 +190,21 @@ fn Search.extra_faulty_lines(self) -> Int {
     - @old_places.count(place => @is_faulty_line(place))
 }
 
+// If a place is the fault, the other lines that read like it should be as many as before. An older
+// twin can hide a copy from `suspects`, but not from this count. A line as short as `return 1`
+// comes and goes by chance.
+fn Search.explains_faulty_lines(self, place: Place) -> Bool {
+  if not @is_faulty_line(place) { return @extra_faulty_lines() <= 0 }
+  @extra_faulty_lines() == 1
+    or count_words(@planted.within(@fault_index, @line)) < words_on_a_whole_line
+}
+
+// How many more expressions read like the fault's but for their names. One may be it, renamed.
+fn Search.extra_lookalikes(self) -> Int {
+  shape = @planted.expression(@fault_index)
+  @current.count_lookalikes(@places, shape) - @planted.count_lookalikes(@old_places, shape)
+}
+
 fn Search.is_correct_line(self, place: Place) -> Bool {
   not place.is_faulty and place.reach.covers(@line)
 }
@@ -252,6 +268,10 @@ fn Version.expression(self, index: Size) -> List<Token> {
   })
 
   @within(index, near)
+}
+
+fn Version.count_lookalikes(self, places: [Place], shape: [Token]) -> Int {
+  places.count(place => place.is_faulty and have_same_shape(shape, @expression(place.index)))
 }
 
 // How many tokens above a token's line, and below it, it takes to have a few words.

@@ -122,6 +122,56 @@ test "a fault whose place is unclear can still be seen to be unmended" {
   expect find_unmended(fault, shop, shop.replace("return 0", each("", "return None"))) is none
 }
 
+// Both versions have ; between their lines. The fault is `>=` in place of the `<` that's in [ ].
+fn is_unclear(marked: Str, edited: Str) -> Bool {
+  fault = Fault { at: marked.find_or_end('['), correct: "<", faulty: ">=" }
+  original = marked.replace("[<]", "<").replace("; ", " \n")
+  find(fault, original, edited.replace("; ", " \n")) is :unclear(_)
+}
+
+test "an older twin doesn't hide that the fault was copied, deleted or pushed aside" {
+  expect is_unclear(
+    "ok = n [<] max; a(b, c); d(e, f); ok = n >= max; g(h, i)",
+    "ok = n >= max; ok = n >= max; a(b, c); d(e, f); ok = n >= max; g(h, i)",
+  )
+  expect is_unclear(
+    "a(b, c); big = m < max; ok = n [<] max; ok = n >= max; ok = n >= max",
+    "a(b, c); big = m < max; ok = n >= max; ok = n >= max",
+  )
+  expect is_unclear(
+    "ok = n [<] max; ok = n >= max; ok = n >= max",
+    "ok = n >= max; ok = m >= max; ok = n >= max; ok = n >= max",
+  )
+}
+
+test "a new line beside a renamed fault isn't taken for its mending" {
+  expect is_unclear(
+    "a(b, c); d(e, f); ok = n [<] max",
+    "a(b, c); d(e, f); ok = n < cap; ok = n >= top",
+  )
+}
+
+test "a new faulty line isn't taken for a fault that was mended or deleted" {
+  expect is_unclear("ok = n [<] max; a(b, c); d(e)", "ok = n < max; ok = n >= cap; a(b, c); d(e)")
+  expect is_unclear("ok = n [<] max; d(e); a(b, c)", "ok = n < max; a(b, c); ok = n >= max")
+  expect is_unclear(
+    "ok = n >= max; ok = n < max; ok = n [<] max",
+    "ok = n < max; ok = n < max; ok = n >= max",
+  )
+}
+
+test "a similar line that has moved into the fault's position isn't taken for it" {
+  expect is_unclear(
+    "ok = n >= max; ok = m >= max; ok = n [<] max",
+    "ok = n >= max; ok = n >= max; ok = m >= max",
+  )
+}
+
+test "a similar correct line doesn't pass for the mending that `resolved` asks for" {
+  fault = faults.candidates("a(b)\nok = n < max", :python)[0]
+  expect find_unmended(fault, "a(b)\nok = n < max", "a(b)\nok = m < max\nok = n >= max") == 25
+}
+
 // The model follows the faulty line through the edits, so it knows the answer without any search.
 data Line { text: Text, has_fault: Bool = false }
 type Edit = insert(at: u8, form: u8) | delete(at: u8) | move(from: u8, to: u8) | indent(at: u8)
