@@ -167,6 +167,47 @@ test "a similar line that has moved into the fault's position isn't taken for it
   )
 }
 
+test "a copy isn't taken for a mended fault, even if it has more of the context" {
+  expect is_unclear(
+    "ok = n [<] max; a(b, c); a(b, c); d(e, f); a(b, c); d(e, f)",
+    "ok = n < top; a(b, c); a(b, c); d(e, f); ok = n >= top; a(b, c); d(e, f)",
+  )
+}
+
+test "a fault that was renamed and copied is unclear" {
+  expect is_unclear(
+    "big = all >= max; a(b, c); ok = n [<] max",
+    "big = all >= max; a(b, c); ok = k >= max; ok = k >= max",
+  )
+  expect is_unclear(
+    "a(b, c); ok = n [<] max; ok = m >= max",
+    "ok = k >= max; a(b, c); ok = k >= max; ok = k >= max; ok = m >= max",
+  )
+  expect is_unclear(
+    "a(b, c); ok = n < max; ok = n [<] max",
+    "a(b, c); a(b, c); ok = n < top; ok = n >= cap; ok = n >= top",
+  )
+}
+
+test "correct code in the fault's position isn't a mending while the fault may be elsewhere" {
+  expect is_unclear(
+    "ok = n < max; a(b, c); ok = n >= max; ok = n < max; ok = n [<] max",
+    "ok = n < max; ok = n < max; a(b, c); ok = n >= max",
+  )
+  expect is_unclear(
+    "ok = n >= max; a(b, c); d(e); ok = n [<] max; ok = n >= cap",
+    "a(b, c); d(e); ok = n < max; ok = n >= max; ok = n >= cap",
+  )
+  expect is_unclear(
+    "ok = n [<] max; a(b, c); d(e, f); ok = n >= cap; ok = n >= max",
+    "ok = n < max; a(b, c); d(e, f); ok = n >= max; ok = n >= max",
+  )
+  expect is_unclear(
+    "big = all >= max; a(b, c); ok = not n >= max; ok = n < cap; ok = n >= max; d(e, f); ok = n [<] max",
+    "a(b, c); ok = not k >= max; ok = k < cap; ok = k >= max; d(e, f); ok = m < max; ok = k >= max",
+  )
+}
+
 test "a similar correct line doesn't pass for the mending that `resolved` asks for" {
   fault = faults.candidates("a(b)\nok = n < max", :python)[0]
   expect find_unmended(fault, "a(b)\nok = n < max", "a(b)\nok = m < max\nok = n >= max") == 25

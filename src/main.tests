@@ -410,6 +410,31 @@ test "recovery needs no copy while the record is there" with scenarios {
   })
 }
 
+test "a damaged record stops for help, and its copy serves once it's deleted" with scenarios {
+  with_project(() => {
+    kill_at_first_fault()
+    write_file("w/.faultline/undo.json", "")
+    result = run_command(each("recover w", "resolved w", "run w --test weak --fresh"))
+    expect result.exit_code == 3 and result.stderr.contains("undo.json is damaged")
+    expect read_file("w/age.py") == first_faulty
+
+    scenarios.remove_file("w/.faultline/undo.json")
+    expect run_command("recover w").exit_code == 0 and read_file("w/age.py") == adult
+  })
+}
+
+test "two versions that each have an edit stop for help, and both are kept" with scenarios {
+  with_project(() => {
+    kill_at_first_fault()
+    write_file("w/.faultline/spare", "import os\n{adult}")
+    prepend("import sys\n")
+    result = run_command(each("recover w", "resolved w", "run w --test weak --fresh"))
+    expect result.exit_code == 3 and result.stderr.contains("is in w/.faultline/spare")
+    expect read_file("w/.faultline/spare") == "import os\n{adult}"
+    expect read_file("w/age.py") == "import sys\n{first_faulty}"
+  })
+}
+
 test "two recoveries at once remove the fault once" with scenarios {
   with_project(() => {
     kill_at_first_fault()

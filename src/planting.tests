@@ -34,6 +34,19 @@ test "a restored file has its old bytes and mode, and a newer time" {
   expect io.list_names(".faultline") == [".gitignore"]
 }
 
+test "any bytes come back as they were, from the saved record alone" (
+  before: List<u8>,
+  after: List<u8>,
+) {
+  original = concat([before, "\nx = 1\n", after])
+  io.save("src/any.c", original)
+  fault = Fault { at: before.size + 5, correct: "1", faulty: "0" }
+  _ = plant(top(), "src/any.c", original, fault)
+  expect io.read("src/any.c") == concat([before, "\nx = 0\n", after])
+  Disk.restart(0)
+  expect recovered() == :exactly and io.read("src/any.c") == original
+}
+
 test "recovery keeps an edit" {
   _ = plant_one()
   io.save("src/age.py", "import os\n{faulty}x = 1\n")

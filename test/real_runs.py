@@ -112,6 +112,18 @@ class RealRuns(unittest.TestCase):
             writer.write("# late\n")
         self.assertEqual(self.source.read_text(), CORRECT + "# late\n")
 
+    def test_late_write_to_the_displaced_version_is_kept(self):
+        process = self.start_hanging()
+        process.kill()
+        process.wait()
+
+        # As if an editor had opened the file just before the fault was swapped in.
+        with open(self.folder / ".faultline/spare", "a") as writer:
+            self.faultline(3, "recover")
+            writer.write("# late\n")
+        self.faultline(0, "recover")
+        self.assertEqual(self.source.read_text(), CORRECT + "# late\n")
+
     def test_file_replaced_by_a_pipe_or_a_link(self):
         for replace in ["mkfifo age.py", "ln -s nowhere age.py"]:
             tests = f"grep -q '>=' age.py || {{ rm age.py; {replace}; }}"
