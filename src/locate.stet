@@ -32,8 +32,11 @@ pub fn find_unmended(fault: Fault, original: [u8], current: [u8]) -> Size? {
   require has_text_at(original, fault.at, fault.correct)
 
   claim if current == fault.planted_in(original) { result == fault.at }
-  claim every find(_, _, _) returned finding {
-    if finding is :planted(at) { result == at }
+  claim any find(sought, before, searched) returned finding {
+    sought == fault
+      and before == original
+      and searched == current
+      and if finding is :planted(at) { result == at }
   }
 
   match find(fault, original, current) {
