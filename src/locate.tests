@@ -112,6 +112,26 @@ test "a different line with only one of the fault's neighbors isn't taken for it
     == "unclear [4]"
 }
 
+const door = """
+  class Door:
+      def is_ready(self):
+          return True
+
+      def open(self):
+          self.motor.start()
+
+      def close(self):
+          self.motor.stop()
+
+  """
+
+test "a new method's `return False` isn't taken for a fault that was rewritten" {
+  rewritten = ("return False", "return self.motor.is_idle()")
+  added = "def is_locked(self):\n        return False\n\n    def"
+  expect after_edits(door, "True", [rewritten, ("def close", "{added} close")]) == "unclear [9]"
+  expect after_edits(door, "True", [rewritten, ("def open", "{added} open")]) == "unclear [6]"
+}
+
 test "a fault whose place is unclear can still be seen to be unmended" {
   fault = faults.candidates(shop, :python).filter(each => each.correct == "0")[0]
   current = shop.replace("return 0", "# late\n        return 1\n        # no refund")
