@@ -276,3 +276,55 @@ test "whole lines can be added, moved and deleted without misleading it" (
   mended = lines.map(line => if line.has_fault { original.lines()[row] } else { line.text[..] })
   expect find_unmended(fault, original, mended.join("\n")) is none
 }
+
+// In real code the same few lines come up in one function after another. Each of these has its
+// constant on such a line.
+type Shape = one_liner | guard_clause | last_branch | last_line
+type Fate = kept | rewritten | replaced | line_deleted | function_deleted
+
+fn method(shape: Shape, number: Int, statement: Str) -> Text {
+  body = match shape {
+    :one_liner => "    {statement}"
+    :guard_clause => "    if self.flag_{number}:\n      {statement}\n    self.step_{number}()"
+    :last_branch =>
+      "    if self.flag_{number}:\n      self.step_{number}()\n    else:\n      {statement}"
+    :last_line => "    self.step_{number}()\n    {statement}"
+  }
+
+  "  def method_{number}(self):\n{body}\n\n"
+}
+
+test "whatever became of the fault, a line in a new function isn't taken for it" (
+  shapes: [Shape; 4],
+  choice: u8,
+  fate: Fate,
+  added: List<(u8, Shape)>,
+) {
+  var methods = List.filled_by(4, number => method(shapes[number], number, "return True"))
+  original = "class Door:\n{methods.join("")}"
+  chosen = Int(choice) % 4
+  fault = faults.candidates(original, :python)[chosen]
+
+  // The @ marks the fault, and is taken out before the search.
+  methods[chosen] = match fate {
+    :kept => method(shapes[chosen], chosen, "return @False")
+    :rewritten => method(shapes[chosen], chosen, "return self.ask()")
+    :replaced => method(shapes[chosen], chosen, "raise NotImplementedError")
+    :line_deleted => method(shapes[chosen], chosen, "")
+    :function_deleted => ""
+  }
+
+  for number, (place, shape) in added.first_items(2) {
+    before = Int(place) % 4
+
+    // A function that takes the very place of a deleted one is the same edit as a rename.
+    if fate is :function_deleted and (before == chosen or before == chosen + 1) { continue }
+    methods[before].insert(0, method(shape, 4 + number, "return False"))
+  }
+
+  marked = "class Door:\n{methods.join("")}"
+  finding = find(fault, original, marked.replace("@", ""))
+  expect finding is not :removed
+  if finding is :planted(at) { expect marked[at] == '@' }
+  if fate is :kept and added.is_empty() { expect finding is :planted(_) }
+}
