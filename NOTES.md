@@ -29,6 +29,7 @@
 - Whatever the test command leaves running is killed when it ends.
 - If a file is edited before its faults are done, the edit is kept, the fault is removed and the run stops with 2. Running it again resumes.
 - A verdict lasts until its own line changes. If another line of the file reads the same, it lasts until the file changes. A different test command needs `--fresh`.
+- A line that reads as the faulty one has to be where the lines around the fault say that it was, and in the same block, going by indentation. So recovery stops for help if that line alone has been moved, or if the four lines on each side have all changed or have twins.
 - Recovery also stops for help if a line of three words or more that reads as the faulty one has been added or deleted elsewhere in the file.
 - `resolved` is refused while recovery can find the fault, or while an extra line reads as the faulty one and the correct line hasn't come back. Otherwise it takes your word.
 - Only one command at a time changes a folder. Another waits two seconds, and then exits with 2.

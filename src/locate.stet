@@ -1,7 +1,8 @@
 // Finds a planted fault in a file that has been edited since, by the tokens around it. Spacing and
-// line endings play no part. A wrong answer would undo a developer's edit or leave a fault behind,
-// so every doubt gives `:unclear`.
+// line endings play no part in that. A wrong answer would undo a developer's edit or leave a fault
+// behind, so every doubt gives `:unclear`.
 import ./faults { Fault, has_text_at }
+import ./neighbors { Neighbors }
 import ./tokens { Token }
 
 pub type Finding =
@@ -74,6 +75,7 @@ type Search {
   line: Reach,              // the fault's line
   old_places: List<Place>,  // in the planted version, apart from the fault
   places: List<Place>,      // in the current version
+  neighbors: Neighbors,
 }
 
 fn Search.new(fault: Fault, planted_bytes: [u8], current_bytes: [u8]) -> Search {
@@ -85,7 +87,8 @@ fn Search.new(fault: Fault, planted_bytes: [u8], current_bytes: [u8]) -> Search 
   old_places =
     planted.places(fault, planted, fault_index).filter(place => place.index != fault_index)
   places = current.places(fault, planted, fault_index)
-  Search { planted, current, fault_index, line, old_places, places }
+  neighbors = Neighbors.of(planted_bytes, fault.at, current_bytes)
+  Search { planted, current, fault_index, line, old_places, places, neighbors }
 }
 
 fn Search.conclude(self) -> Finding {
@@ -100,9 +103,16 @@ fn Search.conclude(self) -> Finding {
       and correct.all(place => only.reach.covers(place.reach))
       and @is_credible(only)
       and @explains_faulty_lines(only) {
-    // A line with other neighbors may be new code, so it counts only if nothing else comes close.
-    has_moved = @is_faulty_line(only) and correct.is_empty() and @extra_faulty_lines() == 1
-    if @is_in_position(only) or has_moved { return :planted(@current.tokens[only.index].at) }
+    // A line out of position may be new code, so it counts only if nothing else comes close.
+    is_alone = @is_faulty_line(only) and correct.is_empty() and @extra_faulty_lines() == 1
+    at = @current.tokens[only.index].at
+    is_the_fault = match @neighbors.standing(at) {
+      :at_home => @is_in_position(only) or is_alone
+      :unknown => @is_in_position(only) and @has_all_its_context(only)
+      :elsewhere => false
+    }
+
+    if is_the_fault { return :planted(at) }
   }
 
   is_mended = mended.any(place => @is_credible(place))
@@ -144,6 +154,14 @@ fn Search.is_in_position(self, place: Place) -> Bool {
   before = @planted.landmarks(@fault_index, margin) else panic("a margin is inside its own file")
   after = @current.landmarks(place.index, margin) else return false
   match_but_for_a_rename(before, after)
+}
+
+// At either end of the file the fault has landmarks on one side only. Those are too few to allow a
+// rename among them, unless the place is at that end too.
+fn Search.has_all_its_context(self, place: Place) -> Bool {
+  margin = @planted.margin(@fault_index)
+  context = Reach { left: @line.left + margin.left, right: @line.right + margin.right }
+  place.reach.covers(context) or @current.margin(place.index) == margin
 }
 
 fn match_but_for_a_rename(before: [Token], after: [Token]) -> Bool {

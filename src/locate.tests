@@ -132,6 +132,22 @@ test "a new method's `return False` isn't taken for a fault that was rewritten" 
   expect after_edits(door, "True", [rewritten, ("def open", "{added} open")]) == "unclear [6]"
 }
 
+test "a new function isn't taken for a deleted one because both have an `else`" {
+  deleted = "def a(x):\n  if x.on:\n    x.go()\n  else:\n    return True\n"
+  added = "def c(x):\n  if x.up:\n    x.run()\n  else:\n    return False\n"
+  (first, second) = ("def f(y):\n  y.stop()\n", "def g(z):\n  z.wait()\n")
+  for (source, edited) in [
+    (deleted + first + second, first + added + second),
+    (first + second + deleted, added + first + second),
+  ] {
+    expect find(faults.candidates(source, :python)[0], source, edited) is :unclear(_)
+  }
+}
+
+test "a fault on the first line is found after a line is added below it" {
+  expect after_edits("a = b < c\nshow(a)", "<", [("show", "log()\nshow")]) == "line 1"
+}
+
 test "a fault whose place is unclear can still be seen to be unmended" {
   fault = faults.candidates(shop, :python).filter(each => each.correct == "0")[0]
   current = shop.replace("return 0", "# late\n        return 1\n        # no refund")

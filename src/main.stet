@@ -192,7 +192,7 @@ fn explain_unclear(unclear: planting.Unclear) -> Text {
 
 fn explain_not_mended(e: planting.NotMended) -> Text {
   """
-    {e.at.in_file(e.file)} still has its fault. Run `faultline recover`, or put `{e.fault.correct}` back by hand.
+    {e.at.in_file(e.file)} still reads as the fault. Run `faultline recover`, or put `{e.fault.correct}` back by hand.
     If you mean to have `{e.fault.faulty}` there, write it again after `faultline resolved`.
     """
 }

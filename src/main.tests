@@ -315,7 +315,7 @@ test "resolved keeps the record of a fault that's still there among edits" with 
     expect run_command("resolved w") == CommandResult {
       exit_code: 3,
       stderr: """
-        faultline: w/age.py:3:16 still has its fault. Run `faultline recover`, or put `>=` back by hand.
+        faultline: w/age.py:3:16 still reads as the fault. Run `faultline recover`, or put `>=` back by hand.
         If you mean to have `<` there, write it again after `faultline resolved`.
 
         """,
