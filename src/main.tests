@@ -32,6 +32,7 @@ fn fake_shell() -> u8 {
     "strict" => is_correct
     "weak" => source.contains("age >=")
     "hanging" => is_correct or tasks.sleep(1h) is :woke
+    "slow" => tasks.sleep(10s) is :woke
     "fragile" => is_correct and not is_broken()
     "slow-fragile" => tasks.sleep(10s) is :woke and source.contains("age >=") and not is_broken()
     else => false
@@ -391,6 +392,31 @@ test "one folder's copy of its record isn't taken for another's" with scenarios 
     write_file("other/age.py", first_faulty)
     expect run_command("recover other") == CommandResult { stderr: "no fault is planted\n" }
     expect read_file("other/age.py") == first_faulty
+  })
+}
+
+// Starts a run, and returns while its tests are busy with the first fault in `file`.
+fn start_slow(arguments: Str, file: Str) -> HostProcess {
+  process = start_command("run {arguments} --test slow")
+  expect becomes_true(1m, () => read_file(file) == first_faulty)
+  scenarios.wait(2s)
+  process
+}
+
+test "a run in a subfolder doesn't take a killed run's fault for the original" with scenarios {
+  with_project(() => {
+    write_file("w/lib/age.py", adult)
+    process = start_slow("w --only lib", "w/lib/age.py")
+    process.signal(:kill)
+    _ = process.wait_for_exit(1s)
+
+    expect run_command(each("recover w/lib", "run w/lib --test slow")) == CommandResult {
+      exit_code: 3,
+      stderr: "faultline: a run in /here/w may have a fault planted. Run `faultline recover` on that folder.\n",
+    }
+
+    expect run_command("recover w").exit_code == 0
+    expect run_command("run w/lib --test slow").stdout.starts_with("age.py:2:16: `>=` to `<`")
   })
 }
 
