@@ -420,6 +420,64 @@ test "a run in a subfolder doesn't take a killed run's fault for the original" w
   })
 }
 
+// Each has the file that a run there changes first, given `--skip /age.py`.
+const nested_folders: [(Str, Str)] = [
+  ("w", "w/lib/core/src/age.py"),
+  ("w/lib", "w/lib/core/src/age.py"),
+  ("w/lib/core", "w/lib/core/src/age.py"),
+  ("w/lib2", "w/lib2/src/age.py"),
+]
+
+test "no command takes another folder's fault for the developer's code" with scenarios {
+  set_time_limit(120s)
+  with_project(() => {
+    for (_, file) in nested_folders { write_file(file, adult) }
+    (first, first_file) = each(nested_folders)
+    (second, second_file) = each(nested_folders)
+    process = start_slow("{first} --skip /age.py", first_file)
+    is_killed = each(true, false)
+    if is_killed {
+      process.signal(:kill)
+      _ = process.wait_for_exit(1s)
+    }
+
+    // Folders that are apart don't get in each other's way.
+    are_apart = not "{first}/".starts_with("{second}/") and not "{second}/".starts_with("{first}/")
+    is_free = are_apart or (first == second and is_killed)
+    match each("run", "recover", "resolved", "list") {
+      "run" => {
+        result = run_command("run {second} --skip /age.py --test slow")
+        expect result.exit_code == if is_free { 1 } else if is_killed { 3 } else { 2 }
+        expect result.stdout.contains("`>=` to `<` survived") == is_free
+      }
+      "recover" => {
+        expect (run_command("recover {second}").exit_code == 0) == is_free
+        if is_free { expect read_file(second_file) == adult }
+      }
+      "resolved" => expect (run_command("resolved {second}").exit_code == 0) == are_apart
+      else => expect run_command("list {second}").stderr.is_empty() == are_apart
+    }
+
+    _ = process.wait_for_exit(5m)
+    expect run_command("recover {first}").exit_code == 0
+    expect run_command("recover {second}").exit_code == 0
+    for (_, file) in nested_folders { expect read_file(file) == adult }
+  })
+}
+
+test "a run keeps out one in a subfolder, even while it has no fault planted" with scenarios {
+  with_project(() => {
+    write_file("w/lib/age.py", adult)
+    (first, second) = each(("w", "w/lib"), ("w/lib", "w"))
+    process = start_command("run {first} --test slow")
+    scenarios.wait(each(0s, 2s))
+    other = start_command("run {second} --test slow")
+    exit_codes = [process.wait_for_exit(5m), other.wait_for_exit(5m)]
+    expect exit_codes.has(2)
+    expect read_file("w/lib/age.py") == adult
+  })
+}
+
 test "nothing is planted without a place outside the folder for the copy" with scenarios {
   with_project(() => {
     result = run_command("{each("HOME=", "XDG_STATE_HOME=/here/w/state")} run w --test weak")
