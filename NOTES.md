@@ -33,3 +33,4 @@
 - Recovery also stops for help if a line of three words or more that reads as the faulty one has been added or deleted elsewhere in the file.
 - `resolved` is refused while recovery can find the fault, or while an extra line reads as the faulty one and the correct line hasn't come back. Otherwise it takes your word.
 - Only one command at a time changes a folder. Another waits two seconds, and then exits with 2.
+- A run also exits with 2 while there's one in a folder above it or inside it. If such a run may have left a fault, `run`, `recover` and `resolved` name its folder and exit with 3, and `list` and `report` warn. Like the copies, this goes by the user and the real path.

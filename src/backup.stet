@@ -7,19 +7,21 @@ import ./state_folder { digest }
 
 pub data NoPlace {}
 
-fn folder() -> Path? {
+pub fn folder() -> Path? {
   settings.path("XDG_STATE_HOME/faultline") else settings.path("HOME/.local/state/faultline")
 }
 
 // A working folder is known by its real path, however the command line spelled it.
-fn path_of(top: io.Folder, file: Str) -> Path? {
-  copies = try folder()
-  real_path = match FileInfo.real_path_of(top.handle) {
+pub fn real_path(top: io.Folder) -> Text {
+  match FileInfo.real_path_of(top.handle) {
     :ok(path) => path
     :failed(reason) => fail top.error("", reason)
   }
+}
 
-  "{copies}/{digest(concat([real_path, "/", file]))}.json"
+fn path_of(working_folder: Str, file: Str) -> Path? {
+  copies = try folder()
+  "{copies}/{digest(concat([working_folder, "/", file]))}.json"
 }
 
 // Fails unless the copies would outlast anything that's done to the working folder.
@@ -34,16 +36,21 @@ pub fn save(top: io.Folder, file: Str, contents: [u8]) {
   }
 
   io.make_private_folders(folder() else fail NoPlace {})
-  io.save_private(path_of(top, file) else fail NoPlace {}, contents)
+  io.save_private(path_of(real_path(top), file) else fail NoPlace {}, contents)
 }
 
 pub fn load<T: Json + Owned>(top: io.Folder, file: Str) -> T? {
-  path = try path_of(top, file)
+  path = try path_of(real_path(top), file)
   saved = io.read(path) catch io.Error { reason: :missing | :not_folder, .. } { return none }
   state_folder.decode<T>(path.display(), saved)
 }
 
+// `working_folder` is a real path.
+pub fn exists(working_folder: Str, file: Str) -> Bool {
+  io.exists(path_of(working_folder, file) else return false)
+}
+
 pub fn remove(top: io.Folder, file: Str) {
-  path = path_of(top, file) else return
+  path = path_of(real_path(top), file) else return
   io.remove(path) catch io.Error { reason: :missing | :not_folder, .. } {}
 }

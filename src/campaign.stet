@@ -5,6 +5,7 @@ import ./backup
 import ./faults { Fault }
 import ./journal { Undo }
 import ./locate
+import ./overlap
 import ./planting { Edited, Restored }
 import ./progress { Progress }
 import ./sources { Selection, Source }
@@ -50,6 +51,9 @@ pub fn LockedFolder.run(self, plan: Plan) -> Report {
     planting.recover returned _ and after planting.plant returned _ { planting.restore returned _ }
   }
 
+  // Nor is a fault planted on top of one from a folder that's above this one or inside it.
+  claim before planting.plant { overlap.reserve returned _ and overlap.release never called }
+
   // Catches are only confirmed when the latest run of the tests passed with no fault planted.
   claim before Progress.confirm {
     last TestCommand.run returned :passed and last LockedFolder.time_clean_run returned some(_)
@@ -60,6 +64,7 @@ pub fn LockedFolder.run(self, plan: Plan) -> Report {
 
   _ = @recover()
   backup.check_place(plan.tests.folder)
+  _reservation = overlap.reserve(@top)
   found = sources.find(@top, plan.selection)
   trials = verdicts.trials(found)
   if trials.is_empty() { fail Refusal.no_faults }
@@ -79,6 +84,7 @@ pub fn LockedFolder.run(self, plan: Plan) -> Report {
   }
 
   progress.drop_backup(@top)
+  overlap.release(@top)
   Report.of(trials, state.verdicts, state.unconfirmed)
 }
 
@@ -225,6 +231,10 @@ pub fn list(top: io.Folder, selection: Selection) -> List<Trial> {
         source.contents = undo.fault.removed_from(source.contents, at)
       }
     }
+  }
+
+  if overlap.unrecovered(top) is some(folder) {
+    io.print_error("a run in {folder} may have a fault planted")
   }
 
   verdicts.trials(found)

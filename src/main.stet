@@ -8,6 +8,7 @@ import ./backup
 import ./campaign { LockedFolder, Plan, Refusal }
 import ./exchange
 import ./journal
+import ./overlap
 import ./planting
 import ./progress
 import ./sources { Selection }
@@ -40,6 +41,8 @@ claim never uses files except [
   file_times.advance,
   journal.save,
   journal.clear,
+  overlap.reserve,
+  overlap.release,
   progress.Progress.save,
   progress.drop_backup,
   state_folder.prepare,
@@ -103,13 +106,18 @@ fn run(folder: Path, options: RunOptions) -> u8 {
 }
 
 fn recover(folder: Path) -> u8 {
-  if not LockedFolder.open(folder).recover() { io.print_error("no fault is planted") }
+  locked = LockedFolder.open(folder)
+  had_fault = locked.recover()
+  overlap.check_recovered(locked.top)
+  if not had_fault { io.print_error("no fault is planted") }
   0
 }
 
 fn mark_resolved(folder: Path) -> u8 {
   locked = LockedFolder.open(folder)
-  io.print_error(match planting.accept_as_mended(locked.top) {
+  mended = planting.accept_as_mended(locked.top)
+  overlap.check_recovered(locked.top)
+  io.print_error(match mended {
     some(file) => "{file}: taken as mended"
     none => "no fault is planted"
   })
@@ -146,6 +154,11 @@ fn execute_and_explain(command: Faultline) -> u8 {
         "a fault may still be planted: {e.cause}. Put that right, and run `faultline recover`.",
       )
       planting.NotMended(e) => stop(exit_needs_help, explain_not_mended(e))
+      overlap.Unrecovered(e) => stop(
+        exit_needs_help,
+        "a run in {e.folder} may have a fault planted. Run `faultline recover` on that folder.",
+      )
+      overlap.Running(e) => stop(exit_failed, "another run is using {e.folder}")
       planting.Edited(e) =>
         stop(exit_failed, "{e.file} is being edited. It has no fault in it. Run again to go on.")
       Refusal(refusal) => stop(exit_failed, explain_refusal(refusal))

@@ -228,6 +228,8 @@ test "tests that remove the saved verdicts lose none of a finished campaign's" w
 test "a finished campaign leaves nothing outside its folder" with scenarios {
   with_project(() => {
     _ = run_command("run w --test weak")
+    copies: Path = "/here/home/.local/state/faultline"
+    expect scenarios.main_host().run_function(() => io.list_names(copies)).is_empty()
     scenarios.remove_file("w/.faultline/campaign.json")
     expect run_command("report w").stderr.contains("no campaign has been started")
     expect run_command("recover w") == CommandResult { stderr: "no fault is planted\n" }
@@ -475,6 +477,17 @@ test "a run keeps out one in a subfolder, even while it has no fault planted" wi
     exit_codes = [process.wait_for_exit(5m), other.wait_for_exit(5m)]
     expect exit_codes.has(2)
     expect read_file("w/lib/age.py") == adult
+  })
+}
+
+test "a killed run's folder holds nothing up once it has been deleted" with scenarios {
+  with_project(() => {
+    write_file("w/lib/age.py", adult)
+    process = start_slow("w/lib", "w/lib/age.py")
+    process.signal(:kill)
+    _ = process.wait_for_exit(1s)
+    scenarios.main_host().run_function(() => io.remove_tree("/here/w/lib"))
+    expect run_command("run w --test weak").stdout == weak_report
   })
 }
 
