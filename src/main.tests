@@ -28,6 +28,15 @@ fn fake_shell() -> u8 {
   // a catch.
   source = backoff.retry_any_failure(() => io.read_text("/here/w/age.py")) catch _ { return 1 }
   is_correct = source.contains("age >= 18")
+
+  // As with `make` or `go test`, the original's results are cached, and any other version takes
+  // time.
+  if line.starts_with("cached ") {
+    seconds = line.trim_prefix("cached ").to_int() else panic("a number of seconds follows")
+    if source != adult { _ = tasks.sleep(Duration.from_seconds(seconds)) }
+    return if source.contains("age >=") { 0 } else { 1 }
+  }
+
   passes = match line.trim_prefix("clean;") {
     "strict" => is_correct
     "weak" => source.contains("age >=")
@@ -110,6 +119,13 @@ test "tests that hang have noticed the fault" with scenarios {
     expect result.exit_code == 0
     expect result.stdout == "0 caught, 2 timed out, 0 survived, 0 not tried\n"
     expect read_file("w/age.py") == adult
+  })
+}
+
+test "tests that are only quick while they're cached don't hide a survivor" with scenarios {
+  with_project(() => {
+    result = run_command("run w --test 'cached 35'")
+    expect result.stdout == weak_report and result.exit_code == 1
   })
 }
 
