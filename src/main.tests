@@ -129,6 +129,20 @@ test "tests that are only quick while they're cached don't hide a survivor" with
   })
 }
 
+test "however long the tests really take, no survivor is hidden without a word" with scenarios {
+  with_project(() => {
+    seconds = each(0, 29, 31, 61, 299, 301, 3600)
+    result = run_command("run w --test 'cached {seconds}'")
+    if seconds < 300 {
+      expect result.stdout == weak_report
+    } else {
+      expect result.stderr.contains("--timeout")
+      expect run_command("run w --test 'cached {seconds}' --timeout 2h --fresh").stdout
+        == weak_report
+    }
+  })
+}
+
 test "a run needs passing tests and something to change" with scenarios {
   with_project(() => {
     expect run_command("run w --test broken") == CommandResult {
