@@ -26,6 +26,7 @@
 - Each version of a file is dated the next whole second, which is then waited for. So a fault takes up to about two seconds beyond its tests. If that second comes before the fault is out, the restored file is dated again.
 - The tests have to pass with no fault planted, before the first fault and after the last. If they fail afterward, that run's catches are forgotten. If it's stopped first, its catches are unconfirmed, and the next run's first try with no fault keeps them or forgets them. Only the output of those runs is kept, in .faultline/tests.log.
 - Any failure of the test command is a catch, including a build error. Tests that time out or are killed get one more try, and count as noticing the fault if it happens again.
+- Without `--timeout`, a run of the tests gets ten times as long as the first one with no fault took, and at least five minutes. Each time-out then comes with a warning that the limit is a guess.
 - Whatever the test command leaves running is killed when it ends.
 - If a file is edited before its faults are done, the edit is kept, the fault is removed and the run stops with 2. Running it again resumes.
 - A verdict lasts until its own line changes. If another line of the file reads the same, it lasts until the file changes. A different test command needs `--fresh`.

@@ -28,6 +28,10 @@ pub data NotRestored { cause: io.Error }
 // The tests of a run that was just killed take a moment to die, and hold the lock until then.
 const lock_wait = 2s
 
+// The run with no fault may come straight from a cache, as with `make` or `go test`. Its time then
+// says nothing of how long a changed file takes to build and test.
+const min_default_timeout = 5m
+
 // The system releases the lock however the program ends, so it's never left stale.
 pub type LockedFolder { pub readonly top: io.Folder, lock: io.Lock }
 
@@ -127,12 +131,17 @@ fn LockedFolder.try_all(self, trials: [Trial], found: [Source], plan: Plan, edit
 
   if trials.is_empty() { return }
 
-  timeout = plan.timeout else max(usual_time * 10, 30s)
+  timeout = plan.timeout else max(usual_time * 10, min_default_timeout)
   for index, trial in trials {
     verdict = @try_fault(found[trial.source_index], trial.fault, plan.tests, timeout)
     state.record(trial.key, verdict)
     state.save(@top)
     io.print_error("[{index + 1}/{trials.size}] {trial.description} {verdict.label}")
+    if verdict is :timed_out and plan.timeout is none {
+      io.print_error(
+        "the limit of {timeout} is a guess. If a fresh build and its tests can take longer, add --timeout and --fresh"
+      )
+    }
   }
 
   // This also rebuilds whatever was built from the last fault.

@@ -170,7 +170,7 @@ test "an edit during the tests is kept, and stops the run" with scenarios {
   with_project(() => {
     process = start_hanging()
     write_file("w/age.py", "import os\n{first_faulty}")
-    expect process.wait_for_exit(2m) == 2
+    expect process.wait_for_exit(11m) == 2
     expect process.stderr().starts_with("faultline: w/age.py is being edited")
     expect read_file("w/age.py") == "import os\n{adult}"
   })
@@ -182,14 +182,14 @@ test "a second run doesn't disturb the first" with scenarios {
     second = run_command("run w --test hanging")
     expect second.exit_code == 2 and second.stderr.contains("another run")
     expect read_file("w/age.py") == first_faulty
-    expect first.wait_for_exit(5m) == 0
+    expect first.wait_for_exit(25m) == 0
   })
 }
 
 // Kills a run while its tests hang on the second fault.
 fn kill_at_second_fault(tests: Str = "hanging") {
   process = start_hanging(tests)
-  expect becomes_true(2m, () => read_file("w/age.py") == adult.replace("18", "19"))
+  expect becomes_true(11m, () => read_file("w/age.py") == adult.replace("18", "19"))
   process.signal(:kill)
   _ = process.wait_for_exit(1s)
 }
@@ -206,6 +206,7 @@ test "after a kill and an edit, a run removes the fault and resumes" with scenar
         resuming with 1 of 2 faults left. To try them all again, add --fresh
         the stopped run's catches now count. If the tests were broken then, add --fresh
         [1/1] age.py:3:19: `18` to `19` timed out
+        the limit of 300s is a guess. If a fresh build and its tests can take longer, add --timeout and --fresh
 
         """,
     }
