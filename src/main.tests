@@ -231,6 +231,23 @@ test "a report on a killed run warns of its fault, and isn't clean" with scenari
   })
 }
 
+test "a fault that's removed while `list` reads isn't listed as the original" with scenarios {
+  with_project(() => {
+    listed = run_command("list w").stdout
+    kill_at_first_fault()
+    operation = each(1..=60)
+    (result, paused) = sim.pause_at_file_operation(
+      operation,
+      1m,
+      () => run_command("list w"),
+      _ => run_command("recover w"),
+    )
+
+    if operation == 60 { expect paused is none }  // So no operation was left out.
+    expect result.stdout == listed
+  })
+}
+
 test "verdicts are kept for the same tests, until a fresh start" with scenarios {
   with_project(() => {
     _ = run_command("run w --test weak")
