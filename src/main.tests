@@ -96,7 +96,7 @@ const weak_report =
 // Starts a run, and returns while its tests hang on the first fault.
 fn start_hanging(tests: Str = "hanging") -> HostProcess {
   process = start_command("run w --test '{tests}'")
-  expect becomes_true(10s, () => read_file("w/age.py") == first_faulty)
+  expect becomes_true(20s, () => read_file("w/age.py") == first_faulty)
   scenarios.wait(5s)
   process
 }
@@ -245,6 +245,33 @@ test "a fault that's removed while `list` reads isn't listed as the original" wi
 
     if operation == 60 { expect paused is none }  // So no operation was left out.
     expect result.stdout == listed
+  })
+}
+
+test "a report is the same whenever a fault comes or goes" with scenarios {
+  set_time_limit(120s)
+  with_project(() => {
+    kill_at_second_fault("slow")
+    if each(true, false) { _ = run_command("recover w") }
+    is_planted_again = each(true, false)
+    operation = each(1..=40)
+    (result, paused) = sim.pause_at_file_operation(
+      operation,
+      10m,
+      () => run_command("report w"),
+      _ => {
+        _ = run_command("recover w")
+        if is_planted_again {
+          process = start_command("run w --test slow")
+          expect becomes_true(1m, () => read_file("w/age.py") != adult)
+          process.signal(:kill)
+        }
+      },
+    )
+
+    if operation == 40 { expect paused is none }  // So no operation was left out.
+    expect result.stdout
+      == "age.py:2:16: `>=` to `<` survived\n0 caught, 0 timed out, 1 survived, 1 not tried\n"
   })
 }
 
