@@ -2,6 +2,7 @@
 import io
 import tasks
 import ./backup
+import ./exchange
 import ./faults { Fault }
 import ./journal { Undo }
 import ./locate
@@ -231,15 +232,24 @@ pub fn report(top: io.Folder) -> Report {
 
 // Returns the trials that a run would have, once it had removed any fault that's planted now.
 pub fn list(top: io.Folder, selection: Selection) -> List<Trial> {
-  var found = sources.find(top, selection)
-  if journal.load(top) is some(undo) {
-    io.print_error("{undo.file} may have a fault in it, from a run that's under way or was killed")
-    for edit source in found {
-      if source.file == undo.file
-          and locate.find(undo.fault, undo.original, source.contents) is :planted(at) {
-        source.contents = undo.fault.removed_from(source.contents, at)
-      }
+  var found = sources.find(top, selection), record = journal.load(top)
+  for edit source in found {
+    // A run may be under way. The record only speaks for a version that was there both before it
+    // was loaded and after.
+    while exchange.read_if_present(top, source.file) is some(again) and again != source.contents {
+      source.contents = again
+      record = journal.load(top)
     }
+
+    if record is some(undo)
+        and source.file == undo.file
+        and locate.find(undo.fault, undo.original, source.contents) is :planted(at) {
+      source.contents = undo.fault.removed_from(source.contents, at)
+    }
+  }
+
+  if record is some(undo) {
+    io.print_error("{undo.file} may have a fault in it, from a run that's under way or was killed")
   }
 
   if overlap.unrecovered(top) is some(folder) {
