@@ -116,6 +116,15 @@ fn LockedFolder.try_all(self, trials: [Trial], found: [Source], plan: Plan, edit
     after Progress.record returned _ { Progress.save returned _ }
   }
 
+  // No fault gets another's verdict.
+  claim before Progress.record(_, key, _) {
+    last LockedFolder.try_fault(_, source, fault, _, _) returned _ and any trial in trials {
+      trial.key == key
+        and trial.fault == fault
+        and found.get(trial.source_index)?.file == source.file
+    }
+  }
+
   claim if succeeds { state.unconfirmed.is_empty() }
 
   is_after_a_stop = not state.unconfirmed.is_empty()

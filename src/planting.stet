@@ -55,6 +55,13 @@ pub fn plant(top: io.Folder, file: Str, original: [u8], fault: Fault) -> Undo {
 
 // Removes the fault that an earlier run left, if any. Returns its file, and what was done.
 pub fn recover(top: io.Folder) -> (Text, Restored)? {
+  // No record is passed over.
+  claim if succeeds {
+    last journal.load returned record and (result is none) == (record is none)
+  }
+
+  claim if succeeds and result is not none { restore returned _ }
+
   undo = try journal.load(top)
   (undo.file, restore(top, undo))
 }
