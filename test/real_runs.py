@@ -84,6 +84,19 @@ class RealRuns(unittest.TestCase):
         self.assertEqual(self.source.read_text(), CORRECT)
         self.assertEqual(self.faultline(0, "recover").stderr, "no fault is planted\n")
 
+    def test_subfolder_waits_for_the_run_and_its_recovery(self):
+        inner = self.folder / "lib"
+        inner.mkdir()
+        (inner / "more.py").write_text("x = 1\n")
+        run_inner = [PROGRAM, "run", inner, "--test", "true"]
+        process = self.start_hanging()
+        self.assertEqual(subprocess.run(run_inner, timeout=50).returncode, 2)
+        process.kill()
+        process.wait()
+        self.assertEqual(subprocess.run(run_inner, timeout=50).returncode, 3)
+        self.faultline(0, "recover")
+        self.assertEqual(subprocess.run(run_inner, timeout=50).returncode, 1)
+
     def test_recovery_outdates_the_killed_build(self):
         process = self.start_hanging()
         process.kill()
