@@ -4,7 +4,13 @@
 - **Is an edit right beside the fault ambiguous?** We say yes. If `a >= b` has become `not a >= b`, the developer may have built on the fault, so recovery stops for help. A renamed operand or a new comment doesn't stop it.
 - **Is a fault that can't be found gone?** We say no, since it may have moved to another file. Recovery stops for help unless it sees the correct code back in its place.
 - **What about a copy of the fault outside its file,** in a commit, a stash, another file or an editor's buffer that's saved after recovery? The spec speaks only of edits to that file, so nothing else is searched.
-- **Do a stopped run's catches count, if the tests pass when it resumes?** We say yes, so that no verdict is lost. But tests that broke before the stop and were mended after it look the same. Telling them apart would take a run with no fault after every catch, or trying those faults again. So the resumed run says that it's counting them, and to add `--fresh` if the tests were broken.
+- **Do a stopped run's catches count, if the tests pass when it resumes?** We say yes, so that no verdict is lost. But tests that broke before the stop and were mended after it look the same. Telling them apart would take a run with no fault after every catch, or trying those faults again. So the resumed run says that it's counting them, and to add `--fresh` if the tests were broken. Tests that break and are mended within one run, or are flaky, get false catches too, with no warning.
+- **Does a time-out under a guessed limit count as a catch?** We say yes, with a warning. So a build that takes over five minutes, but is cached when there's no fault, can still hide a survivor and exit with 0. And a fault that loops costs ten minutes. The alternative is to require `--timeout`.
+- **Should a verdict follow its line's text?** We say yes, so that edits elsewhere lose none. But if a function is replaced by another that has the same line, the new line inherits "caught" untried. The alternative is to try a whole file again after any edit to it.
+- **Is a new clone at the same path the same folder?** We say yes, since it looks just like one that the tests have cleaned. It gets the stopped run's verdicts and undo record. If someone has since made the fault's very change on purpose, recovery takes it out.
+- **May `resolved` be refused over the developer's own line?** We say yes, if that line reads as the fault and the correct one isn't back, since it may be the fault, moved. They have to change it, run `resolved` and change it back. The alternative is a `--force`.
+- **Should git's ignore rules from outside FOLDER apply?** We say no, since the program may read nothing above FOLDER. So a run in a subfolder of a repository can plant faults in generated files that git ignores. .git/info/exclude isn't read either.
+- **Should .js files that hold JSX be left out?** We say no, since they can't be told by their names. An apostrophe in JSX text can then get a fault planted in a string, against rule 6.
 
 ## Rules that must always hold
 1. No fault is planted before its undo record is durable, and the record stays until the fault is durably gone.
@@ -14,6 +20,7 @@
 5. A restored file is newer than the faulty one, and than anything that was built from it.
 6. No fault is planted in a comment or a string.
 7. A resumed campaign loses no verdict, and reports every fault that no test caught.
+8. No run takes another run's fault for my code, even if one's folder is inside the other's.
 
 ## Other rules
 - A comparison becomes its negation, `true` and `false` trade places, and a number's whole part or exponent has its lowest bit flipped.
@@ -34,4 +41,4 @@
 - Recovery also stops for help if a line of three words or more that reads as the faulty one has been added or deleted elsewhere in the file.
 - `resolved` is refused while recovery can find the fault, or while an extra line reads as the faulty one and the correct line hasn't come back. Otherwise it takes your word.
 - Only one command at a time changes a folder. Another waits two seconds, and then exits with 2.
-- A run also exits with 2 while there's one in a folder above it or inside it. If such a run may have left a fault, `run`, `recover` and `resolved` name its folder and exit with 3, and `list` and `report` warn. Like the copies, this goes by the user and the real path.
+- A run also exits with 2 while there's one in a folder above it or inside it. If such a run may have left a fault, `run`, `recover` and `resolved` name its folder and exit with 3, and `list` and `report` warn. This goes by a marker among the copies, so it misses another user's run, and a folder that has been moved since.
