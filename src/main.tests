@@ -16,6 +16,10 @@ fn is_broken() -> Bool {
   io.exists("/here/broken") catch _ { true }
 }
 
+fn has_correct_limit() -> Bool {
+  io.read_text("/here/w/limit.py").contains("LIMIT = 3") catch _ { false }
+}
+
 // Plays `sh -c LINE`. Each line is the name of a kind of test suite for age.py.
 fn fake_shell() -> u8 {
   // As `git clean -xfd` does. If the disk fails, the suite goes on all the same.
@@ -40,6 +44,7 @@ fn fake_shell() -> u8 {
   passes = match line.trim_prefix("clean;") {
     "strict" => is_correct
     "weak" => source.contains("age >=")
+    "by-name" => (is_correct or not source.contains("is_adult")) and has_correct_limit()
     "hanging" => is_correct or tasks.sleep(1h) is :woke
     "slow" => tasks.sleep(10s) is :woke
     "fragile" => is_correct and not is_broken()
@@ -283,6 +288,27 @@ test "verdicts are kept for the same tests, until a fresh start" with scenarios 
     expect run_command("run w --test weak").stderr.starts_with("resuming with 0 of 2")
     expect run_command("run w --test strict").stderr.contains("the saved verdicts are for `weak`")
     expect run_command("run w --test strict --fresh").stdout.starts_with("2 caught")
+  })
+}
+
+test "a new function doesn't inherit the verdicts of one that had the same line" with scenarios {
+  with_project(() => {
+    write_file("w/limit.py", "LIMIT = 3\n")
+    expect run_command("run w --test by-name").stdout
+      == "3 caught, 0 timed out, 0 survived, 0 not tried\n"
+
+    write_file("w/age.py", adult.replace("is_adult", "may_vote"))
+    expect run_command("report w")
+      == CommandResult { exit_code: 1, stdout: "1 caught, 0 timed out, 0 survived, 2 not tried\n" }
+
+    result = run_command("run w --test by-name")
+    expect result.exit_code == 1 and result.stderr.starts_with("resuming with 2 of 3")
+    expect result.stdout == """
+      age.py:2:16: `>=` to `<` survived
+      age.py:2:19: `18` to `19` survived
+      1 caught, 0 timed out, 2 survived, 0 not tried
+
+      """
   })
 }
 
