@@ -44,7 +44,9 @@ fn fake_shell() -> u8 {
   passes = match line.trim_prefix("clean;") {
     "strict" => is_correct
     "weak" => source.contains("age >=")
-    "by-name" => (is_correct or not source.contains("is_adult")) and has_correct_limit()
+    "by-name" => tasks.sleep(10s) is :woke
+      and (is_correct or not source.contains("is_adult"))
+      and has_correct_limit()
     "hanging" => is_correct or tasks.sleep(1h) is :woke
     "slow" => tasks.sleep(10s) is :woke
     "fragile" => is_correct and not is_broken()
@@ -309,6 +311,31 @@ test "a new function doesn't inherit the verdicts of one that had the same line"
       1 caught, 0 timed out, 2 survived, 0 not tried
 
       """
+  })
+}
+
+test "whenever code changes, a run only passes once it has tried it as it stands" with scenarios {
+  with_project(() => {
+    write_file("w/limit.py", "LIMIT = 3\n")
+    process = start_command("run w --test by-name")
+
+    // The edit comes during limit.py's fault, during the last run with no fault, or after the end.
+    last_step = each("[2/3]", "[3/3]", "3 caught")
+    expect becomes_true(2m, () => (process.stderr() + process.stdout()).contains(last_step))
+    (file, contents, counts) = each(
+      ("w/age.py", adult.replace("is_adult", "may_vote"), "1 caught, 0 timed out, 0 survived, 2"),
+      ("w/age.py", "# a comment\n{adult}", "1 caught, 0 timed out, 0 survived, 2"),
+      ("w/age.py", "{adult}\n", "1 caught, 0 timed out, 0 survived, 2"),
+      ("w/new.py", "x = 1\n", "3 caught, 0 timed out, 0 survived, 1"),
+    )
+
+    write_file(file, contents)
+    exit_code = process.wait_for_exit(2m)
+    expected = "{counts} not tried\n"
+    if last_step != "3 caught" { expect exit_code == 1 and process.stdout() == expected }
+    expect run_command("report w") == CommandResult { exit_code: 1, stdout: expected }
+    expect run_command("run w --test by-name").stdout
+      == run_command("run w --test by-name --fresh").stdout
   })
 }
 

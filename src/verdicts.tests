@@ -3,10 +3,22 @@ fn keys_in(contents: Str) -> List<Text> {
     .map(trial => trial.key)
 }
 
+const forms: [Str] = ["x = 1", "  x = 1", "x = 1 < 1", "y = 1", ""]
+
 test "no two faults share a key" (picks: List<u8>) {
-  forms: [Str] = ["x = 1", "  x = 1", "x = 1 < 1", "y = 1", ""]
   keys = keys_in(picks.map(pick => forms[Int(pick) % forms.size]).join("\n"))
   expect Set.of(keys).size == keys.size
+}
+
+test "no two versions of a file share a key, whatever lines they share" {
+  var seen = Set<Text>()
+  for first in forms {
+    for second in forms {
+      for third in forms {
+        for key in keys_in("{first}\n{second}\n{third}") { expect seen.add(key) }
+      }
+    }
+  }
 }
 
 test "a key outlasts edits to other lines, but not to its own" {
