@@ -6,7 +6,6 @@
 - **What about a copy of the fault outside its file,** in a commit, a stash, another file or an editor's buffer that's saved after recovery? The spec speaks only of edits to that file, so nothing else is searched.
 - **Do a stopped run's catches count, if the tests pass when it resumes?** We say yes, so that no verdict is lost. But tests that broke before the stop and were mended after it look the same. Telling them apart would take a run with no fault after every catch, or trying those faults again. So the resumed run says that it's counting them, and to add `--fresh` if the tests were broken. Tests that break and are mended within one run, or are flaky, get false catches too, with no warning.
 - **Does a time-out under a guessed limit count as a catch?** We say yes, with a warning. So a build that takes over five minutes, but is cached when there's no fault, can still hide a survivor and exit with 0. And a fault that loops costs ten minutes. The alternative is to require `--timeout`.
-- **Should a verdict follow its line's text?** We say yes, so that edits elsewhere lose none. But if a function is replaced by another that has the same line, the new line inherits "caught" untried. The alternative is to try a whole file again after any edit to it.
 - **Is a new clone at the same path the same folder?** We say yes, since it looks just like one that the tests have cleaned. It gets the stopped run's verdicts and undo record. If someone has since made the fault's very change on purpose, recovery takes it out.
 - **May `resolved` be refused over the developer's own line?** We say yes, if that line reads as the fault and the correct one isn't back, since it may be the fault, moved. They have to change it, run `resolved` and change it back. The alternative is a `--force`.
 - **Should git's ignore rules from outside FOLDER apply?** We say no, since the program may read nothing above FOLDER. So a run in a subfolder of a repository can plant faults in generated files that git ignores. .git/info/exclude isn't read either.
@@ -19,8 +18,9 @@
 4. If it isn't clear where the fault is, the tester leaves the file alone and stops for help.
 5. A restored file is newer than the faulty one, and than anything that was built from it.
 6. No fault is planted in a comment or a string.
-7. A resumed campaign loses no verdict, and reports every fault that no test caught.
+7. A resumed campaign loses no verdict of a file whose contents are the same, and reports every fault that no test caught.
 8. No run takes another run's fault for my code, even if one's folder is inside the other's.
+9. A run exits with 0 only if each fault was tried in its file as that now stands.
 
 ## Other rules
 - A comparison becomes its negation, `true` and `false` trade places, and a number's whole part or exponent has its lowest bit flipped.
@@ -35,8 +35,9 @@
 - Any failure of the test command is a catch, including a build error. Tests that time out or are killed get one more try, and count as noticing the fault if it happens again.
 - Without `--timeout`, a run of the tests gets ten times as long as the first one with no fault took, and at least five minutes. Each time-out then comes with a warning that the limit is a guess.
 - Whatever the test command leaves running is killed when it ends.
-- If a file is edited before its faults are done, the edit is kept, the fault is removed and the run stops with 2. Running it again resumes.
-- A verdict lasts until its own line changes. If another line of the file reads the same, it lasts until the file changes. A different test command needs `--fresh`.
+- If a file is edited before its faults are done, the edit is kept, the fault is removed and the run stops with 2. Running it again tries that file afresh.
+- A run reads the sources again for its report. The faults of a file that was edited after they were done, or was added during the run, count as not tried, so the exit code is 1. That goes for a source that the tests generate too, unless it's ignored or skipped.
+- A verdict holds only for the contents that its file had when it was tried. So after any edit, that file's faults count as not tried, unless the edit is undone byte for byte. Other files keep their verdicts. A different test command needs `--fresh`.
 - A line that reads as the faulty one has to be where the lines around the fault say that it was, and in the same block, going by indentation. So recovery stops for help if that line alone has been moved, or if the four lines on each side have all changed or have twins.
 - Recovery also stops for help if a line of three words or more that reads as the faulty one has been added or deleted elsewhere in the file.
 - `resolved` is refused while recovery can find the fault, or while an extra line reads as the faulty one and the correct line hasn't come back. Otherwise it takes your word.

@@ -71,7 +71,7 @@ pub fn LockedFolder.run(self, plan: Plan) -> Report {
   backup.check_place(plan.tests.folder)
   _reservation = overlap.reserve(@top)
   found = sources.find(@top, plan.selection)
-  trials = verdicts.trials(found)
+  var trials = verdicts.trials(found)
   if trials.is_empty() { fail Refusal.no_faults }
 
   var state = @starting_progress(plan)
@@ -86,6 +86,9 @@ pub fn LockedFolder.run(self, plan: Plan) -> Report {
   if not state.verdicts.is_empty() { state.save(@top) }
   if not untried.is_empty() or not state.unconfirmed.is_empty() {
     @try_all(untried, found, plan, edit state)
+
+    // A file may have been edited since its faults were tried.
+    trials = verdicts.trials(sources.find_again(@top, plan.selection, found))
   }
 
   progress.drop_backup(@top)

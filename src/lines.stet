@@ -21,9 +21,6 @@ pub fn Lines.position(self, at: Size) -> Position {
   Position { line, column: at - @starts[line - 1] + 1 }
 }
 
-// Returns every line, without the spaces around it.
-pub fn Lines.trimmed(self) -> List<[u8]> { @source.split('\n').list().map(line => line.trim()) }
-
 // As compilers write it, so that an editor can jump there.
 pub fn Position.in_file(self, file: Str) -> Text {
   "{printf.replace_control_chars(file)}:{@line}:{@column}"

@@ -201,7 +201,7 @@ fn kill_at_second_fault(tests: Str = "hanging") {
   _ = process.wait_for_exit(1s)
 }
 
-test "after a kill and an edit, a run removes the fault and resumes" with scenarios {
+test "after a kill and an edit, a run removes the fault and tries that file again" with scenarios {
   with_project(() => {
     tests = each("hanging", "clean;hanging")
     kill_at_second_fault(tests)
@@ -210,15 +210,27 @@ test "after a kill and an edit, a run removes the fault and resumes" with scenar
       stdout: "0 caught, 2 timed out, 0 survived, 0 not tried\n",
       stderr: """
         age.py: removed the fault, and kept the edits around it
-        resuming with 1 of 2 faults left. To try them all again, add --fresh
         the stopped run's catches now count. If the tests were broken then, add --fresh
-        [1/1] age.py:3:19: `18` to `19` timed out
+        [1/2] age.py:3:16: `>=` to `<` timed out
+        the limit of 300s is a guess. If a fresh build and its tests can take longer, add --timeout and --fresh
+        [2/2] age.py:3:19: `18` to `19` timed out
         the limit of 300s is a guess. If a fresh build and its tests can take longer, add --timeout and --fresh
 
         """,
     }
 
     expect read_file("w/age.py") == "import os\n{adult}"
+  })
+}
+
+test "planting a fault and removing it is no edit, and nor is one to another file" with scenarios {
+  with_project(() => {
+    tests = each("hanging", "clean;hanging")
+    kill_at_second_fault(tests)
+    write_file("w/names.py", "import os\n")
+    result = run_command("run w --test '{tests}'")
+    expect result.exit_code == 0
+    expect result.stderr.starts_with("age.py: removed the fault\nresuming with 1 of 2 faults left")
   })
 }
 
@@ -339,13 +351,22 @@ test "whenever code changes, a run only passes once it has tried it as it stands
   })
 }
 
+test "a file that comes to be left out during a run keeps its survivors" with scenarios {
+  with_project(() => {
+    process = start_command("run w --test slow-fragile")
+    expect becomes_true(1m, () => process.stderr().contains("[2/2]"))
+    write_file("w/.gitignore", "age.py\n")
+    expect process.wait_for_exit(1m) == 1 and process.stdout() == weak_report
+  })
+}
+
 test "tests that remove the saved verdicts lose none of a finished campaign's" with scenarios {
   with_project(() => {
     _ = run_command("run w --test 'clean;fragile'")
     expect run_command("report w").stdout == "2 caught, 0 timed out, 0 survived, 0 not tried\n"
 
     // This run gets no further than its first try of the tests.
-    write_file("w/age.py", adult + "x = 1")
+    write_file("w/more.py", "x = 1")
     write_file("broken", "")
     expect run_command("run w --test 'clean;fragile'").exit_code == 2
     expect read_file("w/.faultline/campaign.json") is none

@@ -3,6 +3,7 @@ import file_details
 import glob
 import io
 import json { Json }
+import ./exchange { read_if_present }
 import ./syntax { Language }
 
 // Both lists hold patterns in the syntax of .gitignore.
@@ -29,20 +30,38 @@ const skipped_by_default = """
   """
 
 // Reads the selected sources, in the order of their names. Symbolic links aren't followed.
-pub fn find(top: io.Folder, selection: Selection) -> List<Source> {
+pub fn find(top: io.Folder, selection: Selection, is_quiet: Bool = false) -> List<Source> {
   wanted = glob.parse_gitignore(selection.only.join("\n"))
   var found = List<Source>()
   for file in unskipped_files(top, selection.skip).sorted() {
     language = syntax.language_of(file) else continue
     if not selection.only.is_empty() and not wanted.ignores(file, false) { continue }
     if file_details.metadata_in(top, file) is some(metadata) and metadata.links > 1 {
-      Log.line("skipping {file}: replacing it would part it from its other hard links")
+      if not is_quiet {
+        Log.line("skipping {file}: replacing it would part it from its other hard links")
+      }
+
       continue
     }
 
     found.push(Source { file, language, contents: top.read(file) })
   }
 
+  found
+}
+
+// Reads the sources as they now stand. Each of the `earlier` ones that's still there is kept, even
+// if it would now be left out, so that its survivors are too.
+pub fn find_again(top: io.Folder, selection: Selection, earlier: [Source]) -> List<Source> {
+  var found = find(top, selection, is_quiet: true)
+  files = Set.of(found.map(source => source.file))
+  for source in earlier {
+    if not files.has(source.file) and read_if_present(top, source.file) is some(contents) {
+      found.push(Source { ..source, contents })
+    }
+  }
+
+  found.sort_by(source => source.file[..])
   found
 }
 

@@ -11,39 +11,27 @@ pub table Verdict | label: Str {
   survived        | "survived"
 }
 
-// One fault of the campaign. `key` names it from one run to the next.
+// One fault of the campaign. `key` names it from one run to the next, for as long as its file has
+// the same contents.
 pub data Trial { source_index: Size, fault: Fault, key: Text, description: Text }
 
 pub fn trials(found: [Source]) -> List<Trial> {
   var all = List<Trial>()
   for source_index, source in found {
     source_lines = Lines.of(source.contents)
-    keys = line_keys(source_lines.trimmed(), digest(source.contents))
-    var faults_on_line = Map<Int, Int>()
+    version = digest(source.contents)
     for fault in faults.candidates(source.contents, source.language) {
-      line = source_lines.position(fault.at).line
-      faults_on_line.increment(line)
-      key = "{source.file} {keys[line - 1]} {faults_on_line[line]}"
       all.push(Trial {
         source_index,
         fault,
-        key,
+        // Saved keys with a space in place of the @ went by a line's text, and mustn't match.
+        key: "{source.file} {version}@{fault.at}",
         description: source_lines.describe(source.file, fault),
       })
     }
   }
 
   all
-}
-
-// A line is known by its text, so its verdicts outlast edits elsewhere. Lines that read the same
-// can only be told apart by their numbers, so theirs last only while the whole file is unchanged.
-fn line_keys(texts: [[u8]], file_digest: Str) -> List<Text> {
-  var counts = Map<List<u8>, Int>()
-  for text in texts { counts.increment(text) }
-  List.filled_by(texts.size, index => {
-    if counts[texts[index]] == 1 { digest(texts[index]) } else { "{file_digest}:{index + 1}" }
-  })
 }
 
 // `unconfirmed` counts those of the caught and timed out faults that broken tests might explain.

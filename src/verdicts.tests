@@ -21,9 +21,13 @@ test "no two versions of a file share a key, whatever lines they share" {
   }
 }
 
-test "a key outlasts edits to other lines, but not to its own" {
-  expect keys_in("x = 1") == keys_in("import os\n  x = 1\n")
-  expect keys_in("x = 1") != keys_in("y = 1")
+test "a key lasts until its file changes" {
+  expect keys_in("x = 1") == keys_in("x = 1")
+  expect keys_in("x = 1") != keys_in(each("import os\n  x = 1\n", "y = 1"))
+}
+
+test "a verdict that was saved under its line's text fits no fault" {
+  expect not keys_in("-1").has("a.py {digest("-1")} 1")
 }
 
 test "twin lines can't trade verdicts" {
