@@ -100,6 +100,8 @@ test "tests and ignored files are left out, and patterns choose among the rest" 
 const weak_report =
   "age.py:2:19: `18` to `19` survived\n1 caught, 0 timed out, 1 survived, 0 not tried\n"
 
+const past_the_guess = "has no verdict: the tests ran past 30s, which is a guess. Add --timeout"
+
 // Starts a run, and returns while its tests hang on the first fault.
 fn start_hanging(tests: Str = "hanging") -> HostProcess {
   process = start_command("run w --test '{tests}'")
@@ -147,6 +149,33 @@ test "however long the tests really take, no survivor is hidden without a word" 
       expect run_command("run w --test 'cached {seconds}' --timeout 2h --fresh").stdout
         == weak_report
     }
+  })
+}
+
+test "a fault that runs past a guessed limit has no verdict, and is tried again" with scenarios {
+  with_project(() => {
+    for _ in 0..2 {
+      expect run_command("run w --test 'cached 3600'") == CommandResult {
+        exit_code: 1,
+        stdout: "0 caught, 0 timed out, 0 survived, 2 not tried\n",
+        stderr: """
+          [1/2] age.py:2:16: `>=` to `<` {past_the_guess}
+          [2/2] age.py:2:19: `18` to `19` {past_the_guess}
+
+          """,
+      }
+    }
+
+    expect read_file("w/age.py") == adult
+    expect run_command("run w --test 'cached 3600' --timeout 2h").stdout == weak_report
+  })
+}
+
+test "a fault that loops holds up quick tests for 30 seconds, once" with scenarios {
+  with_project(() => {
+    process = start_command("run w --test hanging")
+    expect not becomes_true(30s, () => process.stderr().contains("[1/2]"))
+    expect becomes_true(10s, () => process.stderr().contains("[1/2]"))
   })
 }
 
