@@ -128,6 +128,11 @@ fn LockedFolder.try_all(self, trials: [Trial], found: [Source], plan: Plan, edit
     }
   }
 
+  // Only a limit that the developer set can make a time-out a verdict.
+  claim before Progress.record(_, _, verdict) {
+    verdict is not :timed_out or plan.timeout is not none
+  }
+
   claim if succeeds { state.unconfirmed.is_empty() }
 
   is_after_a_stop = not state.unconfirmed.is_empty()

@@ -34,10 +34,11 @@ fn fake_shell() -> u8 {
   is_correct = source.contains("age >= 18")
 
   // As with `make` or `go test`, the original's results are cached, and any other version takes
-  // time.
+  // time. The first number is that time in seconds, and a second one is the original's.
   if line.starts_with("cached ") {
-    seconds = line.trim_prefix("cached ").to_int() else panic("a number of seconds follows")
-    if source != adult { _ = tasks.sleep(Duration.from_seconds(seconds)) }
+    (changed, original) = line.trim_prefix("cached ").cut(' ')
+    seconds = if source == adult { original else "0" } else { changed }
+    _ = tasks.sleep(Duration.from_seconds(seconds.to_int() else panic("numbers follow")))
     return if source.contains("age >=") { 0 } else { 1 }
   }
 
@@ -138,17 +139,22 @@ test "tests that are only quick while they're cached don't hide a survivor" with
   })
 }
 
-test "however long the tests really take, no survivor is hidden without a word" with scenarios {
+test "however long the tests really take, no survivor is taken for caught" with scenarios {
   with_project(() => {
-    seconds = each(0, 29, 31, 61, 299, 301, 3600)
-    result = run_command("run w --test 'cached {seconds}'")
-    if seconds < 300 {
-      expect result.stdout == weak_report
-    } else {
-      expect result.stderr.contains("--timeout")
-      expect run_command("run w --test 'cached {seconds}' --timeout 2h --fresh").stdout
-        == weak_report
-    }
+    (usual, limit) = each((0, 30), (2, 30), (6, 60), (100, 1000))
+    seconds = each(0, 29, 31, 59, 65, 299, 301, 999, 1100, 3600)
+    command = "run w --test 'cached {seconds} {usual}'"
+    result = run_command(command)
+    expect result.exit_code == 1
+    expect result.stdout
+      == if seconds < limit {
+        weak_report
+      } else {
+        "0 caught, 0 timed out, 0 survived, 2 not tried\n"
+      }
+
+    expect result.stderr.contains("--timeout") == (seconds > limit)
+    expect run_command("{command} --timeout 2h").stdout == weak_report
   })
 }
 
