@@ -5,7 +5,6 @@
 - **Is a fault that can't be found gone?** We say no, since it may have moved to another file. Recovery stops for help unless it sees the correct code back in its place.
 - **What about a copy of the fault outside its file,** in a commit, a stash, another file or an editor's buffer that's saved after recovery? The spec speaks only of edits to that file, so nothing else is searched.
 - **Do a stopped run's catches count, if the tests pass when it resumes?** We say yes, so that no verdict is lost. But tests that broke before the stop and were mended after it look the same. Telling them apart would take a run with no fault after every catch, or trying those faults again. So the resumed run says that it's counting them, and to add `--fresh` if the tests were broken. Tests that break and are mended within one run, or are flaky, get false catches too, with no warning.
-- **Does a time-out under a guessed limit count as a catch?** We say yes, with a warning. So a build that takes over five minutes, but is cached when there's no fault, can still hide a survivor and exit with 0. And a fault that loops costs ten minutes. The alternative is to require `--timeout`.
 - **Is a new clone at the same path the same folder?** We say yes, since it looks just like one that the tests have cleaned. It gets the stopped run's verdicts and undo record. If someone has since made the fault's very change on purpose, recovery takes it out.
 - **May `resolved` be refused over the developer's own line?** We say yes, if that line reads as the fault and the correct one isn't back, since it may be the fault, moved. They have to change it, run `resolved` and change it back. The alternative is a `--force`.
 - **Should git's ignore rules from outside FOLDER apply?** We say no, since the program may read nothing above FOLDER. So a run in a subfolder of a repository can plant faults in generated files that git ignores. .git/info/exclude isn't read either.
@@ -20,7 +19,7 @@
 6. No fault is planted in a comment or a string.
 7. A resumed campaign loses no verdict of a file whose contents are the same, and reports every fault that no test caught.
 8. No run takes another run's fault for my code, even if one's folder is inside the other's.
-9. A run exits with 0 only if each fault was tried in its file as that now stands.
+9. A run exits with 0 only if each fault was tried in its file as that now stands, and the tests failed or ran past a limit that I set.
 
 ## Other rules
 - A comparison becomes its negation, `true` and `false` trade places, and a number's whole part or exponent has its lowest bit flipped.
@@ -32,8 +31,8 @@
 - Nothing is planted unless the copies of the record and the verdicts can be saved outside the folder. A copy is only read when its original is missing, and only by the same user for the same real path. If a stopped run's folder is moved, cloned afresh or recovered by someone else, its copies stay, and a later run at that path goes by them.
 - Each version of a file is dated the next whole second, which is then waited for. So a fault takes up to about two seconds beyond its tests. If that second comes before the fault is out, the restored file is dated again.
 - The tests have to pass with no fault planted, before the first fault and after the last. If they fail afterward, that run's catches are forgotten. If it's stopped first, its catches are unconfirmed, and the next run's first try with no fault keeps them or forgets them. Only the output of those runs is kept, in .faultline/tests.log.
-- Any failure of the test command is a catch, including a build error. Tests that time out or are killed get one more try, and count as noticing the fault if it happens again.
-- Without `--timeout`, a run of the tests gets ten times as long as the first one with no fault took, and at least five minutes. Each time-out then comes with a warning that the limit is a guess.
+- Any failure of the test command is a catch, including a build error. Tests that run past `--timeout` or are killed get one more try, and count as noticing the fault if it happens again.
+- Without `--timeout`, the limit is a guess: ten times as long as the first run with no fault took, and at least 30 seconds. A fault that runs past it gets no second try in that run, and no verdict. Standard error names it and says to add `--timeout`, the run goes on, and the next run tries it again.
 - Whatever the test command leaves running is killed when it ends.
 - If a file is edited before its faults are done, the edit is kept, the fault is removed and the run stops with 2. Running it again tries that file afresh.
 - A run reads the sources again for its report. The faults of a file that was edited after they were done, or was added during the run, count as not tried, so the exit code is 1. That goes for a source that the tests generate too, unless it's ignored or skipped.

@@ -11,7 +11,7 @@ import ./planting { Edited, Restored }
 import ./progress { Progress }
 import ./sources { Selection, Source }
 import ./state_folder
-import ./test_command { TestCommand }
+import ./test_command { Limit, TestCommand }
 import ./verdicts { Report, Trial, Verdict }
 
 pub data Plan { tests: TestCommand, selection: Selection, timeout: Duration?, is_fresh: Bool }
@@ -29,9 +29,7 @@ pub data NotRestored { cause: io.Error }
 // The tests of a run that was just killed take a moment to die, and hold the lock until then.
 const lock_wait = 2s
 
-// The run with no fault may come straight from a cache, as with `make` or `go test`. Its time then
-// says nothing of how long a changed file takes to build and test.
-const min_default_timeout = 5m
+const min_guessed_limit = 30s
 
 // The system releases the lock however the program ends, so it's never left stale.
 pub type LockedFolder { pub readonly top: io.Folder, lock: io.Lock }
@@ -110,7 +108,7 @@ fn LockedFolder.starting_progress(self, plan: Plan) -> Progress {
 fn LockedFolder.try_all(self, trials: [Trial], found: [Source], plan: Plan, edit state: Progress) {
   // Each verdict is saved before the next fault is planted, so a stop loses none.
   claim before planting.plant {
-    after LockedFolder.try_fault returned verdict {
+    after LockedFolder.try_fault returned some(verdict) {
       any Progress.record(_, _, recorded) returned _ { recorded == verdict }
     }
   }
@@ -119,10 +117,11 @@ fn LockedFolder.try_all(self, trials: [Trial], found: [Source], plan: Plan, edit
     after Progress.record returned _ { Progress.save returned _ }
   }
 
-  // No fault gets another's verdict.
-  claim before Progress.record(_, key, _) {
-    last LockedFolder.try_fault(_, source, fault, _, _) returned _ and any trial in trials {
-      trial.key == key
+  // No fault gets another's verdict, or one that its trial didn't give.
+  claim before Progress.record(_, key, recorded) {
+    last LockedFolder.try_fault(_, source, fault, _, _) returned verdict and any trial in trials {
+      verdict == recorded
+        and trial.key == key
         and trial.fault == fault
         and found.get(trial.source_index)?.file == source.file
     }
@@ -149,17 +148,23 @@ fn LockedFolder.try_all(self, trials: [Trial], found: [Source], plan: Plan, edit
 
   if trials.is_empty() { return }
 
-  timeout = plan.timeout else max(usual_time * 10, min_default_timeout)
+  limit = Limit {
+    time: plan.timeout else max(usual_time * 10, min_guessed_limit),
+    is_guess: plan.timeout is none,
+  }
+
   for index, trial in trials {
-    verdict = @try_fault(found[trial.source_index], trial.fault, plan.tests, timeout)
+    step = "[{index + 1}/{trials.size}] {trial.description}"
+    verdict = @try_fault(found[trial.source_index], trial.fault, plan.tests, limit) else {
+      io.print_error(
+        "{step} has no verdict: the tests ran past {limit.time}, which is a guess. Add --timeout"
+      )
+      continue
+    }
+
     state.record(trial.key, verdict)
     state.save(@top)
-    io.print_error("[{index + 1}/{trials.size}] {trial.description} {verdict.label}")
-    if verdict is :timed_out and plan.timeout is none {
-      io.print_error(
-        "the limit of {timeout} is a guess. If a fresh build and its tests can take longer, add --timeout and --fresh"
-      )
-    }
+    io.print_error("{step} {verdict.label}")
   }
 
   // This also rebuilds whatever was built from the last fault.
@@ -187,17 +192,18 @@ fn LockedFolder.time_clean_run(self, plan: Plan) -> Duration? {
   state_folder.prepare(@top)
   log = plan.tests.folder.inside(state_folder.log_file) else panic("the log's name is valid")
   started = Clock.monotonic()
-  outcome = plan.tests.run(@lock, plan.timeout else forever, :file(log, :truncate))
+  outcome = plan.tests.run(@lock, Limit { time: plan.timeout else forever }, :file(log, :truncate))
   if outcome is :passed { Clock.monotonic() - started } else { none }
 }
 
+// Returns none if the tests ran past a guessed limit.
 fn LockedFolder.try_fault(
   self,
   source: Source,
   fault: Fault,
   tests: TestCommand,
-  timeout: Duration,
-) -> Verdict {
+  limit: Limit,
+) -> Verdict? {
   // The tests run with this fault planted, and their outcome counts only if nobody edited its file.
   claim before TestCommand.run {
     last planting.plant(_, file, _, planted) returned _
@@ -208,8 +214,14 @@ fn LockedFolder.try_fault(
 
   claim if succeeds { last planting.restore returned :exactly }
   claim if succeeds {
-    (result is :survived) == last TestCommand.run returned :passed
+    (result is some(:survived)) == last TestCommand.run returned :passed
   }
+
+  claim if succeeds {
+    (result is some(:caught)) == last TestCommand.run returned :failed
+  }
+
+  claim if succeeds and limit.is_guess { result is not some(:timed_out) }
 
   undo = planting.plant(@top, source.file, source.contents, fault) catch e {
     _ = @recover()
@@ -218,7 +230,7 @@ fn LockedFolder.try_fault(
 
   // The output is dropped, since a fault that prints forever would leave no room to restore the
   // file.
-  outcome = tests.run(@lock, timeout, :discard) catch e {
+  outcome = tests.run(@lock, limit, :discard) catch e {
     _ = @restore(undo)
     fail e
   }
@@ -229,6 +241,7 @@ fn LockedFolder.try_fault(
     :passed => :survived
     :failed => :caught
     :timed_out => :timed_out
+    :past_the_guess => none
   }
 }
 

@@ -66,7 +66,7 @@ data RunOptions {
   test: ShellLine,   // the shell command that runs the tests, in FOLDER
   only: List<Text>,  // only the files that match, as in .gitignore
   skip: List<Text>,  // leave out the files that match
-  // for each run of the tests (default: 10 times their usual time, or 5m if more)
+  // for each run of the tests (default: a guess, past which a fault gets no verdict)
   timeout: Timeout?,
   fresh: Bool,  // forget the saved verdicts, and start over
 }

@@ -105,7 +105,7 @@ const past_the_guess = "has no verdict: the tests ran past 30s, which is a guess
 
 // Starts a run, and returns while its tests hang on the first fault.
 fn start_hanging(tests: Str = "hanging") -> HostProcess {
-  process = start_command("run w --test '{tests}'")
+  process = start_command("run w --test '{tests}' --timeout 5m")
   expect becomes_true(20s, () => read_file("w/age.py") == first_faulty)
   scenarios.wait(5s)
   process
@@ -123,9 +123,9 @@ test "a run reports what the tests miss, and leaves the file as it was" with sce
   })
 }
 
-test "tests that hang have noticed the fault" with scenarios {
+test "tests that run past a limit that was set have noticed the fault" with scenarios {
   with_project(() => {
-    result = run_command("run w --test hanging {each("", "--timeout 5s")}")
+    result = run_command("run w --test hanging --timeout {each("5m", "5s")}")
     expect result.exit_code == 0
     expect result.stdout == "0 caught, 2 timed out, 0 survived, 0 not tried\n"
     expect read_file("w/age.py") == adult
@@ -135,7 +135,9 @@ test "tests that hang have noticed the fault" with scenarios {
 test "tests that are only quick while they're cached don't hide a survivor" with scenarios {
   with_project(() => {
     result = run_command("run w --test 'cached 35'")
-    expect result.stdout == weak_report and result.exit_code == 1
+    expect result.stdout == "0 caught, 0 timed out, 0 survived, 2 not tried\n"
+    expect result.exit_code == 1
+    expect run_command("run w --test 'cached 35' --timeout 5m").stdout == weak_report
   })
 }
 
@@ -241,15 +243,13 @@ test "after a kill and an edit, a run removes the fault and tries that file agai
     tests = each("hanging", "clean;hanging")
     kill_at_second_fault(tests)
     write_file("w/age.py", "import os\n{adult.replace("18", "19")}")
-    expect run_command("run w --test '{tests}'") == CommandResult {
+    expect run_command("run w --test '{tests}' --timeout 5m") == CommandResult {
       stdout: "0 caught, 2 timed out, 0 survived, 0 not tried\n",
       stderr: """
         age.py: removed the fault, and kept the edits around it
         the stopped run's catches now count. If the tests were broken then, add --fresh
         [1/2] age.py:3:16: `>=` to `<` timed out
-        the limit of 300s is a guess. If a fresh build and its tests can take longer, add --timeout and --fresh
         [2/2] age.py:3:19: `18` to `19` timed out
-        the limit of 300s is a guess. If a fresh build and its tests can take longer, add --timeout and --fresh
 
         """,
     }
@@ -263,7 +263,7 @@ test "planting a fault and removing it is no edit, and nor is one to another fil
     tests = each("hanging", "clean;hanging")
     kill_at_second_fault(tests)
     write_file("w/names.py", "import os\n")
-    result = run_command("run w --test '{tests}'")
+    result = run_command("run w --test '{tests}' --timeout 5m")
     expect result.exit_code == 0
     expect result.stderr.starts_with("age.py: removed the fault\nresuming with 1 of 2 faults left")
   })
@@ -743,8 +743,7 @@ test "whatever stops a run, recovery removes its fault and keeps a later edit" w
 test "whatever stops a run, the resumed campaign has the same report" with scenarios {
   set_time_limit(120s)
   with_project(() => {
-    // `:slow` can hang the tests twice running, which can't be told from a fault that loops.
-    _ = simulate(except: [:slow], () => run_command("run w --test weak"))
+    _ = simulate(() => run_command("run w --test weak"))
     expect run_command("run w --test weak").stdout == weak_report
     expect read_file("w/age.py") == adult
   })
@@ -809,8 +808,22 @@ test "however late a swap comes, the restored file is newer than any build of th
 test "tests that are killed or hang just once haven't caught the fault" with scenarios {
   with_project(() => {
     mishap = each("killed(child_halfway, 3)", "hangs(child_halfway, 3)")
-    result = simulate(replay: mishap, () => run_command("run w --test weak"))
+    result = simulate(replay: mishap, () => run_command("run w --test weak --timeout 5m"))
     expect result.stdout == weak_report
+  })
+}
+
+test "under a guessed limit, tests get a second try if they're killed, but not if they hang"
+    with scenarios {
+  with_project(() => {
+    (mishap, report) = each(
+      ("killed(child_halfway, 3)", weak_report),
+      ("hangs(child_halfway, 3)", "1 caught, 0 timed out, 0 survived, 1 not tried\n"),
+    )
+
+    result = simulate(replay: mishap, () => run_command("run w --test weak"))
+    expect result.stdout == report and result.exit_code == 1
+    expect run_command("run w --test weak").stdout == weak_report
   })
 }
 

@@ -7,22 +7,31 @@ import tasks
 // `line` is for the shell.
 pub data TestCommand { line: Text, folder: Path }
 
-pub type Outcome = passed | failed | timed_out
+// The developer sets a limit, or else it's a guess. Tests that run past a guess may just be slow.
+pub data Limit { time: Duration, is_guess: Bool = false }
+
+pub type Outcome = passed | failed | timed_out | past_the_guess
 
 pub data Interrupted {}
 
 // Between SIGTERM and SIGKILL.
 const stop_grace = 2s
 
-// Tests that hang or are killed get a second try. A fault that loops or uses up the memory does so
-// again, but a stray `kill` or a stalled machine doesn't, and mustn't hide a survivor.
-pub fn TestCommand.run(self, lock: io.Lock, timeout: Duration, output: exec.Stdio) -> Outcome {
-  var ending = @run_once(lock, timeout, output)
-  if ending is :timed_out or was_killed(ending) { ending = @run_once(lock, timeout, output) }
+// Tests that are killed or run past the developer's limit get a second try. A fault that loops or
+// uses up the memory does so again, but a stray `kill` or a stalled machine doesn't, and mustn't
+// hide a survivor.
+pub fn TestCommand.run(self, lock: io.Lock, limit: Limit, output: exec.Stdio) -> Outcome {
+  claim if succeeds and limit.is_guess { result is not :timed_out }
+
+  var ending = @run_once(lock, limit.time, output)
+  if (ending is :timed_out and not limit.is_guess) or was_killed(ending) {
+    ending = @run_once(lock, limit.time, output)
+  }
+
   match ending {
     :exited(0) => :passed
     :exited(_) | :killed(_) => :failed
-    :timed_out => :timed_out
+    :timed_out => if limit.is_guess { :past_the_guess } else { :timed_out }
     :gone => panic("nothing else waits for the tests")
   }
 }
