@@ -98,6 +98,30 @@ test "tests and ignored files are left out, and patterns choose among the rest" 
   })
 }
 
+const hint = """
+  export function Hint(\{ count }) \{
+    if (count === 0) return null;
+    return <p>It's \{format(count, 'up to 10 items')}</p>;
+  }
+  """
+
+fn jsx_warning(file: Str) -> Text { "skipping {file}: it holds JSX" }
+
+test "a JavaScript file that holds JSX is left out whole, with one warning" with scenarios {
+  with_project(() => {
+    file = each("App.js", "App.mjs", "App.cjs")
+    write_file("w/{file}", hint)
+    write_file("w/plain.js", "// return <p>hi</p>\nconst few = n => n < m && /<br>/.test('<b>');")
+    write_file("w/cast.ts", "const n = <number>a + 1;")
+    expect listed_files("") == "age.py cast.ts plain.js"
+    expect run_command("list w").stderr == "{jsx_warning(file)}\n"
+
+    result = run_command("run w --test weak --skip plain.js --skip cast.ts")
+    expect result.stdout == weak_report and result.stderr.count(jsx_warning(file)) == 1
+    expect run_command("list w --skip {file}").stderr.is_empty()
+  })
+}
+
 const weak_report =
   "age.py:2:19: `18` to `19` survived\n1 caught, 0 timed out, 1 survived, 0 not tried\n"
 
