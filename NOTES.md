@@ -8,7 +8,6 @@
 - **Is a new clone at the same path the same folder?** We say yes, since it looks just like one that the tests have cleaned. It gets the stopped run's verdicts and undo record. If someone has since made the fault's very change on purpose, recovery takes it out.
 - **May `resolved` be refused over the developer's own line?** We say yes, if that line reads as the fault and the correct one isn't back, since it may be the fault, moved. They have to change it, run `resolved` and change it back. The alternative is a `--force`.
 - **Should git's ignore rules from outside FOLDER apply?** We say no, since the program may read nothing above FOLDER. So a run in a subfolder of a repository can plant faults in generated files that git ignores. .git/info/exclude isn't read either.
-- **Should .js files that hold JSX be left out?** We say no, since they can't be told by their names. An apostrophe in JSX text can then get a fault planted in a string, against rule 6.
 
 ## Rules that must always hold
 1. No fault is planted before its undo record is durable, and the record stays until the fault is durably gone.
@@ -24,7 +23,7 @@
 ## Other rules
 - A comparison becomes its negation, `true` and `false` trade places, and a number's whole part or exponent has its lowest bit flipped.
 - In languages with `<T>` generics, and in .h files, a bare `<` or `>` counts only with a space on each side.
-- Code that's interpolated into a string counts as string. A JavaScript regular expression counts as one too. JSX isn't understood, so .jsx and .tsx files are left out, and .js files that hold it should be skipped by hand.
+- Code that's interpolated into a string counts as string. A JavaScript regular expression counts as one too. JSX isn't understood, so .jsx and .tsx files are left out, and so is any .js, .mjs or .cjs file that holds a tag or a fragment. A tag in a template's `${…}` does count, since it's real JSX and could hide the template's end.
 - Symbolic links aren't followed, and a file with several hard links is skipped with a warning.
 - A restored file keeps its mode and group, but is a new inode. A colleague's file becomes yours, unless you're root.
 - The disk has to swap two files atomically, which NFS can't, and the sources have to be on the same mount as the folder. Otherwise nothing is planted.

@@ -44,7 +44,13 @@ pub fn find(top: io.Folder, selection: Selection, is_quiet: Bool = false) -> Lis
       continue
     }
 
-    found.push(Source { file, language, contents: top.read(file) })
+    contents = top.read(file)
+    if syntax.holds_jsx(file, contents) {
+      if not is_quiet { Log.line("skipping {file}: it holds JSX") }
+      continue
+    }
+
+    found.push(Source { file, language, contents })
   }
 
   found

@@ -29,7 +29,6 @@ const tags: [Str] = [
 // A tag may stand in place of each @.
 const places_for_values: [Str] = [
   "@",
-  "\u{feff}@",
   "x = @",
   "x=@",
   "f(@)",
@@ -49,7 +48,6 @@ const places_for_values: [Str] = [
   "return@",
   "return (\n  @\n)",
   "return /* 2 */ @",
-  "return\u{a0}@",
   "yield @",
   "yield* @",
   "await @",
@@ -57,8 +55,6 @@ const places_for_values: [Str] = [
   "if (a) @",
   "if (a) b; else @",
   "function f() \{}\n@",
-  "import a from 'a'\n@",
-  "let a\r\n  @",
   "x = /'/; y = @",
   "x = `$\{@}`",
 ]
@@ -69,6 +65,13 @@ test "a JavaScript file is left out wherever it has a tag, and a TypeScript file
       expect not is_found("a.js", place.replace("@", tag))
       expect is_found("a.ts", place.replace("@", tag))
     }
+  }
+}
+
+test "after what reads as a value, a tag is told from a wrapped comparison by its spacing" {
+  before = each("import a from 'a'\n", "let a\r\n  ", "\u{feff}", "return\u{a0}")
+  for tag in tags {
+    expect is_found("a.js", before + tag) == tag.starts_with("< ")
   }
 }
 

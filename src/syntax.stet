@@ -25,22 +25,26 @@ pub fn language_of(file: Str) -> Language? {
 // part of the string.
 pub fn code_tokens(source: [u8], language: Language) -> List<Token> {
   var scanner = Scanner { language }, found = List<Token>()
-  while scanner.at < source.size {
-    if scanner.open.last() is some(:string(quote)) {
-      scanner.step_in_string(source, quote)
-    } else if source[scanner.at].is_space() {
-      scanner.at += 1
-    } else if comment_size(source[scanner.at..], language) is some(size) {
-      scanner.at += size
-    } else {
-      token = tokens.token_at(source, scanner.at)
-      if scanner.enter_literal(source, token) { continue }
-      if scanner.open.is_empty() { found.push(token) }
-      scanner.pass_code(source, token)
-    }
+  while scanner.find_code(source) is some(token) {
+    if scanner.open.is_empty() { found.push(token) }
+    scanner.pass_code(source, token)
   }
 
   found
+}
+
+// Whether this is a JavaScript file with a JSX tag or fragment, after which its code can't be told
+// from its text. That goes for a tag in a template's hole too. TypeScript's `<T>a` is a cast.
+pub fn holds_jsx(file: Str, source: [u8]) -> Bool {
+  if not [".js", ".mjs", ".cjs"].any(extension => file.ends_with(extension)) { return false }
+
+  var scanner = Scanner { language: :javascript }
+  while scanner.find_code(source) is some(token) {
+    if opens_tag(source, token, scanner.previous) { return true }
+    scanner.pass_code(source, token)
+  }
+
+  false
 }
 
 // A string with backslash escapes. `hole` is what begins an interpolation in it.
@@ -61,6 +65,24 @@ type Scanner {
 // What JavaScript's last token was. After an operator, or anything else that a value may follow, a
 // slash begins a regular expression. Elsewhere it divides.
 type Previous = operator | value | dot | word_before_condition
+
+// Moves to the next token of code, which may be interpolated into a string.
+fn Scanner.find_code(edit self, source: [u8]) -> Token? {
+  while @at < source.size {
+    if @open.last() is some(:string(quote)) {
+      @step_in_string(source, quote)
+    } else if source[@at].is_space() {
+      @at += 1
+    } else if comment_size(source[@at..], @language) is some(size) {
+      @at += size
+    } else {
+      token = tokens.token_at(source, @at)
+      if not @enter_literal(source, token) { return token }
+    }
+  }
+
+  none
+}
 
 fn Scanner.step_in_string(edit self, source: [u8], quote: Quote) {
   rest = source[@at..]
@@ -146,6 +168,47 @@ fn word_role(word: Token, previous: Previous, before: [u8]) -> Previous {
   is_for_await = previous is :word_before_condition and word.is_among(["await"])
   if is_for_await or word.is_among(["for", "if", "while", "with"]) { return :word_before_condition }
   if word.is_among(words_before_values) { :operator } else { :value }
+}
+
+// A `<` opens a tag where a value may begin. After a value, it compares or shifts.
+fn opens_tag(source: [u8], token: Token, previous: Previous) -> Bool {
+  if not token.text.has('<') { return false }
+
+  // One token may hold several operators, as in `a=><b/>`.
+  first = if previous is :operator { 0 } else { min(token.text.skip(0, "<"), 2) }
+  if token.text[first..].find('<') is some(offset) {
+    return reads_as_tag(source[token.at + first + offset + 1..])
+  }
+
+  // A statement may have ended with no semicolon, and a wide space reads as part of a word. So
+  // after one of those, this goes by the layout.
+  after = source[token.at + 1..]
+  before = source[..token.at].trim_end_chars(indentation)
+  ["\n", "\u{a0}", "\u{feff}"].any(gap => before.ends_with(gap))
+    and after.skip(0, tokens.spaces) == 0
+    and reads_as_tag(after)
+    and (after.contains("</") or after.contains("/>"))
+}
+
+const indentation = ascii_set(" \t")
+
+// Whether what follows a `<` is the rest of a fragment's opener, or a name and then more of a tag.
+fn reads_as_tag(after: [u8]) -> Bool {
+  name = skip_gap(after)
+  first = name.first() else return false
+  if first == '>' { return true }
+  if first.is_digit() or not tokens.is_word_byte(first) { return false }
+
+  size = name.find_where(byte => not tokens.is_word_byte(byte) and byte is not '.' | ':' | '-')
+  skip_gap(name[(size else name.size)..]).first() is some(next)
+    and (tokens.is_word_byte(next) or next is '>' | '/' | '{' | '<' | '.' | ':')
+}
+
+// Skips JavaScript's spaces and comments.
+fn skip_gap(source: [u8]) -> [u8] {
+  var rest = source.trim_start()
+  while comment_size(rest, :javascript) is some(size) { rest = rest[size..].trim_start() }
+  rest
 }
 
 fn Scanner.track_brackets(edit self, byte: u8) {

@@ -76,3 +76,9 @@ test "however broken the source, its code tokens are among all its tokens" (
   every_token = tokens.split(source)
   expect code_tokens(source, language).all(token => every_token.has(token))
 }
+
+test "any source can be searched for tags, and none is seen in a comment" (pieces: List<Piece>) {
+  source = pieces.map(piece => piece.text).join("")
+  expect holds_jsx("a.js", "x = <a/>{source}")
+  expect holds_jsx("a.js", "/* <a/> */{source}") == holds_jsx("a.js", source)
+}
