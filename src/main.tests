@@ -580,6 +580,45 @@ test "a copied fault stops every command until the developer has resolved it" wi
   })
 }
 
+// The fault's line has been rewritten, and the developer's new function reads as the fault did.
+const with_lookalike = """
+  def is_adult(age):
+      return is_grown(age)
+
+  def name(person):
+      return person.first
+
+  def is_minor(age):
+      return age < 18
+
+  """
+
+test "--force takes the developer's word over a line of their own" with scenarios {
+  with_project(() => {
+    kill_at_first_fault(each("hanging", "clean;hanging"))
+    write_file("w/age.py", with_lookalike)
+    edited_second = modified_second("/here/w/age.py")
+    expect run_command("recover w").exit_code == 3
+    expect run_command("resolved w") == CommandResult {
+      exit_code: 3,
+      stderr: """
+        faultline: w/age.py:8:16 still reads as the fault. If it is, put `>=` back by hand.
+        If you mean to have `<` there, run `faultline resolved` with --force.
+
+        """,
+    }
+
+    expect run_command("resolved w --force")
+      == CommandResult { stderr: "age.py: taken as mended\n" }
+    scenarios.power_loss()
+    expect read_file("w/age.py") == with_lookalike
+    expect modified_second("/here/w/age.py") > edited_second
+    expect run_command("resolved w --force") == CommandResult { stderr: "no fault is planted\n" }
+    expect run_command("list w")
+      == CommandResult { stdout: "age.py:8:16: `<` to `>=`\nage.py:8:18: `18` to `19`\n" }
+  })
+}
+
 test "a fault is recovered after a kill, though the tests had removed its record" with scenarios {
   with_project(() => {
     kill_at_first_fault("clean;hanging")
