@@ -619,6 +619,56 @@ test "--force takes the developer's word over a line of their own" with scenario
   })
 }
 
+// Leaves the folder as it is when a recovery is killed just after it has swapped the fault out.
+fn kill_after_removal() {
+  process = start_command("recover w")
+  while read_file("w/age.py")?.contains(">=") != true { scenarios.wait(1ms) }
+  process.signal(:kill)
+  _ = process.wait_for_exit(1s)
+  expect read_file("w/.faultline/undo.json") is not none
+}
+
+test "whatever the developer has written, --force leads out unless `recover` does" with scenarios {
+  with_project(() => {
+    kill_at_first_fault()
+    stage = each("planted", "record cleaned", "removed", "save displaced")
+    match stage {
+      "record cleaned" =>
+        scenarios.main_host().run_function(() => io.remove_tree("/here/w/.faultline"))
+      "removed" => kill_after_removal()
+      "save displaced" => write_file("w/.faultline/spare", "import sys\n{adult}")
+      else => {}
+    }
+
+    written = each(
+      first_faulty,
+      "import os\n{first_faulty}",
+      first_faulty + first_faulty,
+      first_faulty.replace("return", "return not"),
+      with_lookalike,
+      adult,
+      "pass",
+    )
+
+    write_file("w/age.py", written)
+    forced = run_command("resolved w --force")
+    expect read_file("w/age.py") == written
+
+    is_removable = stage != "removed" and (written == first_faulty or written.starts_with("import"))
+    if stage == "save displaced" and written != first_faulty {
+      expect forced.exit_code == 3 and forced.stderr.contains("Merge what you need")
+      expect read_file("w/.faultline/spare") == "import sys\n{adult}"
+    } else if is_removable {
+      expect forced.exit_code == 3 and forced.stderr.contains("Run `faultline recover`")
+      expect run_command("recover w").exit_code == 0
+      expect read_file("w/age.py")?.ends_with(adult) == true
+    } else {
+      expect forced.exit_code == 0
+      expect run_command("recover w") == CommandResult { stderr: "no fault is planted\n" }
+    }
+  })
+}
+
 test "a fault is recovered after a kill, though the tests had removed its record" with scenarios {
   with_project(() => {
     kill_at_first_fault("clean;hanging")

@@ -85,6 +85,9 @@ pub fn restore(top: io.Folder, take undo: Undo) -> Restored {
 
 // Closes the record on the developer's word that they took the fault out. Returns its file.
 pub fn accept_as_mended(top: io.Folder) -> Text? {
+  // No source's contents change, so nothing that they wrote does.
+  claim io.Folder.swap never called
+
   // Their word isn't taken if the fault can be seen in the file.
   claim before close_record(_, closed) {
     last read_if_present(_, file) returned contents
