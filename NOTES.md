@@ -6,7 +6,6 @@
 - **What about a copy of the fault outside its file,** in a commit, a stash, another file or an editor's buffer that's saved after recovery? The spec speaks only of edits to that file, so nothing else is searched.
 - **Do a stopped run's catches count, if the tests pass when it resumes?** We say yes, so that no verdict is lost. But tests that broke before the stop and were mended after it look the same. Telling them apart would take a run with no fault after every catch, or trying those faults again. So the resumed run says that it's counting them, and to add `--fresh` if the tests were broken. Tests that break and are mended within one run, or are flaky, get false catches too, with no warning.
 - **Is a new clone at the same path the same folder?** We say yes, since it looks just like one that the tests have cleaned. It gets the stopped run's verdicts and undo record. If someone has since made the fault's very change on purpose, recovery takes it out.
-- **May `resolved` be refused over the developer's own line?** We say yes, if that line reads as the fault and the correct one isn't back, since it may be the fault, moved. They have to change it, run `resolved` and change it back. The alternative is a `--force`.
 - **Should git's ignore rules from outside FOLDER apply?** We say no, since the program may read nothing above FOLDER. So a run in a subfolder of a repository can plant faults in generated files that git ignores. .git/info/exclude isn't read either.
 
 ## Rules that must always hold
@@ -19,6 +18,7 @@
 7. A resumed campaign loses no verdict of a file whose contents are the same, and reports every fault that no test caught.
 8. No run takes another run's fault for my code, even if one's folder is inside the other's.
 9. A run exits with 0 only if each fault was tried in its file as that now stands, and the tests failed or ran past a limit that I set.
+10. `resolved` never changes what I wrote.
 
 ## Other rules
 - A comparison becomes its negation, `true` and `false` trade places, and a number's whole part or exponent has its lowest bit flipped.
@@ -38,6 +38,7 @@
 - A verdict holds only for the contents that its file had when it was tried. So after any edit, that file's faults count as not tried, unless the edit is undone byte for byte. Other files keep their verdicts. A different test command needs `--fresh`.
 - A line that reads as the faulty one has to be where the lines around the fault say that it was, and in the same block, going by indentation. So recovery stops for help if that line alone has been moved, or if the four lines on each side have all changed or have twins.
 - Recovery also stops for help if a line of three words or more that reads as the faulty one has been added or deleted elsewhere in the file.
-- `resolved` is refused while recovery can find the fault, or while an extra line reads as the faulty one and the correct line hasn't come back. Otherwise it takes your word.
+- `resolved` is refused while recovery could remove the fault, even with `--force`. Without `--force`, it's also refused while an extra line reads as the faulty one and the correct line hasn't come back, or if the fault has come back after its removal. Otherwise it takes your word, and dates the file as recovery would.
+- If a killed run had just displaced a save of yours, `resolved` exits with 3 and says to run `recover`, which puts that save back.
 - Only one command at a time changes a folder. Another waits two seconds, and then exits with 2.
 - A run also exits with 2 while there's one in a folder above it or inside it. If such a run may have left a fault, `run`, `recover` and `resolved` name its folder and exit with 3, and `list` and `report` warn. This goes by a marker among the copies, so it misses another user's run, and a folder that has been moved since.

@@ -43,16 +43,20 @@ pub type Settled = made | not_made | unknown
 // Finds out whether the exchange was made, and takes it back if it displaced an edit. Once this has
 // returned, the spare holds nothing of the developer's.
 pub fn settle(top: io.Folder, edit undo: Undo, exchange: Exchange) -> Settled {
-  // The spare is only given up after it was seen to be one of the two known versions, or missing.
-  claim if succeeds {
-    any read_if_present(_, file) returned spare {
-      file == spare_file and match result {
-        :made => spare is some(contents) and digest(contents) == exchange.outgoing
-        :not_made => spare is some(contents) and digest(contents) == exchange.incoming
-        :unknown => spare is none
-      }
-    }
+  claim if succeeds { was_spare_seen(result, exchange) }
+
+  for _ in 0..max_attempts {
+    if examine(top, undo, exchange) is some(settled) { return settled }
+    swap_with_spare(top, edit undo)
   }
+
+  fail top.error(undo.file, :busy)
+}
+
+// Finds out whether the exchange was made, and changes nothing. Returns none if it displaced an
+// edit, which is then in the spare.
+pub fn examine(top: io.Folder, undo: Undo, exchange: Exchange) -> Settled? {
+  claim if succeeds and result is some(settled) { was_spare_seen(settled, exchange) }
 
   for _ in 0..max_attempts {
     // A program that opened the file just before the swap is now writing to the spare.
@@ -68,10 +72,21 @@ pub fn settle(top: io.Folder, edit undo: Undo, exchange: Exchange) -> Settled {
       fail TwoVersions { file: top.name_of(undo.file), spare: top.name_of(spare_file) }
     }
 
-    swap_with_spare(top, edit undo)
+    return none
   }
 
   fail top.error(undo.file, :busy)
+}
+
+// The spare is only given up after it was seen to be one of the two known versions, or missing.
+spec fn was_spare_seen(settled: Settled, exchange: Exchange) -> Bool {
+  any read_if_present(_, file) returned spare {
+    file == spare_file and match settled {
+      :made => spare is some(contents) and digest(contents) == exchange.outgoing
+      :not_made => spare is some(contents) and digest(contents) == exchange.incoming
+      :unknown => spare is none
+    }
+  }
 }
 
 // Does nothing to a file that another program has open to write.

@@ -52,10 +52,10 @@ claim never uses files except [
 // Plants small faults in the source files of FOLDER, to see whether the tests catch them.
 type Faultline =
   | list(folder: cli.File, ListOptions)  // print the faults that a run would try
-  | run(folder: cli.File, RunOptions)    // try each fault, and print those that no test caught
-  | report(folder: cli.File)             // print the results so far
-  | recover(folder: cli.File)            // remove the fault that a killed run left
-  | resolved(folder: cli.File)           // say that you have removed that fault by hand
+  | run(folder: cli.File, RunOptions)  // try each fault, and print those that no test caught
+  | report(folder: cli.File)  // print the results so far
+  | recover(folder: cli.File)  // remove the fault that a killed run left
+  | resolved(folder: cli.File, ResolvedOptions)  // say that you have removed that fault by hand
 
 data ListOptions {
   only: List<Text>,  // only the files that match, as in .gitignore
@@ -69,6 +69,10 @@ data RunOptions {
   // for each run of the tests (default: a guess, past which a fault gets no verdict)
   timeout: Timeout?,
   fresh: Bool,  // forget the saved verdicts, and start over
+}
+
+data ResolvedOptions {
+  force: Bool,  // even though a line of your own reads as the fault
 }
 
 type ShellLine = Text where not it.is_blank(), "can't be blank"
@@ -113,9 +117,9 @@ fn recover(folder: Path) -> u8 {
   0
 }
 
-fn mark_resolved(folder: Path) -> u8 {
+fn mark_resolved(folder: Path, options: ResolvedOptions) -> u8 {
   locked = LockedFolder.open(folder)
-  mended = planting.accept_as_mended(locked.top)
+  mended = planting.accept_as_mended(locked.top, options.force)
   overlap.check_recovered(locked.top)
   io.print_error(match mended {
     some(file) => "{file}: taken as mended"
@@ -135,7 +139,7 @@ fn execute(command: Faultline) -> u8 {
     :list(folder, options) => list(folder.path(), options)
     :run(folder, options) => run(folder.path(), options)
     :recover(folder) => recover(folder.path())
-    :resolved(folder) => mark_resolved(folder.path())
+    :resolved(folder, options) => mark_resolved(folder.path(), options)
     :report(folder) => conclude(campaign.report(io.Folder.open_to_read(folder.path())))
   }
 }
@@ -154,6 +158,10 @@ fn execute_and_explain(command: Faultline) -> u8 {
         "a fault may still be planted: {e.cause}. Put that right, and run `faultline recover`.",
       )
       planting.NotMended(e) => stop(exit_needs_help, explain_not_mended(e))
+      planting.SaveDisplaced(e) => stop(
+        exit_needs_help,
+        "{e.file} was saved just as it was being replaced. Run `faultline recover` to get that version back.",
+      )
       overlap.Unrecovered(e) => stop(
         exit_needs_help,
         "a run in {e.folder} may have a fault planted. Run `faultline recover` on that folder.",
@@ -204,10 +212,18 @@ fn explain_unclear(unclear: planting.Unclear) -> Text {
 }
 
 fn explain_not_mended(e: planting.NotMended) -> Text {
-  """
-    {e.at.in_file(e.file)} still reads as the fault. Run `faultline recover`, or put `{e.fault.correct}` back by hand.
-    If you mean to have `{e.fault.faulty}` there, write it again after `faultline resolved`.
+  (place, fault) = (e.at.in_file(e.file), e.fault)
+  if e.is_removable {
     """
+      {place} still reads as the fault. Run `faultline recover`, or put `{fault.correct}` back by hand.
+      If you mean to have `{fault.faulty}` there, write it again after `faultline resolved`.
+      """
+  } else {
+    """
+      {place} still reads as the fault. If it is, put `{fault.correct}` back by hand.
+      If you mean to have `{fault.faulty}` there, run `faultline resolved` with --force.
+      """
+  }
 }
 
 fn explain_two_versions(versions: exchange.TwoVersions) -> Text {

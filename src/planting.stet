@@ -22,8 +22,12 @@ pub data Unclear { file: Text, fault: Fault, planted_at: Position, guesses: List
 // The file isn't as the campaign read it, or another program has it open to write.
 pub data Edited { file: Text }
 
-// The developer says that the fault is gone, but it can still be seen.
-pub data NotMended { file: Text, fault: Fault, at: Position }
+// The developer says that the fault is gone, but it can still be seen. If recovery wouldn't remove
+// what's there, it may be their own code.
+pub data NotMended { file: Text, fault: Fault, at: Position, is_removable: Bool }
+
+// A swap displaced the developer's save, and only recovery puts that back.
+pub data SaveDisplaced { file: Text }
 
 // After a failure there may be an undo record, which `recover` deals with.
 pub fn plant(top: io.Folder, file: Str, original: [u8], fault: Fault) -> Undo {
@@ -84,28 +88,39 @@ pub fn restore(top: io.Folder, take undo: Undo) -> Restored {
 }
 
 // Closes the record on the developer's word that they took the fault out. Returns its file.
-pub fn accept_as_mended(top: io.Folder) -> Text? {
+pub fn accept_as_mended(top: io.Folder, is_forced: Bool = false) -> Text? {
   // No source's contents change, so nothing that they wrote does.
   claim io.Folder.swap never called
 
-  // Their word isn't taken if the fault can be seen in the file.
+  // Their word isn't taken if the fault can be seen in the file, unless they insist.
   claim before close_record(_, closed) {
     last read_if_present(_, file) returned contents
       and file == closed.file
       and if contents is some(current) {
-        last locate.find_unmended(fault, original, searched) returned none
+        last locate.find_unmended(fault, original, searched) returned seen
           and fault == closed.fault
           and original == closed.original
           and searched == current
+          and (seen is none or (is_forced and was_found_unremovable(closed, current)))
       }
   }
 
-  var undo = try journal.load(top)
-  if undo.exchange is some(pending) { _ = exchange.settle(top, edit undo, pending) }
+  var undo = try journal.load(top), is_known_out = false
+  if undo.exchange is some(pending) {
+    settled = exchange.examine(top, undo, pending)
+      else fail SaveDisplaced { file: top.name_of(undo.file) }
+    is_known_out = (pending.purpose, settled) is (:plant, :not_made) | (:remove, :made)
+  }
+
   if read_if_present(top, undo.file) is some(current) {
     if locate.find_unmended(undo.fault, undo.original, current) is some(offset) {
-      at = Lines.of(current).position(offset)
-      fail NotMended { file: top.name_of(undo.file), fault: undo.fault, at }
+      // Recovery changes nothing once it knows that its own fault is out.
+      is_removable =
+        not is_known_out and locate.find(undo.fault, undo.original, current) is :planted(_)
+      if is_removable or not is_forced {
+        at = Lines.of(current).position(offset)
+        fail NotMended { file: top.name_of(undo.file), fault: undo.fault, at, is_removable }
+      }
     }
 
     mark_newer(top, edit undo)
@@ -113,6 +128,16 @@ pub fn accept_as_mended(top: io.Folder) -> Text? {
 
   close_record(top, undo)
   undo.file
+}
+
+// The fault was seen to be swapped out or never swapped in, or else the search couldn't place it.
+spec fn was_found_unremovable(undo: Undo, current: [u8]) -> Bool {
+  (last exchange.examine(_, _, pending) returned some(:made) and pending.purpose is :remove)
+    or (last exchange.examine(_, _, pending) returned some(:not_made) and pending.purpose is :plant)
+    or (last locate.find(fault, original, searched) returned :removed | :unclear(_)
+      and fault == undo.fault
+      and original == undo.original
+      and searched == current)
 }
 
 fn remove_fault(top: io.Folder, edit undo: Undo) -> Restored {

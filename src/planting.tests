@@ -134,6 +134,12 @@ test "a save that a swap displaced is put back, with a newer time" {
   expect source() == "import os\n{correct}" and modified_second() > planted_second
 }
 
+test "only recovery puts that save back" {
+  displace_a_save()
+  expect accept_as_mended(top(), each(false, true)) fails SaveDisplaced { .. }
+  expect source() == faulty and top().read_text(spare_file) == "import os\n{correct}"
+}
+
 test "if the file was edited after that, both versions are kept for the developer to merge" {
   displace_a_save()
   io.save("src/age.py", "import sys\n{faulty}")
