@@ -38,6 +38,7 @@
 - A verdict holds only for the contents that its file had when it was tried. So after any edit, that file's faults count as not tried, unless the edit is undone byte for byte. Other files keep their verdicts. A different test command needs `--fresh`.
 - A line that reads as the faulty one has to be where the lines around the fault say that it was, and in the same block, going by indentation. So recovery stops for help if that line alone has been moved, or if the four lines on each side have all changed or have twins.
 - Recovery also stops for help if a line of three words or more that reads as the faulty one has been added or deleted elsewhere in the file.
+- Whenever a fault is removed among edits, by `recover` or during a run, a second line gives the line, the column and both tokens. The place is as it was when the fault was removed.
 - `resolved` is refused while recovery could remove the fault, even with `--force`. Without `--force`, it's also refused while an extra line reads as the faulty one and the correct line hasn't come back, or if the fault has come back after its removal. Otherwise it takes your word, and dates the file as recovery would.
 - If a killed run had just displaced a save of yours, `resolved` exits with 3 and says to run `recover`, which puts that save back.
 - Only one command at a time changes a folder. Another waits two seconds, and then exits with 2.

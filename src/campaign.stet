@@ -43,7 +43,7 @@ pub fn LockedFolder.open(path: Path) -> LockedFolder {
 // Removes the fault that an earlier run left, and says so. Returns false if there was none.
 pub fn LockedFolder.recover(self) -> Bool {
   (file, restored) = removing_fault(() => planting.recover(@top)) else return false
-  io.print_error("{file}: {restored.description}")
+  io.print_error(restored.describe(file))
   true
 }
 
@@ -246,7 +246,9 @@ fn LockedFolder.try_fault(
 }
 
 fn LockedFolder.restore(self, undo: Undo) -> Restored {
-  removing_fault(() => planting.restore(@top, undo))
+  restored = removing_fault(() => planting.restore(@top, undo))
+  if restored is :among_edits(_, _) { io.print_error(restored.describe(undo.file)) }
+  restored
 }
 
 // A signal doesn't cut this work short, and if the disk does, the user hears what that means.

@@ -234,12 +234,30 @@ test "a signal ends the run once the fault is out" with scenarios {
   })
 }
 
+const removed_on_line_3 = """
+  age.py: removed the fault, and kept the edits around it
+  age.py:3:16: `<` was changed back to `>=`
+  """
+
+test "a signal after an edit says where the fault was removed" with scenarios {
+  with_project(() => {
+    process = start_hanging()
+    prepend("import os\n")
+    process.signal(:term)
+    expect process.wait_for_exit(10s) == 143 and process.stderr().starts_with(removed_on_line_3)
+  })
+}
+
 test "an edit during the tests is kept, and stops the run" with scenarios {
   with_project(() => {
     process = start_hanging()
     write_file("w/age.py", "import os\n{first_faulty}")
     expect process.wait_for_exit(11m) == 2
-    expect process.stderr().starts_with("faultline: w/age.py is being edited")
+    expect process.stderr() == """
+      {removed_on_line_3}
+      faultline: w/age.py is being edited. It has no fault in it. Run again to go on.
+
+      """
     expect read_file("w/age.py") == "import os\n{adult}"
   })
 }
@@ -271,6 +289,7 @@ test "after a kill and an edit, a run removes the fault and tries that file agai
       stdout: "0 caught, 2 timed out, 0 survived, 0 not tried\n",
       stderr: """
         age.py: removed the fault, and kept the edits around it
+        age.py:3:19: `19` was changed back to `18`
         the stopped run's catches now count. If the tests were broken then, add --fresh
         [1/2] age.py:3:16: `>=` to `<` timed out
         [2/2] age.py:3:19: `18` to `19` timed out
@@ -626,6 +645,15 @@ fn kill_after_removal() {
   process.signal(:kill)
   _ = process.wait_for_exit(1s)
   expect read_file("w/.faultline/undo.json") is not none
+}
+
+test "recovery among edits says what it changed, even if a killed one did the work" with scenarios {
+  with_project(() => {
+    kill_at_first_fault(each("hanging", "clean;hanging"))
+    prepend("import os\n")
+    if each(false, true) { kill_after_removal() }
+    expect run_command("recover w") == CommandResult { stderr: "{removed_on_line_3}\n" }
+  })
 }
 
 test "whatever the developer has written, --force leads out unless `recover` does" with scenarios {

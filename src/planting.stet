@@ -9,11 +9,23 @@ import ./lines { Lines, Position }
 import ./locate
 import ./state_folder { digest, spare_file }
 
-pub table Restored | description: Str {
-  exactly          | "removed the fault"
-  among_edits      | "removed the fault, and kept the edits around it"
-  already_mended   | "the fault was already gone. Check any commit or stash that was made meanwhile"
-  never_planted    | "the fault was never planted"
+pub type Restored =
+  | exactly
+  | among_edits(Fault, at: Position?)  // The place is none if the replaced version has been lost.
+  | already_mended
+  | never_planted
+
+pub fn Restored.describe(self, file: Str) -> Text {
+  match self {
+    :exactly => "{file}: removed the fault"
+    :among_edits(fault, at) => """
+      {file}: removed the fault, and kept the edits around it
+      {at?.in_file(file) else file}: `{fault.faulty}` was changed back to `{fault.correct}`
+      """
+    :already_mended =>
+      "{file}: the fault was already gone. Check any commit or stash that was made meanwhile"
+    :never_planted => "{file}: the fault was never planted"
+  }
 }
 
 // The fault's place can't be told, so the file and the undo record were left as they are.
@@ -152,7 +164,7 @@ fn remove_fault(top: io.Folder, edit undo: Undo) -> Restored {
   // been mended.
   claim if succeeds {
     match result {
-      :exactly | :among_edits =>
+      :exactly | :among_edits(_, _) =>
         last exchange.settle(_, _, pending) returned :made and pending.purpose is :remove
       :never_planted =>
         last exchange.settle(_, _, pending) returned :not_made and pending.purpose is :plant
@@ -188,7 +200,8 @@ fn finish_exchange(top: io.Folder, edit undo: Undo) -> Restored? {
     (:plant, :not_made) => :never_planted
     (:remove, :made) => {
       check_still_removed(top, undo, pending.incoming)
-      if pending.incoming == digest(undo.original) { :exactly } else { :among_edits }
+      if pending.incoming == digest(undo.original) { return :exactly }
+      :among_edits(undo.fault, place_in_spare(top, undo))
     }
     (:plant, :made) | (:remove, :not_made) | (_, :unknown) => {
       sync_source(top, undo.file)
@@ -198,6 +211,13 @@ fn finish_exchange(top: io.Folder, edit undo: Undo) -> Restored? {
       none
     }
   }
+}
+
+// The spare holds the version that the fault was removed from, even if a killed run removed it.
+fn place_in_spare(top: io.Folder, undo: Undo) -> Position? {
+  replaced = try read_if_present(top, spare_file)
+  :planted(at) = locate.find(undo.fault, undo.original, replaced) else return none
+  Lines.of(replaced).position(at)
 }
 
 // If the fault is back, an editor may have saved a stale copy, or the developer may have meant it.

@@ -50,7 +50,7 @@ test "any bytes come back as they were, from the saved record alone" (
 test "recovery keeps an edit" {
   _ = plant_one()
   io.save("src/age.py", "import os\n{faulty}x = 1\n")
-  expect recovered() == :among_edits
+  expect recovered() is some(:among_edits(_, at)) and at == Position { line: 3, column: 16 }
   expect source() == "import os\n{correct}x = 1\n"
   expect recovered() is none
 }
@@ -150,7 +150,7 @@ test "if the file was edited after that, both versions are kept for the develope
 
   io.save("src/age.py", "import os, sys\n{faulty}")
   top().remove(spare_file)
-  expect recovered() == :among_edits and source() == "import os, sys\n{correct}"
+  expect recovered() is some(:among_edits(_, _)) and source() == "import os, sys\n{correct}"
 }
 
 test "a fault that comes back after its removal is unclear" {
