@@ -119,6 +119,59 @@ class RealRuns(unittest.TestCase):
         result = self.faultline(1, "run", "--test", tests, "--timeout", "2s")
         self.assertIn("0 caught, 1 timed out, 1 survived", result.stdout)
 
+    def write(self, files):
+        for name, contents in files.items():
+            (self.folder / name).write_text(contents)
+
+    def test_replaced_function_is_tried_again(self):
+        self.source.unlink()
+        tests = (
+            "grep -q 'LIMIT = 3' limit.py || exit 1\n"
+            "if grep -q is_open shop.py; then grep -q True shop.py; fi\n"
+        )
+        self.write({"limit.py": "LIMIT = 3\n", "shop.py": "def is_open():\n    return True\n"})
+        result = self.faultline(0, "run", "--test", tests)
+        self.assertEqual(result.stdout, "2 caught, 0 timed out, 0 survived, 0 not tried\n")
+
+        self.write({"shop.py": "def has_stock():\n    return True\n"})
+        result = self.faultline(1, "report")
+        self.assertEqual(result.stdout, "1 caught, 0 timed out, 0 survived, 1 not tried\n")
+        self.assertEqual(
+            self.faultline(1, "run", "--test", tests).stdout,
+            "shop.py:2:12: `True` to `False` survived\n"
+            "1 caught, 0 timed out, 1 survived, 0 not tried\n",
+        )
+
+    def test_jsx_is_left_out(self):
+        self.source.unlink()
+        self.write({
+            "App.js": "export function Hint({ count }) {\n  if (count === 0) return null;\n"
+            "  return <p>It's {format(count, 'up to 10 items')}</p>;\n}\n",
+            "Group.mjs": "export const group = open => open === true && <>Step 2</>;\n",
+            "plain.js": '// return <p>hi</p>\nconst tag = "<b>7</b>";\n'
+            "const few = n => n < 4 && /<br>/.test(tag);\n",
+        })
+        result = self.faultline(0, "list")
+        self.assertEqual(result.stdout, "plain.js:3:20: `<` to `>=`\nplain.js:3:22: `4` to `5`\n")
+        self.assertIn("App.js", result.stderr)
+        self.assertIn("Group.mjs", result.stderr)
+
+    def test_force_leads_out_of_a_lookalike(self):
+        self.source.unlink()
+        user = (
+            "class User:\n    def is_active(self):\n        return True\n\n"
+            "    def name(self):\n        return self.first\n"
+        )
+        edited = user.replace("True", "self.enabled")
+        edited += "\n    def is_admin(self):\n        return False\n"
+        self.write({"user.py": user, "edited.txt": edited})
+        tests = "grep -q True user.py || cp edited.txt user.py"
+        self.assertIn("resolved", self.faultline(3, "run", "--test", tests).stderr)
+        self.assertIn("--force", self.faultline(3, "resolved").stderr)
+        self.faultline(0, "resolved", "--force")
+        self.assertEqual((self.folder / "user.py").read_text(), edited)
+        self.assertEqual(self.faultline(0, "list").stdout, "user.py:9:16: `False` to `True`\n")
+
     def test_open_file_is_left_alone(self):
         with open(self.source, "a") as writer:
             self.faultline(2, "run", "--test", "true")
