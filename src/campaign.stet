@@ -62,6 +62,11 @@ pub fn LockedFolder.run(self, plan: Plan) -> Report {
     last TestCommand.run returned :passed and last LockedFolder.time_clean_run returned some(_)
   }
 
+  // The sources are read again between the last of the tests and the report.
+  claim before Report.of {
+    after TestCommand.run returned _ { sources.find_again returned _ }
+  }
+
   // A run that reaches its report has no catch left in doubt.
   claim before Report.of(_, _, unconfirmed) { unconfirmed.is_empty() }
 
