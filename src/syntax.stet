@@ -38,9 +38,10 @@ pub fn code_tokens(source: [u8], language: Language) -> List<Token> {
 pub fn holds_jsx(file: Str, source: [u8]) -> Bool {
   if not [".js", ".mjs", ".cjs"].any(extension => file.ends_with(extension)) { return false }
 
+  has_closer = source.contains("</") or source.contains("/>")
   var scanner = Scanner { language: :javascript }
   while scanner.find_code(source) is some(token) {
-    if opens_tag(source, token, scanner.previous) { return true }
+    if opens_tag(source, token, scanner.previous, has_closer) { return true }
     scanner.pass_code(source, token)
   }
 
@@ -171,7 +172,7 @@ fn word_role(word: Token, previous: Previous, before: [u8]) -> Previous {
 }
 
 // A `<` opens a tag where a value may begin. After a value, it compares or shifts.
-fn opens_tag(source: [u8], token: Token, previous: Previous) -> Bool {
+fn opens_tag(source: [u8], token: Token, previous: Previous, has_closer: Bool) -> Bool {
   if not token.text.has('<') { return false }
 
   // One token may hold several operators, as in `a=><b/>`.
@@ -187,7 +188,7 @@ fn opens_tag(source: [u8], token: Token, previous: Previous) -> Bool {
   ["\n", "\u{a0}", "\u{feff}"].any(gap => before.ends_with(gap))
     and after.skip(0, tokens.spaces) == 0
     and reads_as_tag(after)
-    and (after.contains("</") or after.contains("/>"))
+    and has_closer
 }
 
 const indentation = ascii_set(" \t")

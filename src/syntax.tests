@@ -82,3 +82,7 @@ test "any source can be searched for tags, and none is seen in a comment" (piece
   expect holds_jsx("a.js", "x = <a/>{source}")
   expect holds_jsx("a.js", "/* <a/> */{source}") == holds_jsx("a.js", source)
 }
+
+test "a long file of wrapped comparisons is searched in one pass" {
+  expect not holds_jsx("a.js", "a\n<b>c\n".repeat(200_000))
+}
