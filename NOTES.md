@@ -1,12 +1,7 @@
 # Notes
 
 ## Open questions
-- **Is an edit right beside the fault ambiguous?** We say yes. If `a >= b` has become `not a >= b`, the developer may have built on the fault, so recovery stops for help. A renamed operand or a new comment doesn't stop it.
-- **Is a fault that can't be found gone?** We say no, since it may have moved to another file. Recovery stops for help unless it sees the correct code back in its place.
-- **What about a copy of the fault outside its file,** in a commit, a stash, another file or an editor's buffer that's saved after recovery? The spec speaks only of edits to that file, so nothing else is searched.
-- **Do a stopped run's catches count, if the tests pass when it resumes?** We say yes, so that no verdict is lost. But tests that broke before the stop and were mended after it look the same. Telling them apart would take a run with no fault after every catch, or trying those faults again. So the resumed run says that it's counting them, and to add `--fresh` if the tests were broken. Tests that break and are mended within one run, or are flaky, get false catches too, with no warning.
-- **Is a new clone at the same path the same folder?** We say yes, since it looks just like one that the tests have cleaned. It gets the stopped run's verdicts and undo record. If someone has since made the fault's very change on purpose, recovery takes it out.
-- **Should git's ignore rules from outside FOLDER apply?** We say no, since the program may read nothing above FOLDER. So a run in a subfolder of a repository can plant faults in generated files that git ignores. .git/info/exclude isn't read either.
+- **Does a source that the tests generate count against a run?** We say yes, since it can't be told from a file that I added meanwhile, and rule 9 covers that one. The run exits with 1 unless the file is ignored or skipped.
 
 ## Rules that must always hold
 1. No fault is planted before its undo record is durable, and the record stays until the fault is durably gone.
@@ -24,18 +19,24 @@
 - A comparison becomes its negation, `true` and `false` trade places, and a number's whole part or exponent has its lowest bit flipped.
 - In languages with `<T>` generics, and in .h files, a bare `<` or `>` counts only with a space on each side.
 - Code that's interpolated into a string counts as string. A JavaScript regular expression counts as one too. JSX isn't understood, so .jsx and .tsx files are left out, and so is any .js, .mjs or .cjs file that holds a tag or a fragment. A tag in a template's `${…}` does count, since it's real JSX and could hide the template's end.
+- Ignore rules from outside FOLDER don't apply, and .git/info/exclude isn't read. So a run in a subfolder of a repository can plant faults in generated files that git ignores.
 - Symbolic links aren't followed, and a file with several hard links is skipped with a warning.
 - A restored file keeps its mode and group, but is a new inode. A colleague's file becomes yours, unless you're root.
 - The disk has to swap two files atomically, which NFS can't, and the sources have to be on the same mount as the folder. Otherwise nothing is planted.
 - Nothing is planted unless the copies of the record and the verdicts can be saved outside the folder. A copy is only read when its original is missing, and only by the same user for the same real path. If a stopped run's folder is moved, cloned afresh or recovered by someone else, its copies stay, and a later run at that path goes by them.
+- A new clone at the same path is the same folder. It gets the stopped run's verdicts and undo record, so if someone has since made the fault's very change on purpose, recovery takes it out.
 - Each version of a file is dated the next whole second, which is then waited for. So a fault takes up to about two seconds beyond its tests. If that second comes before the fault is out, the restored file is dated again.
 - The tests have to pass with no fault planted, before the first fault and after the last. If they fail afterward, that run's catches are forgotten. If it's stopped first, its catches are unconfirmed, and the next run's first try with no fault keeps them or forgets them. Only the output of those runs is kept, in .faultline/tests.log.
 - Any failure of the test command is a catch, including a build error. Tests that run past `--timeout` or are killed get one more try, and count as noticing the fault if it happens again.
 - Without `--timeout`, the limit is a guess: ten times as long as the first run with no fault took, and at least 30 seconds. A fault that runs past it gets no second try in that run, and no verdict. Standard error names it and says to add `--timeout`, the run goes on, and the next run tries it again.
 - Whatever the test command leaves running is killed when it ends.
 - If a file is edited before its faults are done, the edit is kept, the fault is removed and the run stops with 2. Running it again tries that file afresh.
-- A run reads the sources again for its report. The faults of a file that was edited after they were done, or was added during the run, count as not tried, so the exit code is 1. That goes for a source that the tests generate too, unless it's ignored or skipped.
+- A run reads the sources again for its report. The faults of a file that was edited after they were done, or was added during the run, count as not tried, so the exit code is 1.
 - A verdict holds only for the contents that its file had when it was tried. So after any edit, that file's faults count as not tried, unless the edit is undone byte for byte. Other files keep their verdicts. A different test command needs `--fresh`.
+- A stopped run's catches count if the tests pass when it resumes. Tests that broke before the stop and were mended after it look the same, so the resumed run says that it's counting them, and to add `--fresh` if the tests were broken. Tests that break and are mended within one run, or are flaky, get false catches with no warning.
+- An edit right beside the fault is ambiguous. If `a >= b` has become `not a >= b`, recovery stops for help. A renamed operand or a new comment doesn't stop it.
+- A fault that can't be found isn't gone. Recovery stops for help unless it sees the correct code back in its place.
+- Nothing outside the fault's file is searched, such as a commit, a stash, another file or an editor's buffer.
 - A line that reads as the faulty one has to be where the lines around the fault say that it was, and in the same block, going by indentation. So recovery stops for help if that line alone has been moved, or if the four lines on each side have all changed or have twins.
 - Recovery also stops for help if a line of three words or more that reads as the faulty one has been added or deleted elsewhere in the file.
 - Whenever a fault is removed among edits, by `recover` or during a run, a second line gives the line, the column and both tokens. The place is as it was when the fault was removed.
