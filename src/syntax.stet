@@ -38,10 +38,11 @@ pub fn code_tokens(source: [u8], language: Language) -> List<Token> {
 pub fn holds_jsx(file: Str, source: [u8]) -> Bool {
   if not [".js", ".mjs", ".cjs"].any(extension => file.ends_with(extension)) { return false }
 
-  has_closer = source.contains("</") or source.contains("/>")
+  last_closer =
+    max(source.find_all_bytes("</").last() else 0, source.find_all_bytes("/>").last() else 0)
   var scanner = Scanner { language: :javascript }
   while scanner.find_code(source) is some(token) {
-    if opens_tag(source, token, scanner.previous, has_closer) { return true }
+    if opens_tag(source, token, scanner.previous, last_closer) { return true }
     scanner.pass_code(source, token)
   }
 
@@ -172,7 +173,7 @@ fn word_role(word: Token, previous: Previous, before: [u8]) -> Previous {
 }
 
 // A `<` opens a tag where a value may begin. After a value, it compares or shifts.
-fn opens_tag(source: [u8], token: Token, previous: Previous, has_closer: Bool) -> Bool {
+fn opens_tag(source: [u8], token: Token, previous: Previous, last_closer: Int) -> Bool {
   if not token.text.has('<') { return false }
 
   // One token may hold several operators, as in `a=><b/>`.
@@ -188,7 +189,7 @@ fn opens_tag(source: [u8], token: Token, previous: Previous, has_closer: Bool) -
   ["\n", "\u{a0}", "\u{feff}"].any(gap => before.ends_with(gap))
     and after.skip(0, tokens.spaces) == 0
     and reads_as_tag(after)
-    and has_closer
+    and token.at < last_closer
 }
 
 const indentation = ascii_set(" \t")
