@@ -1,7 +1,8 @@
 # Notes
 
 ## Open questions
-- **Does a source that the tests generate count against a run?** We say yes, since it can't be told from a file that I added meanwhile, and rule 9 covers that one. The run exits with 1 unless the file is ignored or skipped.
+- **Should a run put back a faultline-accepted.txt that the tests remove or reset,** as `git clean` does before it's committed? We say no, since that can't be told from my own change to it. A run's report goes by the file as it stands at the end.
+- **Does a change of line endings leave a passage "exactly" as it was?** We say no, since a lapse is the safer mistake. So a clone that git converts to CR LF can't use acceptances that were made with LF.
 
 ## Rules that must always hold
 1. No fault is planted before its undo record is durable, and the record stays until the fault is durably gone.
@@ -12,8 +13,10 @@
 6. No fault is planted in a comment or a string.
 7. A resumed campaign loses no verdict of a file whose contents are the same, and reports every fault that no test caught.
 8. No run takes another run's fault for my code, even if one's folder is inside the other's.
-9. A run exits with 0 only if each fault was tried in its file as that now stands, and the tests failed or ran past a limit that I set.
+9. A run exits with 0 only if each fault was tried in its file as that now stands, and the tests failed or ran past a limit that I set, or else it survived and my acceptance of it holds.
 10. `resolved` never changes what I wrote.
+11. An acceptance excuses only the one fault that I accepted, and only while its passage is unchanged.
+12. Every fault that no test caught is still reported, as survived or as accepted.
 
 ## Other rules
 - A comparison becomes its negation, `true` and `false` trade places, and a number's whole part or exponent has its lowest bit flipped.
@@ -26,13 +29,13 @@
 - Nothing is planted unless the copies of the record and the verdicts can be saved outside the folder. A copy is only read when its original is missing, and only by the same user for the same real path. If a stopped run's folder is moved, cloned afresh or recovered by someone else, its copies stay, and a later run at that path goes by them.
 - A new clone at the same path is the same folder. It gets the stopped run's verdicts and undo record, so if someone has since made the fault's very change on purpose, recovery takes it out.
 - Each version of a file is dated the next whole second, which is then waited for. So a fault takes up to about two seconds beyond its tests. If that second comes before the fault is out, the restored file is dated again.
-- The tests have to pass with no fault planted, before the first fault and after the last. If they fail afterward, that run's catches are forgotten. If it's stopped first, its catches are unconfirmed, and the next run's first try with no fault keeps them or forgets them. Only the output of those runs is kept, in .faultline/tests.log.
+- The tests have to pass with no fault planted, before the first fault and after the last. If they fail afterward, that run's catches are forgotten, and those that `--retry` made are survivors again. If it's stopped first, its catches are unconfirmed, and the next run's first try with no fault keeps them or forgets them. Only the output of those runs is kept, in .faultline/tests.log.
 - Any failure of the test command is a catch, including a build error. Tests that run past `--timeout` or are killed get one more try, and count as noticing the fault if it happens again.
 - Without `--timeout`, the limit is a guess: ten times as long as the first run with no fault took, and at least 30 seconds. A fault that runs past it gets no second try in that run, and no verdict. Standard error names it and says to add `--timeout`, the run goes on, and the next run tries it again.
 - Whatever the test command leaves running is killed when it ends.
 - If a file is edited before its faults are done, the edit is kept, the fault is removed and the run stops with 2. Running it again tries that file afresh.
-- A run reads the sources again for its report. The faults of a file that was edited after they were done, or was added during the run, count as not tried, so the exit code is 1.
-- A verdict holds only for the contents that its file had when it was tried. So after any edit, that file's faults count as not tried, unless the edit is undone byte for byte. Other files keep their verdicts. A different test command needs `--fresh`.
+- A run reads the sources again for its report. The faults of a file that was edited after they were done, or was added during the run, count as not tried, so the exit code is 1. So do those of a source that the tests generate, unless it's ignored or skipped, since it can't be told from a file that I added.
+- A verdict holds only for the contents that its file had when it was tried. So after any edit, that file's faults count as not tried, unless the edit is undone byte for byte. Other files keep their verdicts. A different test command needs `--fresh`, and `--retry` won't do.
 - A stopped run's catches count if the tests pass when it resumes. Tests that broke before the stop and were mended after it look the same, so the resumed run says that it's counting them, and to add `--fresh` if the tests were broken. Tests that break and are mended within one run, or are flaky, get false catches with no warning.
 - An edit right beside the fault is ambiguous. If `a >= b` has become `not a >= b`, recovery stops for help. A renamed operand or a new comment doesn't stop it.
 - A fault that can't be found isn't gone. Recovery stops for help unless it sees the correct code back in its place.
@@ -44,3 +47,13 @@
 - If a killed run had just displaced a save of yours, `resolved` exits with 3 and says to run `recover`, which puts that save back.
 - Only one command at a time changes a folder. Another waits two seconds, and then exits with 2.
 - A run also exits with 2 while there's one in a folder above it or inside it. If such a run may have left a fault, `run`, `recover` and `resolved` name its folder and exit with 3, and `list` and `report` warn. This goes by a marker among the copies, so it misses another user's run, and a folder that has been moved since.
+- `--retry` takes survivors and untried faults together, in the order that `list` has them. A survivor stays one until it has a new verdict.
+- `accept` takes any survivor whose verdict is saved, even if the latest run's `--only` or `--skip` left its file out. It refuses a place that two survivors share, as they can if their files' names differ only in characters that can't be printed.
+- Accepting again also takes the passage afresh. A lapsed acceptance stays in the file until `unaccept --lapsed`, even if its fault is accepted anew. If two hold for one fault, as after a merge, the later one in the file gives the reason, and `accept` and `unaccept` replace or drop both.
+- `unaccept` needs no campaign, and takes either places or `--lapsed`. A place is where the fault is now, so a lapsed acceptance has none.
+- An acceptance has also lapsed if its spot no longer has that fault, as when a comment has been opened above its passage.
+- `accept` and `unaccept` treat a run in a folder above or inside theirs as they do their own folder's: 2 while it lasts, and 3 if it may have left a fault.
+- `report` calls no acceptance lapsed while a fault that it can't place might be the cause. That goes for the file of a fault that recovery can't find, and for every file while a folder above or inside has a run or may have a fault.
+- Only FOLDER's own faultline-accepted.txt counts, and not one in a folder above it or inside it.
+- An unreadable faultline-accepted.txt stops a run before its tests. If it becomes so during the run, the verdicts are saved, and the run exits with 2 in place of its report.
+- A reason is printed with U+FFFD for each control character other than a tab.
