@@ -14,7 +14,13 @@ import ./state_folder
 import ./test_command { Limit, TestCommand }
 import ./verdicts { Report, Trial, Verdict }
 
-pub data Plan { tests: TestCommand, selection: Selection, timeout: Duration?, is_fresh: Bool }
+pub data Plan {
+  tests: TestCommand,
+  selection: Selection,
+  timeout: Duration?,
+  is_fresh: Bool,
+  is_retry: Bool,
+}
 
 pub type Refusal =
   | in_use
@@ -78,17 +84,16 @@ pub fn LockedFolder.run(self, plan: Plan) -> Report {
   if trials.is_empty() { fail Refusal.no_faults }
 
   var state = @starting_progress(plan)
-  untried = trials.filter(trial => not state.verdicts.has(trial.key))
-  if untried.size < trials.size {
-    io.print_error(
-      "resuming with {untried.size} of {trials.size} faults left. To try them all again, add --fresh"
-    )
+  due = trials.filter(trial => is_due(state.verdicts.get(trial.key), plan.is_retry))
+  if due.size < trials.size {
+    hint = if plan.is_retry { "" } else { ". To try them all again, add --fresh" }
+    io.print_error("resuming with {due.size} of {trials.size} faults left{hint}")
   }
 
   // The tests may remove the saved verdicts, so those need their backup first.
   if not state.verdicts.is_empty() { state.save(@top) }
-  if not untried.is_empty() or not state.unconfirmed.is_empty() {
-    @try_all(untried, found, plan, edit state)
+  if not due.is_empty() or not state.unconfirmed.is_empty() {
+    @try_all(due, found, plan, edit state)
 
     // A file may have been edited since its faults were tried.
     trials = verdicts.trials(sources.find_again(@top, plan.selection, found))
@@ -99,6 +104,12 @@ pub fn LockedFolder.run(self, plan: Plan) -> Report {
   Report.of(trials, state.verdicts, state.unconfirmed)
 }
 
+table is_due(verdict: Verdict?, is_retry: Bool) -> Bool {
+  none            | _    => true
+  some(:survived) | true => true
+  _               | _    => false
+}
+
 fn LockedFolder.starting_progress(self, plan: Plan) -> Progress {
   empty = Progress { test_line: plan.tests.line, selection: plan.selection, verdicts: Map() }
   if plan.is_fresh { return empty }
@@ -107,7 +118,7 @@ fn LockedFolder.starting_progress(self, plan: Plan) -> Progress {
     fail Refusal.other_tests(saved.test_line)
   }
 
-  Progress { ..empty, verdicts: saved.verdicts, unconfirmed: saved.unconfirmed }
+  Progress { ..saved, test_line: plan.tests.line, selection: plan.selection }
 }
 
 fn LockedFolder.try_all(self, trials: [Trial], found: [Source], plan: Plan, edit state: Progress) {

@@ -69,7 +69,8 @@ data RunOptions {
   // for each run of the tests (default: a guess, past which a fault gets no verdict)
   timeout: Timeout?,
   fresh: Bool,  // forget the saved verdicts, and start over
-}
+  retry: Bool,  // try the survivors again, and keep the other verdicts
+} where not (fresh and retry), "--retry can't be used with --fresh"
 
 data ResolvedOptions {
   force: Bool,  // even though a line of your own reads as the fault
@@ -104,6 +105,7 @@ fn run(folder: Path, options: RunOptions) -> u8 {
     selection: Selection { only: options.only, skip: options.skip },
     timeout: options.timeout,
     is_fresh: options.fresh,
+    is_retry: options.retry,
   }
 
   conclude(LockedFolder.open(folder).run(plan))

@@ -20,6 +20,15 @@ fn has_correct_limit() -> Bool {
   io.read_text("/here/w/limit.py").contains("LIMIT = 3") catch _ { false }
 }
 
+// The suite that a test can improve: it looks for each line of the file `wanted`. If it misses one
+// that ends in "...", it hangs.
+fn has_what_is_wanted(source: Str) -> Bool {
+  wanted = backoff.retry_any_failure(() => io.read_text("/here/wanted")) catch _ { return false }
+  wanted.lines().all(line => {
+    source.contains(line.trim_suffix("...")) or (line.ends_with("...") and tasks.sleep(1h) is :woke)
+  })
+}
+
 // Plays `sh -c LINE`. Each line is the name of a kind of test suite for age.py.
 fn fake_shell() -> u8 {
   // As `git clean -xfd` does. If the disk fails, the suite goes on all the same.
@@ -51,6 +60,7 @@ fn fake_shell() -> u8 {
     "hanging" => is_correct or tasks.sleep(1h) is :woke
     "slow" => tasks.sleep(10s) is :woke
     "fragile" => is_correct and not is_broken()
+    "wanted" => tasks.sleep(10s) is :woke and has_what_is_wanted(source) and not is_broken()
     "slow-fragile" => tasks.sleep(10s) is :woke and source.contains("age >=") and not is_broken()
     else => false
   }
@@ -974,5 +984,110 @@ test "a disk that can't swap is refused, with the reason" with scenarios {
     result = run_command("run w --test weak")
     expect result.exit_code == 2 and result.stderr.contains("able to swap two files")
     expect read_file("w/age.py") == adult and read_file("w/.faultline/undo.json") is none
+  })
+}
+
+const both_survived = """
+  age.py:2:16: `>=` to `<` survived
+  age.py:2:19: `18` to `19` survived
+  0 caught, 0 timed out, 2 survived, 0 not tried
+
+  """
+
+fn run_wanting(wanted: Str, options: Str = "") -> CommandResult {
+  write_file("wanted", wanted)
+  run_command("run w --test wanted {options}")
+}
+
+test "--retry tries the survivors and the untried faults, and keeps the rest" with scenarios {
+  with_project(() => {
+    expect run_wanting(">=").stdout == weak_report
+    expect run_wanting("18").stdout == weak_report
+
+    write_file("w/more.py", "x = 1")
+    expect run_wanting("18", "--retry") == CommandResult {
+      exit_code: 1,
+      stdout: "more.py:1:5: `1` to `0` survived\n2 caught, 0 timed out, 1 survived, 0 not tried\n",
+      stderr: """
+        resuming with 2 of 3 faults left
+        [1/2] age.py:2:19: `18` to `19` caught
+        [2/2] more.py:1:5: `1` to `0` survived
+
+        """,
+    }
+  })
+}
+
+test "--retry is narrowed as usual, and takes neither --fresh nor other tests" with scenarios {
+  with_project(() => {
+    write_file("w/more.py", "x = 1")
+    before = run_wanting(">=").stdout
+    narrowed = run_wanting("18", "--retry {each("--only more.py", "--skip age.py")}")
+    expect narrowed.stderr == "[1/1] more.py:1:5: `1` to `0` survived\n"
+
+    refused = run_wanting("18", "--retry --fresh")
+    expect refused.exit_code == 2 and refused.stderr.contains("can't be used with --fresh")
+    expect run_command("run w --test strict --retry").exit_code == 2
+    expect run_wanting("18").stdout == before
+  })
+}
+
+test "each --retry starts from the first survivor, even after a stop" with scenarios {
+  with_project(() => {
+    _ = run_wanting("")
+    process = start_command("run w --test wanted --retry")
+    expect becomes_true(1m, () => read_file("w/age.py") == adult.replace("18", "19"))
+    process.signal(each(:int, :kill))
+    _ = process.wait_for_exit(10s)
+    expect run_command("report w").stdout == both_survived
+    expect run_wanting(">=", "--retry").stdout == weak_report
+  })
+}
+
+test "a retried survivor that gets no new verdict is still a survivor" with scenarios {
+  with_project(() => {
+    _ = run_wanting(">=")
+    result = run_wanting("18...", "--retry")
+    expect result.stdout == weak_report and result.stderr.contains("has no verdict")
+  })
+}
+
+test "a retried survivor whose catch is forgotten is a survivor again" with scenarios {
+  with_project(() => {
+    _ = run_wanting("")
+    write_file("w/more.py", "x = 1")
+    write_file("wanted", each(">=", ">=..."))
+    process = start_command("run w --test wanted --retry --timeout 1m")
+    expect becomes_true(1m, () => read_file("w/age.py") == first_faulty)
+    write_file("broken", "")
+    if each(false, true) {
+      expect becomes_true(5m, () => process.stderr().contains("[3/3]"))
+      scenarios.power_loss()
+      expect run_command("run w --test wanted {each("", "--retry")}").exit_code == 2
+    } else {
+      expect process.wait_for_exit(5m) == 2
+    }
+
+    expect run_command("report w").stdout == both_survived.replace("0 not tried", "1 not tried")
+  })
+}
+
+test "a retry's confirmed catch outlasts a later retry whose tests break" with scenarios {
+  with_project(() => {
+    _ = run_wanting("")
+    _ = run_wanting(">=", "--retry")
+    process = start_command("run w --test wanted --retry")
+    expect becomes_true(1m, () => read_file("w/age.py") != adult)
+    write_file("broken", "")
+    expect process.wait_for_exit(1m) == 2 and run_command("report w").stdout == weak_report
+  })
+}
+
+test "whatever stops a retry, no survivor is lost" with scenarios {
+  set_time_limit(120s)
+  with_project(() => {
+    _ = run_command("run w --test weak")
+    _ = simulate(() => run_command("run w --test weak --retry"))
+    expect run_command("report w").stdout == weak_report
   })
 }

@@ -13,6 +13,7 @@ pub data Progress {
   // Tests that have broken seem to catch everything. So these are the keys of the catches that were
   // made since the tests last passed with no fault planted.
   unconfirmed: Set<Text> = Set(),
+  former_survivors: Set<Text> = Set(),  // those of the unconfirmed catches that a retry made
 }
 
 pub Progress is Json { is_saved = true }
@@ -22,24 +23,43 @@ pub fn Progress.record(edit self, key: Str, verdict: Verdict) {
   claim verdict is :survived or @unconfirmed.has(key)
   claim every other, earlier in old @verdicts { other == key or @verdicts.get(other) == earlier }
   claim every other in old @unconfirmed { @unconfirmed.has(other) }
+  claim every other: Text {
+    @former_survivors.has(other)
+      == ((old @former_survivors).has(other)
+        or (other == key and verdict is not :survived and (old @verdicts).get(key) == :survived))
+  }
+
+  if verdict is not :survived {
+    _ = @unconfirmed.add(key)
+    if @verdicts.get(key) == :survived { _ = @former_survivors.add(key) }
+  }
 
   @verdicts[key] = verdict
-  if verdict is not :survived { _ = @unconfirmed.add(key) }
 }
 
 pub fn Progress.confirm(edit self) {
   claim identical(@verdicts, old @verdicts) and @unconfirmed.is_empty()
+  claim @former_survivors.is_empty()
 
   @unconfirmed = Set()
+  @former_survivors = Set()
 }
 
 pub fn Progress.forget_unconfirmed(edit self) {
   claim every key: Text {
-    @verdicts.get(key) == if (old @unconfirmed).has(key) { none } else { (old @verdicts).get(key) }
+    if (old @former_survivors).has(key) {
+      @verdicts.get(key) == :survived
+    } else if (old @unconfirmed).has(key) {
+      @verdicts.get(key) is none
+    } else {
+      @verdicts.get(key) == (old @verdicts).get(key)
+    }
   }
 
   @verdicts.retain((key, _) => not @unconfirmed.has(key))
+  for key in @former_survivors { @verdicts[key] = :survived }
   @unconfirmed = Set()
+  @former_survivors = Set()
 }
 
 pub fn load(top: io.Folder) -> Progress? {
