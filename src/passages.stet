@@ -1,0 +1,48 @@
+// A passage is a line and the nonblank lines around it. It's how an acceptance finds its line again
+// in a file that has been edited.
+import json { Json }
+import sha256
+
+// How many nonblank lines a passage has on each side, where the file has that many.
+const reach = 2
+
+// A line is known by its SHA-256, since it may be very long, or not be UTF-8.
+type LineDigest = [u8; 32]
+
+// `own` is the index of the line that the others are around.
+pub data Passage is Json { lines: List<LineDigest>, own: Size } where own < lines.size
+
+// The nonblank lines of one version of a file. Their numbers count blank lines too, from 1.
+pub type Rows { digests: List<LineDigest>, numbers: List<Int> } where digests.size == numbers.size
+
+pub fn Rows.of(source: [u8]) -> Rows {
+  var digests = List<LineDigest>(), numbers = List<Int>(), number = 0
+  for line in source.split('\n') {
+    number += 1
+    if line.trim().is_empty() { continue }
+    digests.push(sha256.sha256(line))
+    numbers.push(number)
+  }
+
+  Rows { digests, numbers }
+}
+
+// Returns none if the passage occurs elsewhere too, since it then can't tell which line is meant.
+pub fn Rows.unique_passage(self, line: Int) -> Passage? {
+  row = @numbers.find(line) else panic("a fault's line isn't blank")
+  (start, end) = (max(row - reach, 0), min(row + reach + 1, @digests.size))
+  passage = Passage { lines: @digests[start..end], own: row - start }
+  if @find(passage) is none { none } else { passage }
+}
+
+// Returns the number of the passage's own line, if the passage occurs just once.
+pub fn Rows.find(self, passage: Passage) -> Int? {
+  var found: Size? = none
+  for start in 0..@digests.size {
+    if not @digests[start..].starts_with(passage.lines) { continue }
+    if found is not none { return none }
+    found = start
+  }
+
+  @numbers[(try found) + passage.own]
+}
