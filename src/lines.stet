@@ -1,11 +1,11 @@
 // Turns offsets into the lines and columns that people read.
+import json { Json }
 import printf
-import ./faults { Fault }
 
 pub type Lines { source: [u8], starts: List<Size> }
 
 // Both count from 1, and a column counts bytes.
-pub data Position { line: Int, column: Int }
+pub data Position is Json { line: Int, column: Int }
 
 pub fn Lines.of(source: [u8]) -> Lines {
   var starts: List<Size> = [0]
@@ -26,8 +26,8 @@ pub fn Position.in_file(self, file: Str) -> Text {
   "{printf.replace_control_chars(file)}:{@line}:{@column}"
 }
 
-pub fn Lines.describe(self, file: Str, fault: Fault) -> Text {
-  "{@position(fault.at).in_file(file)}: `{fault.correct}` to `{fault.faulty}`"
+pub fn Position.describe(self, file: Str, correct: Str, faulty: Str) -> Text {
+  "{@in_file(file)}: `{correct}` to `{faulty}`"
 }
 
 expect Lines.of("a\n\nbc").position(1) == Position { line: 1, column: 2 }

@@ -1,7 +1,7 @@
 // What the tests made of each fault, and the report on that.
 import io
 import ./faults { Fault }
-import ./lines { Lines }
+import ./lines { Lines, Position }
 import ./sources { Source }
 import ./state_folder { digest }
 
@@ -13,7 +13,13 @@ pub table Verdict | label: Str {
 
 // One fault of the campaign. `key` names it from one run to the next, for as long as its file has
 // the same contents.
-pub data Trial { source_index: Size, fault: Fault, key: Text, description: Text }
+pub data Trial {
+  source_index: Size,
+  fault: Fault,
+  position: Position,
+  key: Text,
+  description: Text,
+}
 
 pub fn trials(found: [Source]) -> List<Trial> {
   var all = List<Trial>()
@@ -21,12 +27,14 @@ pub fn trials(found: [Source]) -> List<Trial> {
     source_lines = Lines.of(source.contents)
     version = digest(source.contents)
     for fault in faults.candidates(source.contents, source.language) {
+      position = source_lines.position(fault.at)
       all.push(Trial {
         source_index,
         fault,
+        position,
         // Saved keys with a space in place of the @ went by a line's text, and mustn't match.
         key: "{source.file} {version}@{fault.at}",
-        description: source_lines.describe(source.file, fault),
+        description: position.describe(source.file, fault.correct, fault.faulty),
       })
     }
   }

@@ -1,0 +1,79 @@
+// The survivors that the developer has accepted as harmless, and which faults those are now.
+import json { Json }
+import ./lines { Position }
+import ./passages { Passage, Rows }
+import ./sources { Source }
+import ./state_folder { digest }
+import ./verdicts { Trial }
+
+pub type Reason = Text where is_one_line(it), "has to be one line, and not blank"
+
+fn is_one_line(text: Str) -> Bool {
+  not text.is_blank()
+    and not text.chars.any(c => c is '\n'..='\r' | '\u{85}' | '\u{2028}' | '\u{2029}')
+}
+
+// A fault, as it was when it was accepted.
+pub data Anchor {
+  file: Text,
+  position: Position,
+  correct: Text,
+  faulty: Text,
+  version: Text,      // the digest of the file's contents
+  passage: Passage?,  // none if it occurred more than once
+}
+
+pub Anchor is Json { is_saved = true }
+
+pub data Acceptance { anchor: Anchor, reason: Reason }
+
+// One source as it now stands, with no fault planted.
+pub type Version { pub readonly trials: List<Trial>, file: Text, digest: Text, rows: Rows }
+
+pub fn Version.of(source: Source) -> Version {
+  Version {
+    trials: verdicts.trials([source]),
+    file: source.file,
+    digest: digest(source.contents),
+    rows: Rows.of(source.contents),
+  }
+}
+
+// `trial` is one of this version's.
+pub fn Version.anchor(self, trial: Trial) -> Anchor {
+  Anchor {
+    file: @file,
+    position: trial.position,
+    correct: trial.fault.correct,
+    faulty: trial.fault.faulty,
+    version: @digest,
+    passage: @rows.unique_passage(trial.position.line),
+  }
+}
+
+// Returns the fault that was accepted, or none if the acceptance has lapsed.
+fn Version.follow(self, anchor: Anchor) -> Trial? {
+  line = if anchor.version == @digest {
+    anchor.position.line
+  } else {
+    try @rows.find(try anchor.passage)
+  }
+
+  @trials.first_where(trial => {
+    trial.position == Position { line, column: anchor.position.column }
+      and trial.fault.correct == anchor.correct
+      and trial.fault.faulty == anchor.faulty
+  })
+}
+
+// An acceptance, and the fault that it now holds for. That's none if it has lapsed.
+pub data Standing { acceptance: Acceptance, trial: Trial? }
+
+// An acceptance whose file isn't in `found` has lapsed.
+pub fn standings(all: [Acceptance], found: [Source]) -> List<Standing> {
+  versions = Map.of(found, source => (source.file, Version.of(source)))
+  all.map(acceptance => Standing {
+    acceptance,
+    trial: versions.get(acceptance.anchor.file)?.follow(acceptance.anchor),
+  })
+}
