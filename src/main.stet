@@ -4,6 +4,9 @@ import error
 import io
 import settings
 import sockets
+import ./acceptances { Reason }
+import ./accepted_file
+import ./accepting
 import ./backup
 import ./campaign { LockedFolder, Plan, Refusal }
 import ./exchange
@@ -34,10 +37,12 @@ claim never uses backup.remove except [journal.clear, progress.drop_backup]
 claim never uses files except [
   files.read,
   io.Folder.sync,
+  io.File.lock,
   LockedFolder.open,
   TestCommand.run,
   io.Folder.stage,
   io.Folder.swap,
+  accepted_file.save,
   file_times.advance,
   journal.save,
   journal.clear,
@@ -54,6 +59,7 @@ type Faultline =
   | list(folder: cli.File, ListOptions)  // print the faults that a run would try
   | run(folder: cli.File, RunOptions)  // try each fault, and print those that no test caught
   | report(folder: cli.File)  // print the results so far
+  | accept(folder: cli.File, place: Places, AcceptOptions)  // mark survivors as harmless
   | recover(folder: cli.File)  // remove the fault that a killed run left
   | resolved(folder: cli.File, ResolvedOptions)  // say that you have removed that fault by hand
 
@@ -72,15 +78,21 @@ data RunOptions {
   retry: Bool,  // try the survivors again, and keep the other verdicts
 } where not (fresh and retry), "--retry can't be used with --fresh"
 
+data AcceptOptions {
+  reason: Reason,  // why they're harmless, in one line
+}
+
 data ResolvedOptions {
   force: Bool,  // even though a line of your own reads as the fault
 }
 
+type Places = List<Text> where it.size > 0
 type ShellLine = Text where not it.is_blank(), "can't be blank"
 type Timeout = Duration where it > 0s, "has to be more than 0s"
 
 Faultline is cli.Cli
 ListOptions is cli.Cli { only as "--only PATTERN", skip as "--skip PATTERN" }
+AcceptOptions is cli.Cli { reason as "--reason TEXT" }
 
 RunOptions is cli.Cli {
   test as "--test COMMAND"
@@ -109,6 +121,12 @@ fn run(folder: Path, options: RunOptions) -> u8 {
   }
 
   conclude(LockedFolder.open(folder).run(plan))
+}
+
+fn accept(folder: Path, places: [Text], options: AcceptOptions) -> u8 {
+  locked = LockedFolder.open(folder)
+  accepting.accept(locked.top, places, options.reason)
+  0
 }
 
 fn recover(folder: Path) -> u8 {
@@ -140,6 +158,7 @@ fn execute(command: Faultline) -> u8 {
   match command {
     :list(folder, options) => list(folder.path(), options)
     :run(folder, options) => run(folder.path(), options)
+    :accept(folder, places, options) => accept(folder.path(), places, options)
     :recover(folder) => recover(folder.path())
     :resolved(folder, options) => mark_resolved(folder.path(), options)
     :report(folder) => conclude(campaign.report(io.Folder.open_to_read(folder.path())))
@@ -172,6 +191,11 @@ fn execute_and_explain(command: Faultline) -> u8 {
       planting.Edited(e) =>
         stop(exit_failed, "{e.file} is being edited. It has no fault in it. Run again to go on.")
       Refusal(refusal) => stop(exit_failed, explain_refusal(refusal))
+      accepting.Refusal(refusal) => refuse_change(refusal)
+      accepted_file.Unreadable(e) => stop(
+        exit_failed,
+        "can't understand {e.file} at line {e.line}. Mend it by hand, as after a merge conflict.",
+      )
       backup.NoPlace(_) => stop(
         exit_failed,
         "a copy of the undo record has to be kept outside the folder. Set XDG_STATE_HOME to a place for it.",
@@ -202,6 +226,16 @@ fn explain_refusal(refusal: Refusal) -> Text {
       "the saved verdicts are for `{saved_line}`. Use that command, or add --fresh"
     :tests_broke(log) => "the tests have stopped passing with no fault planted, so the latest run's catches don't count. See {log}"
     :tests_fail_first(log) => "the tests don't pass even with no fault planted. See {log}"
+  }
+}
+
+fn refuse_change(refusal: accepting.Refusal) -> u8 {
+  match refusal {
+    :may_be_planted(file) =>
+      stop(exit_needs_help, "{file} may have a fault in it. Run `faultline recover` first.")
+    :not_a_survivor(place) =>
+      stop(exit_failed, "{place} isn't a survivor in its file as that now stands")
+    :ambiguous(place) => stop(exit_failed, "{place} could be in either of two files. Rename one.")
   }
 }
 

@@ -1091,3 +1091,122 @@ test "whatever stops a retry, no survivor is lost" with scenarios {
     expect run_command("report w").stdout == weak_report
   })
 }
+
+const accepted_path = "w/faultline-accepted.txt"
+
+fn accept_second_fault() {
+  expect run_command("run w --test weak").stdout == weak_report
+  expect run_command("accept w age.py:2:19 --reason 'near enough'") == CommandResult {}
+}
+
+// The lines of the file of acceptances that are for people to read.
+fn summaries() -> List<Text> {
+  saved = read_file(accepted_path) else return []
+  saved.lines().filter(line => line.contains(" accepted: ")).map(line => Text(line))
+}
+
+test "accept records a survivor, and accepting again replaces the reason" with scenarios {
+  with_project(() => {
+    accept_second_fault()
+    expect summaries() == ["age.py:2:19: `18` to `19` accepted: near enough"]
+    expect read_file("w/age.py") == adult
+
+    prepend("import os\n")
+    _ = run_command("run w --test weak")
+    expect run_command("accept w age.py:3:19 age.py:3:19 --reason other") == CommandResult {}
+    expect summaries() == ["age.py:3:19: `18` to `19` accepted: other"]
+  })
+}
+
+test "one place that isn't a survivor keeps any from being accepted" with scenarios {
+  with_project(() => {
+    write_file("w/edited.py", "x = 1")
+    _ = run_command("run w --test weak")
+    write_file("w/edited.py", "x = 1\n")
+    write_file("w/untried.py", "x = 1")
+    bad = each(
+      "age.py:2:16",
+      "age.py:2:20",
+      "edited.py:1:5",
+      "untried.py:1:5",
+      "../age.py:2:19",
+      "x",
+    )
+    expect run_command("accept w age.py:2:19 {bad} --reason fine") == CommandResult {
+      exit_code: 2,
+      stderr: "faultline: {bad} isn't a survivor in its file as that now stands\n",
+    }
+
+    expect read_file(accepted_path) is none
+  })
+}
+
+test "accept needs a campaign, a place and a reason" with scenarios {
+  with_project(() => {
+    early = run_command("accept w age.py:2:19 --reason fine")
+    expect early.exit_code == 2 and early.stderr.contains("age.py:2:19")
+    _ = run_command("run w --test weak")
+    rest =
+      each("--reason x", "age.py:2:19", "age.py:2:19 --reason ' '", "age.py:2:19 --reason 'a\nb'")
+    expect run_command("accept w {rest}").exit_code == 2 and read_file(accepted_path) is none
+  })
+}
+
+test "a survivor can be accepted whatever the latest run selected" with scenarios {
+  with_project(() => {
+    write_file("w/vendor/a b:1.py", "x = 1")
+    _ = run_command("run w --test weak --skip '!vendor/'")
+    _ = run_command("run w --test weak --only age.py")
+    expect run_command("accept w 'vendor/a b:1.py:1:5' --reason fine") == CommandResult {}
+  })
+}
+
+test "a place is as `list` prints it, and can't stand for two survivors" with scenarios {
+  with_project(() => {
+    command = "accept w a\u{fffd}.py:1:5 --reason fine"
+    write_file("w/a\n.py", "x = 1")
+    _ = run_command("run w --test weak")
+    expect run_command(command) == CommandResult {}
+
+    write_file("w/a\t.py", "x = 1")
+    _ = run_command("run w --test weak")
+    expect run_command(command).exit_code == 2 and summaries().size == 1
+  })
+}
+
+test "acceptances don't change during a run, or while it may have left a fault" with scenarios {
+  with_project(() => {
+    (running, other) = each(("w", "w"), ("w", "w/lib"), ("w/lib", "w"))
+    write_file("w/lib/age.py", adult)
+    process = start_slow(running, "{running}/age.py")
+    command = "accept {other} age.py:2:19 --reason fine"
+    during = run_command(command)
+    expect during.exit_code == 2 and during.stderr.contains("another run")
+
+    process.signal(:kill)
+    _ = process.wait_for_exit(1s)
+    after = run_command(command)
+    expect after.exit_code == 3 and after.stderr.contains("Run `faultline recover`")
+    expect read_file("{running}/age.py") == first_faulty
+    expect read_file("{other}/faultline-accepted.txt") is none
+  })
+}
+
+test "whatever stops accept, the file is whole, old or new" with scenarios {
+  with_project(() => {
+    _ = run_wanting("")
+    if each(false, true) { _ = run_command("accept w age.py:2:16 --reason old") }
+    scenarios.check_all_or_nothing("accept w age.py:2:16 age.py:2:19 --reason new")
+  })
+}
+
+test "two accepts at once lose neither" with scenarios {
+  with_project(() => {
+    _ = run_wanting("")
+    scenarios.check_concurrent(
+      "accept w age.py:2:16 --reason one",
+      "accept w age.py:2:19 --reason two",
+      busy: ["another run"],
+    )
+  })
+}

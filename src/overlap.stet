@@ -24,10 +24,7 @@ pub fn reserve(top: io.Folder) -> io.Lock {
   io.make_private_folders(backup.folder() else fail NoPlace {})
   io.save_private(own_marker(top), backup.real_path(top))
   lock = io.lock(own_marker(top), lock_wait)
-  for marker in markers_near(top) {
-    if is_locked(marker.path) { fail Running { folder: marker.folder } }
-  }
-
+  if running(top) is some(folder) { fail Running { folder } }
   check_recovered(top)
   lock
 }
@@ -37,6 +34,15 @@ pub fn release(top: io.Folder) { io.remove(own_marker(top)) }
 
 pub fn check_recovered(top: io.Folder) {
   if unrecovered(top) is some(folder) { fail Unrecovered { folder } }
+}
+
+// Returns an overlapping folder that has a run under way.
+pub fn running(top: io.Folder) -> Text? {
+  for marker in markers_near(top) {
+    if is_locked(marker.path) { return marker.folder }
+  }
+
+  none
 }
 
 // Returns an overlapping folder that has an undo record.

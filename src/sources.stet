@@ -71,6 +71,18 @@ pub fn find_again(top: io.Folder, selection: Selection, earlier: [Source]) -> Li
   found
 }
 
+// Reads those of the files that are still there, whether or not a run would select them.
+pub fn named(top: io.Folder, files: [Text]) -> List<Source> {
+  var found = List<Source>()
+  for file in Set.of(files) {
+    language = syntax.language_of(file) else continue
+    contents = read_if_present(top, file) else continue
+    found.push(Source { file, language, contents })
+  }
+
+  found
+}
+
 fn unskipped_files(top: io.Folder, skip: [Text]) -> List<Text> {
   skipped = glob.parse_gitignore("{skipped_by_default}\n{skip.join("\n")}")
   var ignored = glob.GitignoreTree.new(), files = List<Text>(), folders: List<Text> = [""]

@@ -42,6 +42,15 @@ pub fn trials(found: [Source]) -> List<Trial> {
   all
 }
 
+// In any of their versions. A file is there once for each survivor.
+pub fn files_with_survivors(known: Map<Text, Verdict>) -> List<Text> {
+  known.filter_map((key, verdict) => if verdict is :survived {
+    Text(key.cut_last(' ').0)
+  } else {
+    none
+  })
+}
+
 // `unconfirmed` counts those of the caught and timed out faults that broken tests might explain.
 pub data Report {
   survivors: List<Text>,

@@ -1,0 +1,53 @@
+// The commands that change the acceptances. The caller holds the folder's lock.
+import io
+import ./acceptances { Acceptance, Anchor, Reason, Version }
+import ./accepted_file
+import ./journal
+import ./overlap
+import ./progress
+import ./sources { Source }
+import ./verdicts { Verdict }
+
+pub type Refusal = may_be_planted(file: Text) | not_a_survivor(place: Text) | ambiguous(place: Text)
+
+pub fn accept(top: io.Folder, places: [Text], reason: Reason) {
+  check_at_rest(top)
+  all = accepted_file.load(top)
+  known = progress.load(top)?.verdicts else Map<Text, Verdict>()
+  found = sources.named(top, verdicts.files_with_survivors(known))
+  chosen = survivors_at(places, found, known)
+  kept = acceptances.standings(all, found)
+    .filter(standing => not (standing.trial is some(trial) and chosen.has(trial.key)))
+    .map(standing => standing.acceptance)
+  accepted_file.save(top, kept + chosen.map((_, anchor) => Acceptance { anchor, reason }))
+}
+
+// Returns an anchor for each, by its trial's key.
+fn survivors_at(places: [Text], found: [Source], known: Map<Text, Verdict>) -> Map<Text, Anchor> {
+  wanted = Set.of(places)
+  var chosen = Map<Text, Anchor>(), seen = Set<Text>()
+  for source in found {
+    version = Version.of(source)
+    for trial in version.trials {
+      place = trial.position.in_file(source.file)
+      if not wanted.has(place) or known.get(trial.key) != :survived { continue }
+
+      // Two files print alike if their names differ only in control characters.
+      if not seen.add(place) { fail Refusal.ambiguous(place) }
+      chosen[trial.key] = version.anchor(trial)
+    }
+  }
+
+  if places.first_where(place => not seen.has(place)) is some(place) {
+    fail Refusal.not_a_survivor(place)
+  }
+
+  chosen
+}
+
+// With a fault planted, the sources aren't as the developer wrote them.
+fn check_at_rest(top: io.Folder) {
+  if overlap.running(top) is some(folder) { fail overlap.Running { folder } }
+  if journal.load(top) is some(undo) { fail Refusal.may_be_planted(top.name_of(undo.file)) }
+  overlap.check_recovered(top)
+}
