@@ -77,3 +77,15 @@ pub fn standings(all: [Acceptance], found: [Source]) -> List<Standing> {
     trial: versions.get(acceptance.anchor.file)?.follow(acceptance.anchor),
   })
 }
+
+pub fn files(all: [Acceptance]) -> List<Text> { all.map(acceptance => acceptance.anchor.file) }
+
+// By each trial's key. If two acceptances hold for one fault, the later gives the reason.
+pub fn reasons(all: [Standing]) -> Map<Text, Text> {
+  var by_key = Map<Text, Text>()
+  for standing in all {
+    if standing.trial is some(trial) { by_key[trial.key] = standing.acceptance.reason }
+  }
+
+  by_key
+}

@@ -2,7 +2,8 @@
 // below that its anchor.
 import io
 import json
-import ./acceptances { Acceptance, Anchor, Reason }
+import ./acceptances { Acceptance, Anchor, Reason, Standing }
+import ./sources
 
 pub const name = "faultline-accepted.txt"
 
@@ -13,6 +14,12 @@ pub data Unreadable { file: Text, line: Int }
 pub fn load(top: io.Folder) -> List<Acceptance> {
   saved = top.read(name) catch io.Error { reason: :missing, .. } { return [] }
   parse(top.name_of(name), saved)
+}
+
+// Follows each acceptance into its file as that is on the disk, where no fault should be planted.
+pub fn load_standings(top: io.Folder) -> List<Standing> {
+  all = load(top)
+  acceptances.standings(all, sources.named(top, acceptances.files(all)))
 }
 
 // The caller holds the folder's lock.

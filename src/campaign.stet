@@ -1,6 +1,8 @@
 // Tries each fault in turn against the tests.
 import io
 import tasks
+import ./acceptances
+import ./accepted_file
 import ./backup
 import ./exchange
 import ./faults { Fault }
@@ -74,17 +76,22 @@ pub fn LockedFolder.run(self, plan: Plan) -> Report {
   }
 
   // A run that reaches its report has no catch left in doubt.
-  claim before Report.of(_, _, unconfirmed) { unconfirmed.is_empty() }
+  claim before Report.of(_, _, unconfirmed, _) { unconfirmed.is_empty() }
 
   _ = @recover()
   backup.check_place(plan.tests.folder)
   _reservation = overlap.reserve(@top)
+  var standings = accepted_file.load_standings(@top)
   found = sources.find(@top, plan.selection)
   var trials = verdicts.trials(found)
   if trials.is_empty() { fail Refusal.no_faults }
 
   var state = @starting_progress(plan)
-  due = trials.filter(trial => is_due(state.verdicts.get(trial.key), plan.is_retry))
+  accepted = acceptances.reasons(standings)
+  due = trials.filter(trial => {
+    is_due(state.verdicts.get(trial.key), plan.is_retry, accepted.has(trial.key))
+  })
+
   if due.size < trials.size {
     hint = if plan.is_retry { "" } else { ". To try them all again, add --fresh" }
     io.print_error("resuming with {due.size} of {trials.size} faults left{hint}")
@@ -97,17 +104,18 @@ pub fn LockedFolder.run(self, plan: Plan) -> Report {
 
     // A file may have been edited since its faults were tried.
     trials = verdicts.trials(sources.find_again(@top, plan.selection, found))
+    standings = accepted_file.load_standings(@top)
   }
 
   progress.drop_backup(@top)
   overlap.release(@top)
-  Report.of(trials, state.verdicts, state.unconfirmed)
+  Report.of(trials, state.verdicts, state.unconfirmed, acceptances.reasons(standings))
 }
 
-table is_due(verdict: Verdict?, is_retry: Bool) -> Bool {
-  none            | _    => true
-  some(:survived) | true => true
-  _               | _    => false
+table is_due(verdict: Verdict?, is_retry: Bool, is_accepted: Bool) -> Bool {
+  none            | _    | _     => true
+  some(:survived) | true | false => true
+  _               | _    | _     => false
 }
 
 fn LockedFolder.starting_progress(self, plan: Plan) -> Progress {
@@ -274,13 +282,32 @@ fn removing_fault<T: Owned, E>(work: fn() -> T fails E | io.Error) -> T {
 
 // This changes nothing and takes no lock, so it can be used during a run.
 pub fn report(top: io.Folder) -> Report {
+  accepted = accepted_file.load(top)
   saved = progress.load(top) else fail Refusal.no_campaign
-  Report.of(list(top, saved.selection), saved.verdicts, saved.unconfirmed)
+  trials = list(top, saved.selection)
+  var found = sources.named(top, acceptances.files(accepted))
+  _ = see_past_fault(top, edit found)
+  standings = acceptances.standings(accepted, found)
+  Report.of(trials, saved.verdicts, saved.unconfirmed, acceptances.reasons(standings))
 }
 
 // Returns the trials that a run would have, once it had removed any fault that's planted now.
 pub fn list(top: io.Folder, selection: Selection) -> List<Trial> {
-  var found = sources.find(top, selection), record = journal.load(top)
+  var found = sources.find(top, selection)
+  if see_past_fault(top, edit found) is some(undo) {
+    io.print_error("{undo.file} may have a fault in it, from a run that's under way or was killed")
+  }
+
+  if overlap.unrecovered(top) is some(folder) {
+    io.print_error("a run in {folder} may have a fault planted")
+  }
+
+  verdicts.trials(found)
+}
+
+// Takes any planted fault out of these copies of the sources. Returns the undo record.
+fn see_past_fault(top: io.Folder, edit found: List<Source>) -> Undo? {
+  var record = journal.load(top)
   for edit source in found {
     // A run may be under way. The record only speaks for a version that was there both before it
     // was loaded and after.
@@ -296,13 +323,5 @@ pub fn list(top: io.Folder, selection: Selection) -> List<Trial> {
     }
   }
 
-  if record is some(undo) {
-    io.print_error("{undo.file} may have a fault in it, from a run that's under way or was killed")
-  }
-
-  if overlap.unrecovered(top) is some(folder) {
-    io.print_error("a run in {folder} may have a fault planted")
-  }
-
-  verdicts.trials(found)
+  record
 }

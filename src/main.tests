@@ -1210,3 +1210,108 @@ test "two accepts at once lose neither" with scenarios {
     )
   })
 }
+
+const accepted_report = """
+  age.py:2:19: `18` to `19` accepted: near enough
+  1 caught, 0 timed out, 0 survived, 0 not tried, 1 accepted
+
+  """
+
+test "an accepted survivor is reported as that, and doesn't fail the run" with scenarios {
+  with_project(() => {
+    accept_second_fault()
+    expect run_command("report w") == CommandResult { stdout: accepted_report }
+    result = run_command("run w --test weak {each("", "--fresh", "--retry")}")
+    expect result.exit_code == 0 and result.stdout == accepted_report
+  })
+}
+
+test "accepted faults come before the survivors, and only survivors are retried" with scenarios {
+  with_project(() => {
+    write_file("w/more.py", "x = 1")
+    _ = run_wanting("")
+    _ = run_command("accept w more.py:1:5 age.py:2:19 --reason fine")
+    expect run_wanting("18", "--retry") == CommandResult {
+      exit_code: 1,
+      stdout: """
+        age.py:2:19: `18` to `19` accepted: fine
+        more.py:1:5: `1` to `0` accepted: fine
+        age.py:2:16: `>=` to `<` survived
+        0 caught, 0 timed out, 1 survived, 0 not tried, 2 accepted
+
+        """,
+      stderr: "resuming with 1 of 3 faults left\n[1/1] age.py:2:16: `>=` to `<` survived\n",
+    }
+  })
+}
+
+test "an acceptance outlasts an edit elsewhere, and its fault needs a new verdict" with scenarios {
+  with_project(() => {
+    accept_second_fault()
+    prepend("import os\n")
+    expect run_command("report w")
+      == CommandResult { exit_code: 1, stdout: "0 caught, 0 timed out, 0 survived, 2 not tried\n" }
+    expect run_command("run w --test weak {each("", "--retry")}").stdout
+      == accepted_report.replace(":2:", ":3:")
+    expect run_command("run w --test strict --fresh").stdout
+      == "2 caught, 0 timed out, 0 survived, 0 not tried\n"
+  })
+}
+
+test "a clone at another path needs only the file of acceptances" with scenarios {
+  with_project(() => {
+    accept_second_fault()
+    write_file("clone/age.py", adult)
+    write_file("clone/faultline-accepted.txt", read_file(accepted_path) else panic("it was saved"))
+    expect run_command("run clone --test weak").stdout
+      .ends_with("1 survived, 0 not tried, 1 accepted\n")
+  })
+}
+
+test "a run's report goes by the acceptances as they are at its end" with scenarios {
+  with_project(() => {
+    _ = run_wanting(">=")
+    _ = run_command("accept w age.py:2:19 --reason fine")
+    process = start_command("run w --test wanted --fresh")
+    expect becomes_true(1m, () => process.stderr().contains("[2/2]"))
+    (contents, exit_code, printed) = each(("", 1, weak_report), ("=======\n", 2, ""))
+    write_file(accepted_path, contents)
+    expect process.wait_for_exit(1m) == exit_code and process.stdout() == printed
+
+    scenarios.remove_file(accepted_path)
+    expect run_command("report w") == CommandResult { exit_code: 1, stdout: weak_report }
+  })
+}
+
+const conflict = "<<<<<<< HEAD\n=======\n>>>>>>> other\n"
+
+test "a file of acceptances that can't be understood is named, and left alone" with scenarios {
+  with_project(() => {
+    accept_second_fault()
+    write_file(accepted_path, conflict)
+    command = each(
+      "run w --test weak",
+      "run w --test strict --fresh",
+      "report w",
+      "accept w age.py:2:19 --reason fine",
+    )
+
+    expect run_command(command) == CommandResult {
+      exit_code: 2,
+      stderr: "faultline: can't understand {accepted_path} at line 1. Mend it by hand, as after a merge conflict.\n",
+    }
+
+    expect read_file(accepted_path) == conflict and run_command("list w").exit_code == 0
+    scenarios.remove_file(accepted_path)
+    expect run_command("report w").stdout == weak_report
+  })
+}
+
+test "a file of acceptances that can't be understood holds up no recovery" with scenarios {
+  with_project(() => {
+    kill_at_first_fault()
+    write_file(accepted_path, conflict)
+    (command, exit_code) = each(("recover w", 0), ("run w --test hanging", 2))
+    expect run_command(command).exit_code == exit_code and read_file("w/age.py") == adult
+  })
+}

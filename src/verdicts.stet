@@ -1,5 +1,6 @@
 // What the tests made of each fault, and the report on that.
 import io
+import printf
 import ./faults { Fault }
 import ./lines { Lines, Position }
 import ./sources { Source }
@@ -53,6 +54,7 @@ pub fn files_with_survivors(known: Map<Text, Verdict>) -> List<Text> {
 
 // `unconfirmed` counts those of the caught and timed out faults that broken tests might explain.
 pub data Report {
+  accepted: List<Excused>,
   survivors: List<Text>,
   caught: Int,
   timed_out: Int,
@@ -60,20 +62,39 @@ pub data Report {
   unconfirmed: Int,
 }
 
-pub fn Report.of(all: [Trial], known: Map<Text, Verdict>, unconfirmed: Set<Text>) -> Report {
+pub data Excused { description: Text, reason: Text }
+
+// `reasons` has the acceptances that hold, by their trials' keys.
+pub fn Report.of(
+  all: [Trial],
+  known: Map<Text, Verdict>,
+  unconfirmed: Set<Text>,
+  reasons: Map<Text, Text>,
+) -> Report {
   // No survivor is left out, and a fault that's untried or unconfirmed doesn't pass for caught.
   claim every trial in all {
-    if known.get(trial.key) == :survived { result.survivors.has(trial.description) }
+    if known.get(trial.key) == :survived {
+      match reasons.get(trial.key) {
+        some(reason) => result.accepted.has(Excused { description: trial.description, reason })
+        none => result.survivors.has(trial.description)
+      }
+    }
   }
 
   claim result.is_clean() == every trial in all {
-    known.get(trial.key) is some(:caught | :timed_out) and not unconfirmed.has(trial.key)
+    not unconfirmed.has(trial.key) and match known.get(trial.key) {
+      some(:caught | :timed_out) => true
+      some(:survived) => reasons.has(trial.key)
+      none => false
+    }
   }
 
+  uncaught = all.filter(trial => known.get(trial.key) == :survived)
   Report {
-    survivors: all
-      .filter(trial => known.get(trial.key) == :survived)
-      .map(trial => trial.description),
+    accepted: uncaught.filter_map(trial => {
+      Excused { description: trial.description, reason: try reasons.get(trial.key) }
+    }),
+    survivors: uncaught.filter(trial => not reasons.has(trial.key)).map(trial => trial.description),
     caught: all.count(trial => known.get(trial.key) == :caught),
     timed_out: all.count(trial => known.get(trial.key) == :timed_out),
     untried: all.count(trial => not known.has(trial.key)),
@@ -86,10 +107,14 @@ pub fn Report.is_clean(self) -> Bool {
 }
 
 pub fn Report.print(self) {
+  for fault in @accepted {
+    Console.print("{fault.description} accepted: {printable(fault.reason)}")
+  }
+
   for survivor in @survivors { Console.print("{survivor} survived") }
-  Console.print(
+  counts =
     "{@caught} caught, {@timed_out} timed out, {@survivors.size} survived, {@untried} not tried"
-  )
+  Console.print(if @accepted.is_empty() { counts } else { "{counts}, {@accepted.size} accepted" })
 
   if @unconfirmed > 0 {
     catches = @unconfirmed.with_noun("catch", "catches")
@@ -98,3 +123,10 @@ pub fn Report.print(self) {
     )
   }
 }
+
+// A reason may have come from anyone who can commit.
+fn printable(reason: Str) -> Text {
+  reason.split('\t').map(part => printf.replace_control_chars(part)).join("\t")
+}
+
+expect printable("a\tb\u{1b}") == "a\tb\u{fffd}"
