@@ -1,4 +1,5 @@
 // The survivors that the developer has accepted as harmless, and which faults those are now.
+import io
 import json { Json }
 import ./lines { Position }
 import ./passages { Passage, Rows }
@@ -24,6 +25,8 @@ pub data Anchor {
 }
 
 pub Anchor is Json { is_saved = true }
+
+pub fn Anchor.describe(self) -> Text { @position.describe(@file, @correct, @faulty) }
 
 pub data Acceptance { anchor: Anchor, reason: Reason }
 
@@ -88,4 +91,11 @@ pub fn reasons(all: [Standing]) -> Map<Text, Text> {
   }
 
   by_key
+}
+
+pub fn warn_of_lapses(all: [Standing]) {
+  for standing in all.filter(standing => standing.trial is none) {
+    Acceptance { anchor, reason } = standing.acceptance
+    io.print_error("the acceptance of {anchor.describe()} has lapsed: {verdicts.printable(reason)}")
+  }
 }

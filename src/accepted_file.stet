@@ -36,9 +36,7 @@ fn written(all: [Acceptance]) -> Text {
   text
 }
 
-fn introduction(anchor: Anchor) -> Text {
-  "{anchor.position.describe(anchor.file, anchor.correct, anchor.faulty)} accepted: "
-}
+fn introduction(anchor: Anchor) -> Text { "{anchor.describe()} accepted: " }
 
 fn parse(file: Str, saved: [u8]) -> List<Acceptance> {
   var all = List<Acceptance>(), summary: Str? = none, number = 0, first_line = 0

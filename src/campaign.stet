@@ -84,7 +84,10 @@ pub fn LockedFolder.run(self, plan: Plan) -> Report {
   var standings = accepted_file.load_standings(@top)
   found = sources.find(@top, plan.selection)
   var trials = verdicts.trials(found)
-  if trials.is_empty() { fail Refusal.no_faults }
+  if trials.is_empty() {
+    acceptances.warn_of_lapses(standings)
+    fail Refusal.no_faults
+  }
 
   var state = @starting_progress(plan)
   accepted = acceptances.reasons(standings)
@@ -109,6 +112,7 @@ pub fn LockedFolder.run(self, plan: Plan) -> Report {
 
   progress.drop_backup(@top)
   overlap.release(@top)
+  acceptances.warn_of_lapses(standings)
   Report.of(trials, state.verdicts, state.unconfirmed, acceptances.reasons(standings))
 }
 
@@ -286,15 +290,26 @@ pub fn report(top: io.Folder) -> Report {
   saved = progress.load(top) else fail Refusal.no_campaign
   trials = list(top, saved.selection)
   var found = sources.named(top, acceptances.files(accepted))
-  _ = see_past_fault(top, edit found)
+  (_, in_doubt) = see_past_fault(top, edit found)
   standings = acceptances.standings(accepted, found)
+
+  // A fault that can't be placed, or that's another folder's, may be all that has changed a
+  // passage.
+  lapsed = standings.filter(standing => {
+    standing.trial is none and not in_doubt.has(standing.acceptance.anchor.file)
+  })
+
+  if not lapsed.is_empty() and overlap.running(top) is none and overlap.unrecovered(top) is none {
+    acceptances.warn_of_lapses(lapsed)
+  }
+
   Report.of(trials, saved.verdicts, saved.unconfirmed, acceptances.reasons(standings))
 }
 
 // Returns the trials that a run would have, once it had removed any fault that's planted now.
 pub fn list(top: io.Folder, selection: Selection) -> List<Trial> {
   var found = sources.find(top, selection)
-  if see_past_fault(top, edit found) is some(undo) {
+  if see_past_fault(top, edit found) is (some(undo), _) {
     io.print_error("{undo.file} may have a fault in it, from a run that's under way or was killed")
   }
 
@@ -305,9 +320,10 @@ pub fn list(top: io.Folder, selection: Selection) -> List<Trial> {
   verdicts.trials(found)
 }
 
-// Takes any planted fault out of these copies of the sources. Returns the undo record.
-fn see_past_fault(top: io.Folder, edit found: List<Source>) -> Undo? {
-  var record = journal.load(top)
+// Takes any planted fault out of these copies of the sources. Returns the undo record, and any file
+// whose fault couldn't be placed.
+fn see_past_fault(top: io.Folder, edit found: List<Source>) -> (Undo?, List<Text>) {
+  var record = journal.load(top), in_doubt = List<Text>()
   for edit source in found {
     // A run may be under way. The record only speaks for a version that was there both before it
     // was loaded and after.
@@ -316,12 +332,14 @@ fn see_past_fault(top: io.Folder, edit found: List<Source>) -> Undo? {
       record = journal.load(top)
     }
 
-    if record is some(undo)
-        and source.file == undo.file
-        and locate.find(undo.fault, undo.original, source.contents) is :planted(at) {
-      source.contents = undo.fault.removed_from(source.contents, at)
+    if record is some(undo) and source.file == undo.file {
+      match locate.find(undo.fault, undo.original, source.contents) {
+        :planted(at) => source.contents = undo.fault.removed_from(source.contents, at)
+        :unclear(_) => in_doubt.push(source.file)
+        :removed => {}
+      }
     }
   }
 
-  record
+  (record, in_doubt)
 }

@@ -1315,3 +1315,105 @@ test "a file of acceptances that can't be understood holds up no recovery" with 
     expect run_command(command).exit_code == exit_code and read_file("w/age.py") == adult
   })
 }
+
+const lapse = "the acceptance of age.py:2:19: `18` to `19` has lapsed: near enough\n"
+
+test "an acceptance lapses when its passage changes, and holds when that's back" with scenarios {
+  with_project(() => {
+    accept_second_fault()
+    write_file("w/age.py", adult.replace("is_adult", "may_vote"))
+    result = run_command("run w --test weak")
+    expect result.exit_code == 1 and result.stdout == weak_report
+    expect result.stderr.count(lapse) == 1
+    expect run_command("report w")
+      == CommandResult { exit_code: 1, stdout: weak_report, stderr: lapse }
+    expect run_command("run w --test weak --retry").stderr.contains("[1/1] age.py:2:19")
+
+    write_file("w/age.py", "{adult}\n")
+    back = run_command("run w --test weak")
+    expect back.stdout == accepted_report and not back.stderr.contains("lapsed")
+  })
+}
+
+test "an acceptance lapses when its file is gone, which doesn't fail the run" with scenarios {
+  with_project(() => {
+    accept_second_fault()
+    scenarios.remove_file("w/age.py")
+    expect run_command("report w")
+      == CommandResult { stdout: "0 caught, 0 timed out, 0 survived, 0 not tried\n", stderr: lapse }
+    expect run_command("run w --test weak").stderr.starts_with(lapse)
+  })
+}
+
+test "leaving a file out doesn't make its acceptance lapse, or hide a lapse" with scenarios {
+  with_project(() => {
+    accept_second_fault()
+    write_file("w/more.py", "x = 1")
+    is_changed = each(false, true)
+    if is_changed {
+      write_file("w/age.py", adult.replace("is_adult", "may_vote"))
+    }
+
+    for command in ["run w --test weak {each("--only more.py", "--skip age.py")}", "report w"] {
+      result = run_command(command)
+      expect result.stderr.contains("lapsed") == is_changed
+      expect result.stdout.ends_with("1 survived, 0 not tried\n")
+    }
+  })
+}
+
+test "a planted fault doesn't make an acceptance lapse" with scenarios {
+  with_project(() => {
+    _ = run_wanting("")
+    _ = run_command("accept w age.py:2:19 --reason fine")
+    process = start_command("run w --test wanted --retry")
+    expect becomes_true(1m, () => read_file("w/age.py") == first_faulty)
+    during = run_command("report w")
+    expect during.stdout.ends_with("1 accepted\n") and not during.stderr.contains("lapsed")
+
+    process.signal(:kill)
+    _ = process.wait_for_exit(1s)
+    prepend(each("", "import os\n", "def is_minor(age):\n    return age < 18\n"))
+    expect not run_command("report w").stderr.contains("lapsed")
+    expect not run_wanting("").stderr.contains("lapsed")
+  })
+}
+
+test "nor does a fault that a run in the folder above has planted" with scenarios {
+  with_project(() => {
+    write_file("w/lib/age.py", adult)
+    _ = run_command("run w/lib --test weak")
+    expect run_command("accept w/lib age.py:2:19 --reason fine") == CommandResult {}
+    process = start_slow("w --only lib", "w/lib/age.py")
+    if each(false, true) { process.signal(:kill) }
+    expect not run_command("report w/lib").stderr.contains("lapsed")
+  })
+}
+
+test "an acceptance holds whenever a fault comes or goes during a report" with scenarios {
+  set_time_limit(120s)
+  with_project(() => {
+    _ = run_wanting("")
+    _ = run_command("accept w age.py:2:19 --reason fine")
+    before = run_command("report w").stdout
+    is_coming = each(true, false)
+    if not is_coming { kill_a_retry() }
+    operation = each(1..=80)
+    (result, paused) = sim.pause_at_file_operation(
+      operation,
+      10m,
+      () => run_command("report w"),
+      _ => if is_coming { kill_a_retry() } else { _ = run_command("recover w") },
+    )
+
+    if operation == 80 { expect paused is none }  // So no operation was left out.
+    expect result.stdout == before and not result.stderr.contains("lapsed")
+  })
+}
+
+fn kill_a_retry() {
+  process = start_command("run w --test wanted --retry")
+  expect becomes_true(1m, () => read_file("w/age.py") == first_faulty)
+  process.signal(:kill)
+  _ = process.wait_for_exit(1s)
+}

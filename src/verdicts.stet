@@ -125,7 +125,7 @@ pub fn Report.print(self) {
 }
 
 // A reason may have come from anyone who can commit.
-fn printable(reason: Str) -> Text {
+pub fn printable(reason: Str) -> Text {
   reason.split('\t').map(part => printf.replace_control_chars(part)).join("\t")
 }
 
