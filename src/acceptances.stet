@@ -72,6 +72,9 @@ fn Version.follow(self, anchor: Anchor) -> Trial? {
 // An acceptance, and the fault that it now holds for. That's none if it has lapsed.
 pub data Standing { acceptance: Acceptance, trial: Trial? }
 
+// As `list` prints it.
+pub fn Standing.place(self) -> Text? { @trial?.position.in_file(@acceptance.anchor.file) }
+
 // An acceptance whose file isn't in `found` has lapsed.
 pub fn standings(all: [Acceptance], found: [Source]) -> List<Standing> {
   versions = Map.of(found, source => (source.file, Version.of(source)))

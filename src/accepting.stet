@@ -1,6 +1,6 @@
 // The commands that change the acceptances. The caller holds the folder's lock.
 import io
-import ./acceptances { Acceptance, Anchor, Reason, Version }
+import ./acceptances { Acceptance, Anchor, Reason, Standing, Version }
 import ./accepted_file
 import ./journal
 import ./overlap
@@ -8,7 +8,11 @@ import ./progress
 import ./sources { Source }
 import ./verdicts { Verdict }
 
-pub type Refusal = may_be_planted(file: Text) | not_a_survivor(place: Text) | ambiguous(place: Text)
+pub type Refusal =
+  | may_be_planted(file: Text)
+  | not_a_survivor(place: Text)
+  | ambiguous(place: Text)
+  | not_accepted(place: Text)
 
 pub fn accept(top: io.Folder, places: [Text], reason: Reason) {
   check_at_rest(top)
@@ -16,10 +20,42 @@ pub fn accept(top: io.Folder, places: [Text], reason: Reason) {
   known = progress.load(top)?.verdicts else Map<Text, Verdict>()
   found = sources.named(top, verdicts.files_with_survivors(known))
   chosen = survivors_at(places, found, known)
-  kept = acceptances.standings(all, found)
-    .filter(standing => not (standing.trial is some(trial) and chosen.has(trial.key)))
-    .map(standing => standing.acceptance)
+  kept = all_but(acceptances.standings(all, found), standing => {
+    standing.trial is some(trial) and chosen.has(trial.key)
+  })
+
   accepted_file.save(top, kept + chosen.map((_, anchor) => Acceptance { anchor, reason }))
+}
+
+pub fn unaccept(top: io.Folder, places: [Text]) {
+  check_at_rest(top)
+  standings = accepted_file.load_standings(top)
+  held = Set.of(standings.filter_map(standing => standing.place()))
+  if places.first_where(place => not held.has(place)) is some(place) {
+    fail Refusal.not_accepted(place)
+  }
+
+  unwanted = Set.of(places)
+  kept = all_but(standings, standing => standing.place() is some(place) and unwanted.has(place))
+  accepted_file.save(top, kept)
+}
+
+pub fn drop_lapsed(top: io.Folder) {
+  check_at_rest(top)
+  standings = accepted_file.load_standings(top)
+  kept = all_but(standings, standing => standing.trial is none)
+
+  // An earlier try may have dropped them, and been stopped before that was durable.
+  if kept.size == standings.size { return top.sync("") }
+
+  // The lock doesn't keep out a run in a folder above or inside, whose fault would look like an
+  // edit.
+  check_at_rest(top)
+  accepted_file.save(top, kept)
+}
+
+fn all_but(standings: [Standing], is_dropped: fn(Standing) -> Bool) -> List<Acceptance> {
+  standings.filter(standing => not is_dropped(standing)).map(standing => standing.acceptance)
 }
 
 // Returns an anchor for each, by its trial's key.

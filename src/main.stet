@@ -60,6 +60,7 @@ type Faultline =
   | run(folder: cli.File, RunOptions)  // try each fault, and print those that no test caught
   | report(folder: cli.File)  // print the results so far
   | accept(folder: cli.File, place: Places, AcceptOptions)  // mark survivors as harmless
+  | unaccept(folder: cli.File, place: List<Text>, UnacceptOptions)  // take acceptances back
   | recover(folder: cli.File)  // remove the fault that a killed run left
   | resolved(folder: cli.File, ResolvedOptions)  // say that you have removed that fault by hand
 
@@ -80,6 +81,10 @@ data RunOptions {
 
 data AcceptOptions {
   reason: Reason,  // why they're harmless, in one line
+}
+
+data UnacceptOptions {
+  lapsed: Bool,  // drop those that have lapsed, in place of naming any
 }
 
 data ResolvedOptions {
@@ -129,6 +134,21 @@ fn accept(folder: Path, places: [Text], options: AcceptOptions) -> u8 {
   0
 }
 
+fn unaccept(folder: Path, places: [Text], options: UnacceptOptions) -> u8 {
+  if places.is_empty() != options.lapsed {
+    return stop(exit_failed, "unaccept takes either places or --lapsed")
+  }
+
+  locked = LockedFolder.open(folder)
+  if options.lapsed {
+    accepting.drop_lapsed(locked.top)
+  } else {
+    accepting.unaccept(locked.top, places)
+  }
+
+  0
+}
+
 fn recover(folder: Path) -> u8 {
   locked = LockedFolder.open(folder)
   had_fault = locked.recover()
@@ -159,6 +179,7 @@ fn execute(command: Faultline) -> u8 {
     :list(folder, options) => list(folder.path(), options)
     :run(folder, options) => run(folder.path(), options)
     :accept(folder, places, options) => accept(folder.path(), places, options)
+    :unaccept(folder, places, options) => unaccept(folder.path(), places, options)
     :recover(folder) => recover(folder.path())
     :resolved(folder, options) => mark_resolved(folder.path(), options)
     :report(folder) => conclude(campaign.report(io.Folder.open_to_read(folder.path())))
@@ -235,6 +256,7 @@ fn refuse_change(refusal: accepting.Refusal) -> u8 {
       stop(exit_needs_help, "{file} may have a fault in it. Run `faultline recover` first.")
     :not_a_survivor(place) =>
       stop(exit_failed, "{place} isn't a survivor in its file as that now stands")
+    :not_accepted(place) => stop(exit_failed, "{place} has no acceptance that holds")
     :ambiguous(place) => stop(exit_failed, "{place} could be in either of two files. Rename one.")
   }
 }

@@ -1179,7 +1179,12 @@ test "acceptances don't change during a run, or while it may have left a fault" 
     (running, other) = each(("w", "w"), ("w", "w/lib"), ("w/lib", "w"))
     write_file("w/lib/age.py", adult)
     process = start_slow(running, "{running}/age.py")
-    command = "accept {other} age.py:2:19 --reason fine"
+    command = each(
+      "accept {other} age.py:2:19 --reason fine",
+      "unaccept {other} age.py:2:19",
+      "unaccept {other} --lapsed",
+    )
+
     during = run_command(command)
     expect during.exit_code == 2 and during.stderr.contains("another run")
 
@@ -1294,6 +1299,8 @@ test "a file of acceptances that can't be understood is named, and left alone" w
       "run w --test strict --fresh",
       "report w",
       "accept w age.py:2:19 --reason fine",
+      "unaccept w age.py:2:19",
+      "unaccept w --lapsed",
     )
 
     expect run_command(command) == CommandResult {
@@ -1416,4 +1423,83 @@ fn kill_a_retry() {
   expect becomes_true(1m, () => read_file("w/age.py") == first_faulty)
   process.signal(:kill)
   _ = process.wait_for_exit(1s)
+}
+
+test "unaccept takes an acceptance back at its present place, with no campaign" with scenarios {
+  with_project(() => {
+    _ = run_wanting("")
+    _ = run_command("accept w age.py:2:16 age.py:2:19 --reason fine")
+    scenarios.remove_file("w/.faultline/campaign.json")
+    prepend("import os\n")
+    bad = each("age.py:2:16", "age.py:3:17")
+    expect run_command("unaccept w age.py:3:19 {bad}")
+      == CommandResult { exit_code: 2, stderr: "faultline: {bad} has no acceptance that holds\n" }
+    expect run_command(each("unaccept w", "unaccept w age.py:3:19 --lapsed")).exit_code == 2
+    expect summaries().size == 2
+
+    expect run_command("unaccept w age.py:3:19") == CommandResult {}
+    expect summaries() == ["age.py:2:16: `>=` to `<` accepted: fine"]
+    expect run_wanting("").stdout.contains("age.py:3:19: `18` to `19` survived")
+  })
+}
+
+test "only --lapsed drops a lapsed acceptance, and it drops no other" with scenarios {
+  with_project(() => {
+    expect run_command("unaccept w --lapsed") == CommandResult {}
+    expect read_file(accepted_path) is none
+
+    for file in ["gone.py", "more.py"] { write_file("w/{file}", "x = 1") }
+    _ = run_command("run w --test weak")
+    _ = run_command("accept w age.py:2:19 gone.py:1:5 more.py:1:5 --reason first")
+    scenarios.remove_file("w/gone.py")
+    write_file("w/age.py", adult.replace("is_adult", "may_vote"))
+    _ = run_command("run w --test weak --only age.py")
+    expect run_command("unaccept w age.py:2:19").exit_code == 2
+    _ = run_command("accept w age.py:2:19 --reason second")
+    expect summaries().size == 4
+
+    expect run_command("unaccept w --lapsed") == CommandResult {}
+    expect summaries()
+      == ["age.py:2:19: `18` to `19` accepted: second", "more.py:1:5: `1` to `0` accepted: first"]
+  })
+}
+
+test "two acceptances of one fault count once, and go together" with scenarios {
+  with_project(() => {
+    accept_second_fault()
+    saved = read_file(accepted_path) else panic("it was saved")
+    write_file(accepted_path, saved.replace("near enough", "older") + saved)
+    expect run_command("report w") == CommandResult { stdout: accepted_report }
+    (command, left) = each(("unaccept w age.py:2:19", 0), ("accept w age.py:2:19 --reason new", 1))
+    expect run_command(command).exit_code == 0 and summaries().size == left
+  })
+}
+
+test "--lapsed keeps an acceptance whenever a run starts in the folder above" with scenarios {
+  with_project(() => {
+    write_file("w/lib/age.py", adult)
+    _ = run_command("run w/lib --test weak")
+    _ = run_command("accept w/lib age.py:2:19 --reason fine")
+    before = read_file("w/lib/faultline-accepted.txt")
+    operation = each(1..=40)
+    (_, paused) = sim.pause_at_file_operation(
+      operation,
+      10m,
+      () => run_command("unaccept w/lib --lapsed"),
+      _ => start_slow("w --only lib", "w/lib/age.py").signal(:kill),
+    )
+
+    if operation == 40 { expect paused is none }  // So no operation was left out.
+    expect before is not none and read_file("w/lib/faultline-accepted.txt") == before
+  })
+}
+
+test "whatever stops unaccept, the file is whole, old or new" with scenarios {
+  with_project(() => {
+    write_file("w/gone.py", "x = 1")
+    _ = run_command("run w --test weak")
+    _ = run_command("accept w age.py:2:19 gone.py:1:5 --reason fine")
+    scenarios.remove_file("w/gone.py")
+    scenarios.check_all_or_nothing(each("unaccept w age.py:2:19", "unaccept w --lapsed"))
+  })
 }
