@@ -56,6 +56,11 @@ pub fn Version.anchor(self, trial: Trial) -> Anchor {
 
 // Returns the fault that was accepted, or none if the acceptance has lapsed.
 fn Version.follow(self, anchor: Anchor) -> Trial? {
+  claim if result is some(trial) { @trials.has(trial) and @is_accepted(trial, anchor) }
+  claim if result is none {
+    every trial in @trials { not @is_accepted(trial, anchor) }
+  }
+
   line = if anchor.version == @digest {
     anchor.position.line
   } else {
@@ -67,6 +72,17 @@ fn Version.follow(self, anchor: Anchor) -> Trial? {
       and trial.fault.correct == anchor.correct
       and trial.fault.faulty == anchor.faulty
   })
+}
+
+spec fn Version.is_accepted(self, trial: Trial, anchor: Anchor) -> Bool {
+  trial.fault.correct == anchor.correct
+    and trial.fault.faulty == anchor.faulty
+    and trial.position.column == anchor.position.column
+    and if anchor.version == @digest {
+      trial.position.line == anchor.position.line
+    } else {
+      anchor.passage is some(passage) and @rows.has_only_at(passage, trial.position.line)
+    }
 }
 
 // An acceptance, and the fault that it now holds for. That's none if it has lapsed.
@@ -88,6 +104,16 @@ pub fn files(all: [Acceptance]) -> List<Text> { all.map(acceptance => acceptance
 
 // By each trial's key. If two acceptances hold for one fault, the later gives the reason.
 pub fn reasons(all: [Standing]) -> Map<Text, Text> {
+  claim every key, reason in result {
+    any standing in all {
+      standing.trial?.key == key and standing.acceptance.reason == reason
+    }
+  }
+
+  claim every standing in all {
+    if standing.trial is some(trial) { result.has(trial.key) }
+  }
+
   var by_key = Map<Text, Text>()
   for standing in all {
     if standing.trial is some(trial) { by_key[trial.key] = standing.acceptance.reason }

@@ -23,7 +23,12 @@ pub fn load_standings(top: io.Folder) -> List<Standing> {
 }
 
 // The caller holds the folder's lock.
-pub fn save(top: io.Folder, all: [Acceptance]) { top.save(name, written(all)) }
+pub fn save(top: io.Folder, all: [Acceptance]) {
+  claim before io.Folder.save(_, path, _, _, is_durable) { path == name and is_durable }
+  claim never uses files except [io.Folder.save]
+
+  top.save(name, written(all))
+}
 
 // Keeping each file's acceptances together lets git merge those that are made in different files.
 fn written(all: [Acceptance]) -> Text {

@@ -15,6 +15,9 @@ pub type Refusal =
   | not_accepted(place: Text)
 
 pub fn accept(top: io.Folder, places: [Text], reason: Reason) {
+  claim before accepted_file.save { was_at_rest() and accepted_file.load returned _ }
+  claim never uses files except [files.read, io.File.lock, accepted_file.save]
+
   check_at_rest(top)
   all = accepted_file.load(top)
   known = progress.load(top)?.verdicts else Map<Text, Verdict>()
@@ -28,6 +31,9 @@ pub fn accept(top: io.Folder, places: [Text], reason: Reason) {
 }
 
 pub fn unaccept(top: io.Folder, places: [Text]) {
+  claim before accepted_file.save { was_at_rest() and accepted_file.load returned _ }
+  claim never uses files except [files.read, io.File.lock, accepted_file.save]
+
   check_at_rest(top)
   standings = accepted_file.load_standings(top)
   held = Set.of(standings.filter_map(standing => standing.place()))
@@ -41,6 +47,9 @@ pub fn unaccept(top: io.Folder, places: [Text]) {
 }
 
 pub fn drop_lapsed(top: io.Folder) {
+  claim before accepted_file.save { was_at_rest() and accepted_file.load returned _ }
+  claim never uses files except [files.read, io.File.lock, io.Folder.sync, accepted_file.save]
+
   check_at_rest(top)
   standings = accepted_file.load_standings(top)
   kept = all_but(standings, standing => standing.trial is none)
@@ -86,4 +95,10 @@ fn check_at_rest(top: io.Folder) {
   if overlap.running(top) is some(folder) { fail overlap.Running { folder } }
   if journal.load(top) is some(undo) { fail Refusal.may_be_planted(top.name_of(undo.file)) }
   overlap.check_recovered(top)
+}
+
+spec fn was_at_rest() -> Bool {
+  last journal.load returned none
+    and last overlap.running returned none
+    and last overlap.unrecovered returned none
 }

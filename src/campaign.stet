@@ -75,6 +75,9 @@ pub fn LockedFolder.run(self, plan: Plan) -> Report {
     after TestCommand.run returned _ { sources.find_again returned _ }
   }
 
+  // Acceptances that can't be understood don't keep a fault in its file.
+  claim before accepted_file.load { planting.recover returned _ }
+
   // A run that reaches its report has no catch left in doubt.
   claim before Report.of(_, _, unconfirmed, _) { unconfirmed.is_empty() }
 

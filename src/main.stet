@@ -33,6 +33,13 @@ claim never uses planting.close_record except [planting.restore, planting.accept
 
 claim never uses backup.remove except [journal.clear, progress.drop_backup]
 
+// No other command changes the acceptances.
+claim never uses accepted_file.save except [
+  accepting.accept,
+  accepting.unaccept,
+  accepting.drop_lapsed,
+]
+
 // There's no other way to change a source or to lose a record.
 claim never uses files except [
   files.read,

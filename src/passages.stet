@@ -29,20 +29,52 @@ pub fn Rows.of(source: [u8]) -> Rows {
 
 // Returns none if the passage occurs elsewhere too, since it then can't tell which line is meant.
 pub fn Rows.unique_passage(self, line: Int) -> Passage? {
+  claim if result is some(passage) { @has_only_at(passage, line) }
+
+  // It has all the lines that the file has within two of its own.
+  claim if result is some(passage) {
+    any row in 0..@numbers.size {
+      @numbers[row] == line
+        and passage.own == min(row, 2)
+        and passage.lines == @digests[row - passage.own..min(row + 3, @digests.size)]
+    }
+  }
+
   row = @numbers.find(line) else panic("a fault's line isn't blank")
   (start, end) = (max(row - reach, 0), min(row + reach + 1, @digests.size))
   passage = Passage { lines: @digests[start..end], own: row - start }
+  prove @has_at(passage, start)
   if @find(passage) is none { none } else { passage }
 }
 
 // Returns the number of the passage's own line, if the passage occurs just once.
 pub fn Rows.find(self, passage: Passage) -> Int? {
+  claim every line: Int { (result == line) == @has_only_at(passage, line) }
+
   var found: Size? = none
   for start in 0..@digests.size {
+    invariant if found is some(first) { first < start and @has_at(passage, first) }
+    invariant every other in 0..start { found == other or not @has_at(passage, other) }
+
     if not @digests[start..].starts_with(passage.lines) { continue }
+    prove @has_at(passage, start)
     if found is not none { return none }
     found = start
   }
 
   @numbers[(try found) + passage.own]
+}
+
+// The passage occurs once, and `line` is the number of its own line there.
+pub spec fn Rows.has_only_at(self, passage: Passage, line: Int) -> Bool {
+  any start in 0..@digests.size {
+    @has_at(passage, start)
+      and @numbers.get(start + passage.own) == line
+      and every other in 0..@digests.size { other == start or not @has_at(passage, other) }
+  }
+}
+
+spec fn Rows.has_at(self, passage: Passage, start: Int) -> Bool {
+  end = start + passage.lines.size
+  0 <= start and end <= @digests.size and @digests[start..end] == passage.lines
 }

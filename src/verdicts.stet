@@ -89,12 +89,23 @@ pub fn Report.of(
     }
   }
 
-  uncaught = all.filter(trial => known.get(trial.key) == :survived)
+  // Only a fault that survived counts as accepted.
+  claim every fault in result.accepted {
+    any trial in all {
+      trial.description == fault.description
+        and known.get(trial.key) == :survived
+        and reasons.get(trial.key) == fault.reason
+    }
+  }
+
   Report {
-    accepted: uncaught.filter_map(trial => {
+    accepted: all.filter_map(trial => {
+      if known.get(trial.key) != :survived { return none }
       Excused { description: trial.description, reason: try reasons.get(trial.key) }
     }),
-    survivors: uncaught.filter(trial => not reasons.has(trial.key)).map(trial => trial.description),
+    survivors: all
+      .filter(trial => known.get(trial.key) == :survived and not reasons.has(trial.key))
+      .map(trial => trial.description),
     caught: all.count(trial => known.get(trial.key) == :caught),
     timed_out: all.count(trial => known.get(trial.key) == :timed_out),
     untried: all.count(trial => not known.has(trial.key)),
