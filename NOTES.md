@@ -1,7 +1,7 @@
 # Notes
 
 ## Open questions
-- **Should a run put back a faultline-accepted.txt that the tests remove or reset,** as `git clean` does before it's committed? We say no, since that can't be told from my own change to it. A run's report goes by the file as it stands at the end.
+- **Should a run put back a faultline-accepted.txt that the tests remove or reset,** as `git clean` does before it's committed? We say no, since that can't be told from my own change to it. A run's report goes by the file as it stands at the end, and it warns if the file has gone.
 - **Does a change of line endings leave a passage "exactly" as it was?** We say no, since a lapse is the safer mistake. So a clone that git converts to CR LF can't use acceptances that were made with LF.
 
 ## Rules that must always hold

@@ -110,6 +110,12 @@ pub fn LockedFolder.run(self, plan: Plan) -> Report {
 
     // A file may have been edited since its faults were tried.
     trials = verdicts.trials(sources.find_again(@top, plan.selection, found))
+    if not standings.is_empty() and not @top.exists(accepted_file.name) {
+      io.print_error(
+        "{accepted_file.name} was removed during the run. If the tests clean the folder, commit it first"
+      )
+    }
+
     standings = accepted_file.load_standings(@top)
   }
 

@@ -1288,6 +1288,18 @@ test "a run's report goes by the acceptances as they are at its end" with scenar
   })
 }
 
+test "a run says so if the acceptances were removed while it lasted" with scenarios {
+  with_project(() => {
+    _ = run_wanting(">=")
+    _ = run_command("accept w age.py:2:19 --reason fine")
+    process = start_command("run w --test wanted --fresh")
+    scenarios.wait(5s)
+    scenarios.remove_file(accepted_path)
+    expect process.wait_for_exit(1m) == 1 and process.stdout() == weak_report
+    expect process.stderr().contains("faultline-accepted.txt was removed during the run")
+  })
+}
+
 const conflict = "<<<<<<< HEAD\n=======\n>>>>>>> other\n"
 
 test "a file of acceptances that can't be understood is named, and left alone" with scenarios {
