@@ -43,7 +43,6 @@ pub fn Rows.unique_passage(self, line: Int) -> Passage? {
   row = @numbers.find(line) else panic("a fault's line isn't blank")
   (start, end) = (max(row - reach, 0), min(row + reach + 1, @digests.size))
   passage = Passage { lines: @digests[start..end], own: row - start }
-  prove @has_at(passage, start)
   if @find(passage) is none { none } else { passage }
 }
 
@@ -57,7 +56,6 @@ pub fn Rows.find(self, passage: Passage) -> Int? {
     invariant every other in 0..start { found == other or not @has_at(passage, other) }
 
     if not @digests[start..].starts_with(passage.lines) { continue }
-    prove @has_at(passage, start)
     if found is not none { return none }
     found = start
   }
