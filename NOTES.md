@@ -1,8 +1,8 @@
 # Notes
 
 ## Open questions
-- **Should a run put back a faultline-accepted.txt that the tests remove or reset,** as `git clean` does before it's committed? We say no, since that can't be told from my own change to it. A run's report goes by the file as it stands at the end, and it warns if the file has gone.
-- **Does a change of line endings leave a passage "exactly" as it was?** We say no, since a lapse is the safer mistake. So a clone that git converts to CR LF can't use acceptances that were made with LF.
+- **What should `clean` do if a killed run has left a fault planted?** Removing its undo record would break rule 1. We say that it first removes the fault, as `run` does. If that stops for help, it exits with 3, and keeps the record and the verdicts.
+- **Which is "my state folder" if XDG_STATE_HOME or HOME has changed since the run?** We say the one that they name now, as for every command. So copies in another one stay, and come back if you return to it. If neither is set, `clean` can't look for copies, so it keeps the verdicts and exits with 2.
 
 ## Rules that must always hold
 1. No fault is planted before its undo record is durable, and the record stays until the fault is durably gone.
@@ -17,6 +17,8 @@
 10. `resolved` never changes what I wrote.
 11. An acceptance excuses only the one fault that I accepted, and only while its passage is unchanged.
 12. Every fault that no test caught is still reported, as survived or as accepted.
+13. Once `clean` has exited with 0, no verdict that the folder had before ever comes back.
+14. `clean` leaves my acceptances, and every other folder's verdicts, as they were.
 
 ## Other rules
 - A comparison becomes its negation, `true` and `false` trade places, and a number's whole part or exponent has its lowest bit flipped.
@@ -26,7 +28,7 @@
 - Symbolic links aren't followed, and a file with several hard links is skipped with a warning.
 - A restored file keeps its mode and group, but is a new inode. A colleague's file becomes yours, unless you're root.
 - The disk has to swap two files atomically, which NFS can't, and the sources have to be on the same mount as the folder. Otherwise nothing is planted.
-- Nothing is planted unless the copies of the record and the verdicts can be saved outside the folder. A copy is only read when its original is missing, and only by the same user for the same real path. If a stopped run's folder is moved, cloned afresh or recovered by someone else, its copies stay, and a later run at that path goes by them.
+- Nothing is planted unless the copies of the record and the verdicts can be saved outside the folder. A copy is only read when its original is missing, and only by the same user for the same real path. If a stopped run's folder is moved, cloned afresh or recovered by someone else, its copies stay, and a later run at that path goes by them. `clean` removes only those for the path that FOLDER has now.
 - A new clone at the same path is the same folder. It gets the stopped run's verdicts and undo record, so if someone has since made the fault's very change on purpose, recovery takes it out.
 - Each version of a file is dated the next whole second, which is then waited for. So a fault takes up to about two seconds beyond its tests. If that second comes before the fault is out, the restored file is dated again.
 - The tests have to pass with no fault planted, before the first fault and after the last. If they fail afterward, that run's catches are forgotten, and those that `--retry` made are survivors again. If it's stopped first, its catches are unconfirmed, and the next run's first try with no fault keeps them or forgets them. Only the output of those runs is kept, in .faultline/tests.log.
@@ -57,3 +59,8 @@
 - Only FOLDER's own faultline-accepted.txt counts, and not one in a folder above it or inside it.
 - An unreadable faultline-accepted.txt stops a run before its tests. If it becomes so during the run, the verdicts are saved, and the run exits with 2 in place of its report.
 - A reason is printed with U+FFFD for each control character other than a tab.
+- A run doesn't put back acceptances that the tests removed or reset, as `git clean` does before they're committed. Its report goes by the file as it stands at the end, and it warns if the file has gone.
+- A change of line endings in a passage makes its acceptance lapse. So a clone that git converts to CR LF can't use acceptances that were made with LF.
+- A run or a fault in a folder above or inside doesn't stop `clean`, which leaves that fault and its record alone.
+- `clean` also removes a copy that a killed run had only begun to save. It leaves the state folder itself, which every folder shares.
+- Damaged verdicts don't stop `clean`. An undo record that it can't read stops it with 3, and so does a .faultline that's a link or a file.
