@@ -28,6 +28,7 @@ pub type Refusal =
   | in_use
   | no_faults
   | no_campaign
+  | no_state_folder
   | other_tests(saved_line: Text)
   | tests_broke(log: Text)
   | tests_fail_first(log: Text)
@@ -53,6 +54,18 @@ pub fn LockedFolder.recover(self) -> Bool {
   (file, restored) = removing_fault(() => planting.recover(@top)) else return false
   io.print_error(restored.describe(file))
   true
+}
+
+// Removes all that's kept for this folder.
+pub fn LockedFolder.clean(self) {
+  // A fault would outlast its record, and the spare may be the only copy of an edit.
+  _ = @recover()
+  if backup.folder() is none { fail Refusal.no_state_folder }
+
+  // The copy of the verdicts goes first, since it may be older, and is read once they're missing.
+  progress.drop_backup(@top)
+  overlap.release(@top)
+  state_folder.remove(@top)
 }
 
 // Starts a campaign, or goes on with the saved one.

@@ -31,6 +31,9 @@ claim never uses io.Folder.stage except [exchange.attempt]
 claim never uses journal.clear except [planting.close_record]
 claim never uses planting.close_record except [planting.restore, planting.accept_as_mended]
 
+// Only `clean` removes the folder that the record is in, and it recovers first.
+claim never uses state_folder.remove except [LockedFolder.clean]
+
 claim never uses backup.remove except [journal.clear, progress.drop_backup]
 
 // No other command changes the acceptances.
@@ -58,6 +61,7 @@ claim never uses files except [
   progress.Progress.save,
   progress.drop_backup,
   state_folder.prepare,
+  state_folder.remove,
   state_folder.remove_spare,
 ]
 
@@ -70,6 +74,7 @@ type Faultline =
   | unaccept(folder: cli.File, place: List<Text>, UnacceptOptions)  // take acceptances back
   | recover(folder: cli.File)  // remove the fault that a killed run left
   | resolved(folder: cli.File, ResolvedOptions)  // say that you have removed that fault by hand
+  | clean(folder: cli.File)  // remove any fault and all that's kept for FOLDER, but not acceptances
 
 data ListOptions {
   only: List<Text>,  // only the files that match, as in .gitignore
@@ -176,6 +181,11 @@ fn mark_resolved(folder: Path, options: ResolvedOptions) -> u8 {
   0
 }
 
+fn clean(folder: Path) -> u8 {
+  LockedFolder.open(folder).clean()
+  0
+}
+
 fn conclude(report: Report) -> u8 {
   report.print()
   if report.is_clean() { 0 } else { exit_not_all_caught }
@@ -189,6 +199,7 @@ fn execute(command: Faultline) -> u8 {
     :unaccept(folder, places, options) => unaccept(folder.path(), places, options)
     :recover(folder) => recover(folder.path())
     :resolved(folder, options) => mark_resolved(folder.path(), options)
+    :clean(folder) => clean(folder.path())
     :report(folder) => conclude(campaign.report(io.Folder.open_to_read(folder.path())))
   }
 }
@@ -250,6 +261,8 @@ fn explain_refusal(refusal: Refusal) -> Text {
     :in_use => "another run, or a test that it started, is using this folder"
     :no_faults => "found no comparison or constant to change"
     :no_campaign => "no campaign has been started in this folder"
+    :no_state_folder =>
+      "can't look for this folder's copies. Set HOME or XDG_STATE_HOME as it was for the runs"
     :other_tests(saved_line) =>
       "the saved verdicts are for `{saved_line}`. Use that command, or add --fresh"
     :tests_broke(log) => "the tests have stopped passing with no fault planted, so the latest run's catches don't count. See {log}"

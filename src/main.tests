@@ -1,5 +1,6 @@
 // These tests run the real main on a simulated machine.
 import backoff
+import file_details
 import io
 import sim
 import tasks
@@ -1513,5 +1514,136 @@ test "whatever stops unaccept, the file is whole, old or new" with scenarios {
     _ = run_command("accept w age.py:2:19 gone.py:1:5 --reason fine")
     scenarios.remove_file("w/gone.py")
     scenarios.check_all_or_nothing(each("unaccept w age.py:2:19", "unaccept w --lapsed"))
+  })
+}
+
+const no_campaign = CommandResult {
+  exit_code: 2,
+  stderr: "faultline: no campaign has been started in this folder\n",
+}
+
+fn names_in(folder: Path) -> List<Text> {
+  scenarios.main_host().run_function(() => {
+    io.list_names(folder) catch io.Error { reason: :missing, .. } { [] }
+  })
+}
+
+fn copies() -> List<Text> { names_in("/here/home/.local/state/faultline") }
+
+fn remove_own_folder() {
+  scenarios.main_host().run_function(() => io.remove_tree("/here/w/.faultline"))
+}
+
+// Stops a run that has one verdict, so that its copies stay. After a kill, so does its fault.
+fn stop_at_second_fault(folder: Str, signal: unix.SignalKind) {
+  process = start_command("run {folder} --test slow --only /age.py")
+  expect becomes_true(1m, () => read_file("{folder}/age.py") == adult.replace("18", "19"))
+  scenarios.wait(2s)
+  process.signal(signal)
+  _ = process.wait_for_exit(10s)
+}
+
+fn expect_no_trace() {
+  expect names_in("/here/w") == ["age.py"] and copies().is_empty()
+  expect run_command("report w") == no_campaign
+}
+
+test "clean removes the verdicts and their copies, however the folder is spelled" with scenarios {
+  with_project(() => {
+    scenarios.main_host().run_function(() => file_details.make_symlink("/here/w", "/here/link"))
+    stop_at_second_fault("w", :int)
+    if each(false, true) { remove_own_folder() }
+    expect run_command("run w --test weak").stderr.contains("the saved verdicts are for `slow`")
+
+    expect run_command("clean {each("w", "./w/", "/here/w", "w/../w/.", "link")}")
+      == CommandResult {}
+    scenarios.power_loss()
+    expect_no_trace()
+    result = run_command("run w --test weak")
+    expect result.stdout == weak_report and result.stderr.starts_with("[1/2]")
+  })
+}
+
+test "clean makes nothing if there's nothing to remove, but needs the folder" with scenarios {
+  with_project(() => {
+    if each(false, true) { write_file("home", "not a folder") }
+    before = names_in("/here")
+    expect run_command("clean w") == CommandResult {}
+    expect names_in("/here") == before and names_in("/here/w") == ["age.py"]
+    expect run_command("clean x")
+      == CommandResult { exit_code: 2, stderr: "faultline: \"x\": no such file or folder\n" }
+    expect run_command("clean w --force").exit_code == 2
+    expect run_command("--help").stdout.contains("clean")
+  })
+}
+
+test "clean keeps the acceptances, and needn't understand them or the verdicts" with scenarios {
+  with_project(() => {
+    accept_second_fault()
+    if each(false, true) {
+      for file in [accepted_path, "w/.faultline/campaign.json"] { write_file(file, conflict) }
+    }
+
+    before = read_file(accepted_path)
+    expect run_command("clean w") == CommandResult {}
+    expect read_file(accepted_path) == before
+    expect names_in("/here/w") == ["age.py", "faultline-accepted.txt"]
+  })
+}
+
+test "clean removes nothing during a run" with scenarios {
+  with_project(() => {
+    process = start_command("run w --test slow")
+    last_step = each("[1/2]", "[2/2]")
+    expect becomes_true(1m, () => process.stderr().contains(last_step))
+    scenarios.wait(3s)
+    before = (names_in("/here/w/.faultline"), copies())
+    result = run_command("clean w")
+    expect result.exit_code == 2 and result.stderr.contains("another run")
+    expect (names_in("/here/w/.faultline"), copies()) == before
+    expect process.wait_for_exit(1m) == 1 and process.stdout() == both_survived
+  })
+}
+
+test "clean takes out a killed run's fault before it removes the record" with scenarios {
+  with_project(() => {
+    stop_at_second_fault("w", :kill)
+    if each(false, true) { remove_own_folder() }
+    edit_line = each("", "import os\n")
+    prepend(edit_line)
+    result = run_command("clean w")
+    expect result.exit_code == 0 and result.stdout.is_empty()
+    expect result.stderr.starts_with("age.py: removed the fault")
+    scenarios.power_loss()
+    expect read_file("w/age.py") == edit_line + adult
+    expect_no_trace()
+  })
+}
+
+test "clean removes nothing if recovery stops for help" with scenarios {
+  with_project(() => {
+    stop_at_second_fault("w", :kill)
+    match each("copied", "damaged", "two versions") {
+      "copied" => prepend(adult.replace("18", "19"))
+      "damaged" => write_file("w/.faultline/undo.json", "")
+      else => {
+        write_file("w/.faultline/spare", "import os\n{adult}")
+        prepend("import sys\n")
+      }
+    }
+
+    before = (read_file("w/age.py"), names_in("/here/w/.faultline"), copies())
+    result = run_command("clean w")
+    expect result.exit_code == 3 and result == run_command("recover w")
+    expect (read_file("w/age.py"), names_in("/here/w/.faultline"), copies()) == before
+  })
+}
+
+test "clean says why if it can't reach the copies, and keeps the verdicts" with scenarios {
+  with_project(() => {
+    stop_at_second_fault("w", :int)
+    result = run_command("HOME= clean w")
+    expect result.exit_code == 2 and result.stderr.contains("Set HOME or XDG_STATE_HOME")
+    expect read_file("w/.faultline/campaign.json") is not none
   })
 }

@@ -29,8 +29,10 @@ pub fn reserve(top: io.Folder) -> io.Lock {
   lock
 }
 
-// For a run that has finished, and so has left no fault.
-pub fn release(top: io.Folder) { io.remove(own_marker(top)) }
+// For a folder that has no fault left in it, and no more tests to run.
+pub fn release(top: io.Folder) {
+  io.remove(own_marker(top)) catch io.Error { reason: :missing | :not_folder, .. } {}
+}
 
 pub fn check_recovered(top: io.Folder) {
   if unrecovered(top) is some(folder) { fail Unrecovered { folder } }

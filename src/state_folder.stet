@@ -18,6 +18,8 @@ pub fn prepare(top: io.Folder) {
   if not top.exists(".faultline/.gitignore") { top.save_new(".faultline/.gitignore", "*\n") }
 }
 
+pub fn remove(top: io.Folder) { top.remove_tree(".faultline") }
+
 pub fn remove_spare(top: io.Folder) { top.remove(spare_file) }
 
 pub fn load<T: Json + Owned>(top: io.Folder, file: Str) -> T? {
