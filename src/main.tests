@@ -1647,3 +1647,56 @@ test "clean says why if it can't reach the copies, and keeps the verdicts" with 
     expect read_file("w/.faultline/campaign.json") is not none
   })
 }
+
+test "clean leaves what's kept for another folder, even with a run or a fault there"
+    with scenarios {
+  with_project(() => {
+    (cleaned, other) = each(("w", "w/lib"), ("w/lib", "w"), ("w", "w2"))
+    for folder in [cleaned, other] { write_file("{folder}/age.py", adult) }
+    stop_at_second_fault(cleaned, :int)
+    own = copies()
+    process = start_command("run {other} --test slow --only /age.py")
+    expect becomes_true(1m, () => process.stderr().contains("[1/2]"))
+    scenarios.wait(3s)
+    is_killed = each(false, true)
+    if is_killed { process.signal(:kill) }
+    others = copies().filter(name => not own.has(name))
+    before = run_command("report {other}")
+
+    expect run_command("clean {cleaned}") == CommandResult {}
+    expect run_command("report {cleaned}") == no_campaign
+    expect copies() == others and run_command("report {other}") == before
+    if is_killed {
+      expect run_command("run {other} --test slow --only /age.py").stderr
+        .starts_with("age.py: removed the fault\nresuming with 1 of 2")
+    } else {
+      expect process.wait_for_exit(1m) == 1 and process.stdout() == both_survived
+    }
+  })
+}
+
+test "whatever stops clean, it can be finished, and no verdict comes back" with scenarios {
+  set_time_limit(120s)
+  with_project(() => {
+    stop_at_second_fault("w", each(:int, :kill))
+    if each(false, true) { remove_own_folder() }
+    first = simulate(() => run_command("clean w"))
+    if first.exit_code != 0 { expect run_command("clean w").exit_code == 0 }
+    scenarios.power_loss()
+    expect read_file("w/age.py") == adult
+    expect_no_trace()
+  })
+}
+
+test "clean takes turns with a run, an accept and another clean" with scenarios {
+  set_time_limit(120s)
+  with_project(() => {
+    stop_at_second_fault("w", :int)
+    scenarios.check_concurrent(
+      "clean w",
+      each("run w --test slow", "accept w age.py:2:16 --reason fine", "clean w"),
+      reads: ["report w"],
+      busy: ["another run"],
+    )
+  })
+}
