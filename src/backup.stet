@@ -1,5 +1,6 @@
 // Second copies of the tester's files, outside the working folder. A test command that begins with
 // `git clean -xfd` removes the first ones, and a kill may come before they're saved again.
+import file_trees
 import io
 import json { Json }
 import settings
@@ -19,9 +20,13 @@ pub fn real_path(top: io.Folder) -> Text {
   }
 }
 
+pub fn name_of(working_folder: Str, file: Str) -> Text {
+  "{digest(concat([working_folder, "/", file]))}.json"
+}
+
 fn path_of(working_folder: Str, file: Str) -> Path? {
   copies = try folder()
-  "{copies}/{digest(concat([working_folder, "/", file]))}.json"
+  "{copies}/{name_of(working_folder, file)}"
 }
 
 // Fails unless the copies would outlast anything that's done to the working folder.
@@ -53,4 +58,15 @@ pub fn exists(working_folder: Str, file: Str) -> Bool {
 pub fn remove(top: io.Folder, file: Str) {
   path = path_of(real_path(top), file) else return
   io.remove(path) catch io.Error { reason: :missing | :not_folder, .. } {}
+}
+
+// A save that's killed leaves a hidden file, whose name includes the one that it was to have.
+pub fn remove_unfinished(names: [Text]) {
+  copies = folder() else return
+  found = io.list_names(copies) catch io.Error { reason: :missing | :not_folder, .. } { return }
+  for left in found {
+    if file_trees.is_unfinished(left) and names.any(name => left.contains(name)) {
+      io.remove("{copies}/{left}")
+    }
+  }
 }

@@ -62,7 +62,14 @@ pub fn LockedFolder.clean(self) {
   _ = @recover()
   if backup.folder() is none { fail Refusal.no_state_folder }
 
-  // The copy of the verdicts goes first, since it may be older, and is read once they're missing.
+  real_path = backup.real_path(@top)
+  backup.remove_unfinished([
+    backup.name_of(real_path, state_folder.undo_file),
+    backup.name_of(real_path, state_folder.progress_file),
+    overlap.marker_name(real_path),
+  ])
+
+  // The verdicts outlast their copy, which may be older, and would be read in their place.
   progress.drop_backup(@top)
   overlap.release(@top)
   state_folder.remove(@top)

@@ -53,6 +53,7 @@ claim never uses files except [
   io.Folder.stage,
   io.Folder.swap,
   accepted_file.save,
+  backup.remove_unfinished,
   file_times.advance,
   journal.save,
   journal.clear,

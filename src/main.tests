@@ -1700,3 +1700,31 @@ test "clean takes turns with a run, an accept and another clean" with scenarios 
     )
   })
 }
+
+test "whatever stops a run, clean leaves no trace of it" with scenarios {
+  set_time_limit(120s)
+  with_project(() => {
+    _ = simulate(() => run_command("run w --test weak"))
+    expect run_command("clean w").exit_code == 0
+    scenarios.power_loss()
+    expect read_file("w/age.py") == adult
+    expect_no_trace()
+  })
+}
+
+test "a copy that was never finished is only removed with its own folder's" with scenarios {
+  with_project(() => {
+    write_file("w/lib/age.py", adult)
+    operation = each(1..=200)
+    _ = sim.pause_at_file_operation(
+      operation,
+      1m,
+      () => run_command("run w --test weak --only /age.py"),
+      caller => sim.kill(caller),
+    )
+
+    before = copies()
+    expect run_command("clean w/lib") == CommandResult {} and copies() == before
+    expect run_command("clean w").exit_code == 0 and copies().is_empty()
+  })
+}

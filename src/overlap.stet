@@ -58,9 +58,11 @@ pub fn unrecovered(top: io.Folder) -> Text? {
 
 data Marker { path: Path, folder: Text }
 
+pub fn marker_name(working_folder: Str) -> Text { "{digest(working_folder)}{marker_suffix}" }
+
 fn own_marker(top: io.Folder) -> Path {
   copies = backup.folder() else fail NoPlace {}
-  "{copies}/{digest(backup.real_path(top))}{marker_suffix}"
+  "{copies}/{marker_name(backup.real_path(top))}"
 }
 
 fn markers_near(top: io.Folder) -> List<Marker> {
