@@ -58,7 +58,19 @@ pub fn LockedFolder.recover(self) -> Bool {
 
 // Removes all that's kept for this folder.
 pub fn LockedFolder.clean(self) {
-  // A fault would outlast its record, and the spare may be the only copy of an edit.
+  // While a fault may be planted, its record stays. So does the spare, which may be the only copy
+  // of an edit, and the marker, which warns the folders above and inside. No verdict goes either.
+  claim before io.Folder.remove_tree { was_record_closed() }
+  claim before overlap.release { was_record_closed() }
+  claim before progress.drop_backup { was_record_closed() }
+
+  // The verdicts outlast their copy, which may be older, and would be read in their place.
+  claim before io.Folder.remove_tree { backup.remove(_, state_folder.progress_file) returned _ }
+
+  // Its own folder is removed for good, and no other tree is.
+  claim if succeeds { io.Folder.remove_tree returned _ }
+  claim before io.Folder.remove_tree(_, path, is_durable) { path == ".faultline" and is_durable }
+
   _ = @recover()
   if backup.folder() is none { fail Refusal.no_state_folder }
 
@@ -69,11 +81,12 @@ pub fn LockedFolder.clean(self) {
     overlap.marker_name(real_path),
   ])
 
-  // The verdicts outlast their copy, which may be older, and would be read in their place.
   progress.drop_backup(@top)
   overlap.release(@top)
   state_folder.remove(@top)
 }
+
+spec fn was_record_closed() -> Bool { last journal.load returned none or journal.clear returned _ }
 
 // Starts a campaign, or goes on with the saved one.
 pub fn LockedFolder.run(self, plan: Plan) -> Report {

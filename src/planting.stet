@@ -76,7 +76,7 @@ pub fn recover(top: io.Folder) -> (Text, Restored)? {
     last journal.load returned record and (result is none) == (record is none)
   }
 
-  claim if succeeds and result is not none { restore returned _ }
+  claim if succeeds and result is not none { restore returned _ and journal.clear returned _ }
 
   undo = try journal.load(top)
   (undo.file, restore(top, undo))
