@@ -63,6 +63,7 @@ pub fn LockedFolder.clean(self) {
   claim before io.Folder.remove_tree { was_record_closed() }
   claim before overlap.release { was_record_closed() }
   claim before progress.drop_backup { was_record_closed() }
+  claim before backup.remove_unfinished { was_record_closed() }
 
   // The verdicts outlast their copy, which may be older, and would be read in their place.
   claim before io.Folder.remove_tree { backup.remove(_, state_folder.progress_file) returned _ }

@@ -32,7 +32,7 @@ claim never uses journal.clear except [planting.close_record]
 claim never uses planting.close_record except [planting.restore, planting.accept_as_mended]
 
 // Only `clean` removes the folder that the record is in, and it recovers first.
-claim never uses state_folder.remove except [LockedFolder.clean]
+claim never uses io.Folder.remove_tree except [LockedFolder.clean]
 
 claim never uses backup.remove except [journal.clear, progress.drop_backup]
 
