@@ -1728,3 +1728,62 @@ test "a copy that was never finished is only removed with its own folder's" with
     expect run_command("clean w").exit_code == 0 and copies().is_empty()
   })
 }
+
+// Starts a run on `source`, and returns while its tests are busy with the fault that makes it
+// `planted`.
+fn start_until(source: Str, planted: Str, options: Str = "") -> HostProcess {
+  write_file("w/age.py", source)
+  process = start_command("run w --test slow {options}")
+  expect becomes_true(2m, () => read_file("w/age.py") == planted)
+  scenarios.wait(2s)
+  process
+}
+
+fn kill(process: HostProcess) {
+  process.signal(:kill)
+  _ = process.wait_for_exit(1s)
+}
+
+// Saves `edited` while the run has a fault planted, and expects each kind of recovery to stop for
+// help and leave that alone. Returns what it said.
+fn stop_for_help(process: HostProcess, edited: Str) -> Text {
+  kind = each("the run's own", "recover w", "clean w", "run w --test slow")
+  if kind != "the run's own" { kill(process) }
+  write_file("w/age.py", edited)
+  result = if kind == "the run's own" {
+    exit_code = process.wait_for_exit(1m) else panic("an edit ends the run")
+    CommandResult { exit_code, stdout: process.stdout(), stderr: process.stderr() }
+  } else {
+    run_command(kind)
+  }
+
+  expect result.exit_code == 3 and result.stdout.is_empty() and result.stderr.contains("resolved")
+  expect read_file("w/age.py") == edited
+  result.stderr
+}
+
+const fee = """
+  def fee(age):
+      log("fee asked")
+      if age >= LIMIT:
+          return full_price(age)
+      return child_price(age)
+
+  """
+
+test "a faulty line that's kept as a comment isn't taken for the fault" with scenarios {
+  with_project(() => {
+    process = start_until(fee, fee.replace(">=", "<"))
+    edited = fee.replace("if age >= LIMIT:", "# if age < LIMIT:\n    if age < ADULT_AGE:")
+    expect not stop_for_help(process, edited).contains("age.py:3:14")
+  })
+}
+
+test "resolved isn't refused over a faulty line in a comment or a string" with scenarios {
+  with_project(() => {
+    kill(start_until(fee, fee.replace(">=", "<")))
+    kept = each("# if age < LIMIT:", "'''\n    if age < LIMIT:\n    '''")
+    write_file("w/age.py", fee.replace("if age >= LIMIT:", "{kept}\n    if is_adult(age):"))
+    expect run_command("resolved w") == CommandResult { stderr: "age.py: taken as mended\n" }
+  })
+}
