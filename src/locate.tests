@@ -1,3 +1,5 @@
+import ./syntax { Language }
+
 const shop = """
   def price(weight, limit):
       base = lookup(weight)
@@ -343,4 +345,53 @@ test "whatever became of the fault, a line in a new function isn't taken for it"
   expect finding is not :removed
   if finding is :planted(at) { expect marked[at] == '@' }
   if fate is :kept and added.is_empty() { expect finding is :planted(_) }
+}
+
+// Each is a way to keep a line, in place of the _, as text that isn't code.
+const text_forms: [(Language, Str)] = [
+  (:python, "# _"),
+  (:python, "log(a)  # _"),
+  (:python, "'_'"),
+  (:python, "'''\n_\n'''"),
+  (:c, "// _"),
+  (:c, "// old: \\\n_"),
+  (:cpp, "R\"(\n_\n)\";"),
+  (:go, "`\n_\n`"),
+  (:java, "/*\n_\n*/"),
+  (:javascript, "`\n_\n`"),
+  (:rust, "/* /* */\n_\n*/"),
+]
+
+test "text in a comment or a string is taken neither for the fault nor for its mending" {
+  (language, form) = each(text_forms)
+  (above, below) = each(("start(job, log)\n", "\nstop(job, log)"), ("", "\nstop(job)"), ("", ""))
+  original = "{above}ok = size < limit{below}"
+  fault = Fault { at: above.size + 10, correct: "<", faulty: ">=" }
+  expect faults.candidates(original, language) == [fault]
+
+  // The @ marks the fault, and is taken out before the search.
+  for live in [
+    "ok = size @>= limit",
+    "ok = size @>= most",
+    "ok = size < limit",
+    "ok = fits()",
+    "",
+  ] {
+    for kept in ["ok = size >= limit", "ok = size < limit"] {
+      text = form.replace("_", kept)
+      for lines in ["{text}\n{live}", "{live}\n{text}"] {
+        marked = above + lines + below
+        current = marked.replace("@", "")
+        match find(fault, original, current) {
+          :planted(at) => expect marked[at] == '@'
+          :removed => expect live == "ok = size < limit"
+          :unclear(guesses) => expect guesses.all(at => marked[at] == '@')
+        }
+
+        unmended = find_unmended(fault, original, current)
+        if unmended is some(at) { expect marked[at] == '@' }
+        if live == "ok = size @>= limit" { expect unmended is not none }
+      }
+    }
+  }
 }
