@@ -376,7 +376,7 @@ fn see_past_fault(top: io.Folder, edit found: List<Source>) -> (Undo?, List<Text
     }
 
     if record is some(undo) and source.file == undo.file {
-      match locate.find(undo.fault, undo.original, source.contents) {
+      match locate.find(undo.fault, undo.language(), undo.original, source.contents) {
         :planted(at) => source.contents = undo.fault.removed_from(source.contents, at)
         :unclear(_) => in_doubt.push(source.file)
         :removed => {}

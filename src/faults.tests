@@ -224,3 +224,17 @@ test "a script's first line is a comment" {
     each(:javascript, :python, :rust),
   )
 }
+
+test "every byte has a role, and the sevens are the only constants whose role is code" (
+  language: Language,
+  choice: u8,
+  marks: List<Mark>,
+) {
+  choices = forms(language, marks.map(mark => mark.text).join("") + Mark.bait.text)
+  source = "7; {choices[Int(choice) % choices.size]}; 7"
+  roles = syntax.roles(source, language)
+  expect roles.size == source.size
+  for at, byte in source.bytes {
+    if byte is '2' | '7' { expect (roles[at] is :code) == (byte == '7') }
+  }
+}

@@ -5,6 +5,7 @@ import system { FileTime }
 import ./backup
 import ./faults { Fault, has_text_at }
 import ./state_folder { undo_file }
+import ./syntax { Language }
 
 pub data Undo {
   file: Text,
@@ -23,6 +24,10 @@ pub type Purpose = plant | remove
 pub Undo is Json { is_saved = true }
 
 pub fn Undo.is_planting(self) -> Bool { @exchange is some(pending) and pending.purpose is :plant }
+
+pub fn Undo.language(self) -> Language {
+  syntax.language_of(@file) else panic("faults are only planted in sources")
+}
 
 pub fn load(top: io.Folder) -> Undo? {
   state_folder.load<Undo>(top, undo_file) else backup.load<Undo>(top, undo_file)

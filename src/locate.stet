@@ -1,8 +1,10 @@
 // Finds a planted fault in a file that has been edited since, by the tokens around it. Spacing and
-// line endings play no part in that. A wrong answer would undo a developer's edit or leave a fault
+// line endings play no part in that. Comments and strings count among those tokens, but the fault
+// itself is only sought in code. A wrong answer would undo a developer's edit or leave a fault
 // behind, so every doubt gives `:unclear`.
 import ./faults { Fault, has_text_at }
 import ./neighbors { Neighbors }
+import ./syntax { Language, Role }
 import ./tokens { Token }
 
 pub type Finding =
@@ -10,7 +12,7 @@ pub type Finding =
   | removed                       // The correct code is back in its place.
   | unclear(guesses: List<Size>)  // These offsets are worth a look. There may be none.
 
-pub fn find(fault: Fault, original: [u8], current: [u8]) -> Finding {
+pub fn find(fault: Fault, language: Language, original: [u8], current: [u8]) -> Finding {
   require has_text_at(original, fault.at, fault.correct)
   claim if result is :planted(at) { has_text_at(current, at, fault.faulty) }
   claim if current == fault.planted_in(original) { result == :planted(fault.at) }
@@ -19,7 +21,7 @@ pub fn find(fault: Fault, original: [u8], current: [u8]) -> Finding {
   if current == planted { return :planted(fault.at) }
   if current == original { return :removed }
 
-  finding = Search.new(fault, planted, current).conclude()
+  finding = Search.new(fault, language, planted, current).conclude()
   if finding is :planted(at) and not has_text_at(current, at, fault.faulty) {
     panic("only a faulty token can be taken for the fault")
   }
@@ -29,21 +31,21 @@ pub fn find(fault: Fault, original: [u8], current: [u8]) -> Finding {
 
 // Returns where the fault plainly still is, or none if it may be gone. Unlike `find`, this needn't
 // be sure which of several faulty lines is the planted one, since nothing is changed there.
-pub fn find_unmended(fault: Fault, original: [u8], current: [u8]) -> Size? {
+pub fn find_unmended(fault: Fault, language: Language, original: [u8], current: [u8]) -> Size? {
   require has_text_at(original, fault.at, fault.correct)
 
   claim if current == fault.planted_in(original) { result == fault.at }
-  claim any find(sought, before, searched) returned finding {
+  claim any find(sought, _, before, searched) returned finding {
     sought == fault
       and before == original
       and searched == current
       and if finding is :planted(at) { result == at }
   }
 
-  match find(fault, original, current) {
+  match find(fault, language, original, current) {
     :planted(at) => at
     :removed => none
-    :unclear(_) => Search.new(fault, fault.planted_in(original), current).unmended_line()
+    :unclear(_) => Search.new(fault, language, fault.planted_in(original), current).unmended_line()
   }
 }
 
@@ -66,27 +68,33 @@ fn Reach.covers(self, other: Reach) -> Bool { @left >= other.left and @right >= 
 
 // A token that reads as the fault or as what it replaced, and how far its context agrees with the
 // fault's.
-data Place { index: Size, is_faulty: Bool, reach: Reach }
+data Place { index: Size, is_faulty: Bool, is_code: Bool, reach: Reach }
 
 type Search {
   planted: Version,
   current: Version,
   fault_index: Size,
-  line: Reach,              // the fault's line
-  old_places: List<Place>,  // in the planted version, apart from the fault
-  places: List<Place>,      // in the current version
+  line: Reach,  // the fault's line
+  // In the planted version, apart from the fault. Those in comments may have become code since.
+  old_places: List<Place>,
+  places: List<Place>,  // in the current version's code
   neighbors: Neighbors,
 }
 
-fn Search.new(fault: Fault, planted_bytes: [u8], current_bytes: [u8]) -> Search {
-  planted = Version.of(planted_bytes)
-  current = Version.of(current_bytes)
+fn Search.new(
+  fault: Fault,
+  language: Language,
+  planted_bytes: [u8],
+  current_bytes: [u8],
+) -> Search {
+  planted = Version.of(planted_bytes, language)
+  current = Version.of(current_bytes, language)
   fault_index =
     planted.tokens.find_where(token => token.end() > fault.at) else panic("a fault is a token")
   line = planted.line_around(fault_index)
   old_places =
     planted.places(fault, planted, fault_index).filter(place => place.index != fault_index)
-  places = current.places(fault, planted, fault_index)
+  places = current.places(fault, planted, fault_index).filter(place => place.is_code)
   neighbors = Neighbors.of(planted_bytes, fault.at, current_bytes)
   Search { planted, current, fault_index, line, old_places, places, neighbors }
 }
@@ -202,7 +210,7 @@ fn Search.is_another_place(self, place: Place) -> Bool {
 }
 
 fn Search.is_faulty_line(self, place: Place) -> Bool {
-  place.is_faulty and place.reach.covers(@line)
+  place.is_code and place.is_faulty and place.reach.covers(@line)
 }
 
 // How many more lines read like the fault's than did before it was planted.
@@ -227,7 +235,7 @@ fn Search.extra_lookalikes(self) -> Int {
 }
 
 fn Search.is_correct_line(self, place: Place) -> Bool {
-  not place.is_faulty and place.reach.covers(@line)
+  place.is_code and not place.is_faulty and place.reach.covers(@line)
 }
 
 fn Search.extra_correct_lines(self) -> Int {
@@ -236,16 +244,19 @@ fn Search.extra_correct_lines(self) -> Int {
 }
 
 // One version of the file.
-type Version { bytes: [u8], tokens: List<Token> }
+type Version { bytes: [u8], tokens: List<Token>, roles: List<Role> }
 
-fn Version.of(bytes: [u8]) -> Version { Version { bytes, tokens: tokens.split(bytes) } }
+fn Version.of(bytes: [u8], language: Language) -> Version {
+  Version { bytes, tokens: tokens.split(bytes), roles: syntax.roles(bytes, language) }
+}
 
 fn Version.places(self, fault: Fault, planted: Version, fault_index: Size) -> List<Place> {
   var found = List<Place>()
   for index, token in @tokens {
     if not token.is_among([fault.faulty, fault.correct]) { continue }
     is_faulty = token.text == fault.faulty.bytes
-    found.push(Place { index, is_faulty, reach: @agreement(index, planted, fault_index) })
+    is_code = @roles[token.at] is :code
+    found.push(Place { index, is_faulty, is_code, reach: @agreement(index, planted, fault_index) })
   }
 
   found
@@ -292,7 +303,9 @@ fn Version.expression(self, index: Size) -> List<Token> {
 }
 
 fn Version.count_lookalikes(self, places: [Place], shape: [Token]) -> Int {
-  places.count(place => place.is_faulty and have_same_shape(shape, @expression(place.index)))
+  places.count(place => {
+    place.is_code and place.is_faulty and have_same_shape(shape, @expression(place.index))
+  })
 }
 
 // How many tokens above a token's line, and below it, it takes to have a few words.

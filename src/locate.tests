@@ -1,5 +1,3 @@
-import ./syntax { Language }
-
 const shop = """
   def price(weight, limit):
       base = lookup(weight)
@@ -26,7 +24,7 @@ fn after_edits(source: Str, correct: Str, edits: [(Str, Str)]) -> Text {
     current = current.replace(before, after)
   }
 
-  match find(fault, source, current) {
+  match find(fault, :python, source, current) {
     :planted(at) => "line {current[..at].count("\n") + 1}"
     :removed => "removed"
     :unclear(guesses) => "unclear {guesses.map(at => current[..at].count("\n") + 1)}"
@@ -142,7 +140,7 @@ test "a new function isn't taken for a deleted one because both have an `else`" 
     (deleted + first + second, first + added + second),
     (first + second + deleted, added + first + second),
   ] {
-    expect find(faults.candidates(source, :python)[0], source, edited) is :unclear(_)
+    expect find(faults.candidates(source, :python)[0], :python, source, edited) is :unclear(_)
   }
 }
 
@@ -153,18 +151,19 @@ test "a fault on the first line is found after a line is added below it" {
 test "a fault whose place is unclear can still be seen to be unmended" {
   fault = faults.candidates(shop, :python).filter(each => each.correct == "0")[0]
   current = shop.replace("return 0", "# late\n        return 1\n        # no refund")
-  expect find(fault, shop, current) is :unclear(_)
-  expect find_unmended(fault, shop, current) is not none
+  expect find(fault, :python, shop, current) is :unclear(_)
+  expect find_unmended(fault, :python, shop, current) is not none
 
   // The line's twin, which was always there, isn't held against the developer.
-  expect find_unmended(fault, shop, shop.replace("return 0", each("", "return None"))) is none
+  expect find_unmended(fault, :python, shop, shop.replace("return 0", each("", "return None")))
+    is none
 }
 
 // Both versions have ; between their lines. The fault is `>=` in place of the `<` that's in [ ].
 fn is_unclear(marked: Str, edited: Str) -> Bool {
   fault = Fault { at: marked.find_or_end('['), correct: "<", faulty: ">=" }
   original = marked.replace("[<]", "<").replace("; ", " \n")
-  find(fault, original, edited.replace("; ", " \n")) is :unclear(_)
+  find(fault, :python, original, edited.replace("; ", " \n")) is :unclear(_)
 }
 
 test "an older twin doesn't hide that the fault was copied, deleted or pushed aside" {
@@ -248,7 +247,8 @@ test "correct code in the fault's position isn't a mending while the fault may b
 
 test "a similar correct line doesn't pass for the mending that `resolved` asks for" {
   fault = faults.candidates("a(b)\nok = n < max", :python)[0]
-  expect find_unmended(fault, "a(b)\nok = n < max", "a(b)\nok = m < max\nok = n >= max") == 25
+  expect find_unmended(fault, :python, "a(b)\nok = n < max", "a(b)\nok = m < max\nok = n >= max")
+    == 25
 }
 
 // The model follows the faulty line through the edits, so it knows the answer without any search.
@@ -284,15 +284,15 @@ test "whole lines can be added, moved and deleted without misleading it" (
   }
 
   current = lines.map(line => line.text).join("\n")
-  finding = find(fault, original, current)
+  finding = find(fault, :python, original, current)
   expect finding is not :removed
   if finding is :planted(at) { expect lines[current[..at].count("\n")].has_fault }
 
   // However unclear that is, `resolved` is refused just while the faulty line is there.
-  expect find_unmended(fault, original, current).map(at => current[..at].count("\n"))
+  expect find_unmended(fault, :python, original, current).map(at => current[..at].count("\n"))
     == lines.find_where(line => line.has_fault)
   mended = lines.map(line => if line.has_fault { original.lines()[row] } else { line.text[..] })
-  expect find_unmended(fault, original, mended.join("\n")) is none
+  expect find_unmended(fault, :python, original, mended.join("\n")) is none
 }
 
 // In real code the same few lines come up in one function after another. Each of these has its
@@ -341,7 +341,7 @@ test "whatever became of the fault, a line in a new function isn't taken for it"
   }
 
   marked = "class Door:\n{methods.join("")}"
-  finding = find(fault, original, marked.replace("@", ""))
+  finding = find(fault, :python, original, marked.replace("@", ""))
   expect finding is not :removed
   if finding is :planted(at) { expect marked[at] == '@' }
   if fate is :kept and added.is_empty() { expect finding is :planted(_) }
@@ -382,13 +382,13 @@ test "text in a comment or a string is taken neither for the fault nor for its m
       for lines in ["{text}\n{live}", "{live}\n{text}"] {
         marked = above + lines + below
         current = marked.replace("@", "")
-        match find(fault, original, current) {
+        match find(fault, language, original, current) {
           :planted(at) => expect marked[at] == '@'
           :removed => expect live == "ok = size < limit"
           :unclear(guesses) => expect guesses.all(at => marked[at] == '@')
         }
 
-        unmended = find_unmended(fault, original, current)
+        unmended = find_unmended(fault, language, original, current)
         if unmended is some(at) { expect marked[at] == '@' }
         if live == "ok = size @>= limit" { expect unmended is not none }
       }

@@ -109,7 +109,7 @@ pub fn accept_as_mended(top: io.Folder, is_forced: Bool = false) -> Text? {
     last read_if_present(_, file) returned contents
       and file == closed.file
       and if contents is some(current) {
-        last locate.find_unmended(fault, original, searched) returned seen
+        last locate.find_unmended(fault, _, original, searched) returned seen
           and fault == closed.fault
           and original == closed.original
           and searched == current
@@ -125,10 +125,10 @@ pub fn accept_as_mended(top: io.Folder, is_forced: Bool = false) -> Text? {
   }
 
   if read_if_present(top, undo.file) is some(current) {
-    if locate.find_unmended(undo.fault, undo.original, current) is some(offset) {
+    if locate.find_unmended(undo.fault, undo.language(), undo.original, current) is some(offset) {
       // Recovery changes nothing once it knows that its own fault is out.
-      is_removable =
-        not is_known_out and locate.find(undo.fault, undo.original, current) is :planted(_)
+      is_removable = not is_known_out
+        and locate.find(undo.fault, undo.language(), undo.original, current) is :planted(_)
       if is_removable or not is_forced {
         at = Lines.of(current).position(offset)
         fail NotMended { file: top.name_of(undo.file), fault: undo.fault, at, is_removable }
@@ -146,7 +146,7 @@ pub fn accept_as_mended(top: io.Folder, is_forced: Bool = false) -> Text? {
 spec fn was_found_unremovable(undo: Undo, current: [u8]) -> Bool {
   (last exchange.examine(_, _, pending) returned some(:made) and pending.purpose is :remove)
     or (last exchange.examine(_, _, pending) returned some(:not_made) and pending.purpose is :plant)
-    or (last locate.find(fault, original, searched) returned :removed | :unclear(_)
+    or (last locate.find(fault, _, original, searched) returned :removed | :unclear(_)
       and fault == undo.fault
       and original == undo.original
       and searched == current)
@@ -155,7 +155,7 @@ spec fn was_found_unremovable(undo: Undo, current: [u8]) -> Bool {
 fn remove_fault(top: io.Folder, edit undo: Undo) -> Restored {
   // A version is replaced only if the fault was found in it, and only by itself less the fault.
   claim before exchange.attempt(_, record, _, outgoing, incoming) {
-    last locate.find(_, _, searched) returned :planted(at)
+    last locate.find(_, _, _, searched) returned :planted(at)
       and searched == outgoing
       and incoming == record.fault.removed_from(outgoing, at)
   }
@@ -168,7 +168,7 @@ fn remove_fault(top: io.Folder, edit undo: Undo) -> Restored {
         last exchange.settle(_, _, pending) returned :made and pending.purpose is :remove
       :never_planted =>
         last exchange.settle(_, _, pending) returned :not_made and pending.purpose is :plant
-      :already_mended => last locate.find(_, _, searched) returned :removed
+      :already_mended => last locate.find(_, _, _, searched) returned :removed
         and last read_if_present(_, file) returned some(current)
         and file == undo.file
         and searched == current
@@ -178,7 +178,7 @@ fn remove_fault(top: io.Folder, edit undo: Undo) -> Restored {
   for _ in 0..exchange.max_attempts {
     if finish_exchange(top, edit undo) is some(restored) { return restored }
     current = read_if_present(top, undo.file) else fail unclear(top, undo, [], [])
-    match locate.find(undo.fault, undo.original, current) {
+    match locate.find(undo.fault, undo.language(), undo.original, current) {
       :planted(at) => {
         exchange.attempt(top, edit undo, :remove, current, undo.fault.removed_from(current, at))
       }
@@ -216,7 +216,7 @@ fn finish_exchange(top: io.Folder, edit undo: Undo) -> Restored? {
 // The spare holds the version that the fault was removed from, even if a killed run removed it.
 fn place_in_spare(top: io.Folder, undo: Undo) -> Position? {
   replaced = try read_if_present(top, spare_file)
-  :planted(at) = locate.find(undo.fault, undo.original, replaced) else return none
+  :planted(at) = locate.find(undo.fault, undo.language(), undo.original, replaced) else return none
   Lines.of(replaced).position(at)
 }
 
@@ -224,7 +224,7 @@ fn place_in_spare(top: io.Folder, undo: Undo) -> Position? {
 fn check_still_removed(top: io.Folder, undo: Undo, restored_digest: Str) {
   current = read_if_present(top, undo.file) else return
   if digest(current) == restored_digest { return }
-  if locate.find(undo.fault, undo.original, current) is :planted(at) {
+  if locate.find(undo.fault, undo.language(), undo.original, current) is :planted(at) {
     fail unclear(top, undo, current, [at])
   }
 }

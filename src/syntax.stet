@@ -33,6 +33,29 @@ pub fn code_tokens(source: [u8], language: Language) -> List<Token> {
   found
 }
 
+// A gap is a space or a comment.
+pub type Role = code | literal | gap
+
+// Returns the role of each byte. As above, interpolated code is part of its string.
+pub fn roles(source: [u8], language: Language) -> List<Role> {
+  var scanner = Scanner { language }, found = List<Role>()
+  while scanner.at < source.size {
+    is_in_string = not scanner.open.is_empty()
+    role: Role = match scanner.step(source) {
+      :code(token) => {
+        scanner.pass_code(source, token)
+        :code
+      }
+      :literal => :literal
+      :gap => :gap
+    }
+
+    found.grow_to(min(scanner.at, source.size), if is_in_string { :literal } else { role })
+  }
+
+  found
+}
+
 // Whether this is a JavaScript file with a JSX tag or fragment, after which its code can't be told
 // from its text. That goes for a tag in a template's hole too. TypeScript's `<T>a` is a cast.
 pub fn holds_jsx(file: Str, source: [u8]) -> Bool {
@@ -71,19 +94,29 @@ type Previous = operator | value | dot | word_before_condition
 // Moves to the next token of code, which may be interpolated into a string.
 fn Scanner.find_code(edit self, source: [u8]) -> Token? {
   while @at < source.size {
-    if @open.last() is some(:string(quote)) {
-      @step_in_string(source, quote)
-    } else if source[@at].is_space() {
-      @at += 1
-    } else if comment_size(source[@at..], @language) is some(size) {
-      @at += size
-    } else {
-      token = tokens.token_at(source, @at)
-      if not @enter_literal(source, token) { return token }
-    }
+    if @step(source) is :code(token) { return token }
   }
 
   none
+}
+
+type Step = code(Token) | literal | gap
+
+// Says what comes next, and moves past it unless it's code.
+fn Scanner.step(edit self, source: [u8]) -> Step {
+  if @open.last() is some(:string(quote)) {
+    @step_in_string(source, quote)
+    :literal
+  } else if source[@at].is_space() {
+    @at += 1
+    :gap
+  } else if comment_size(source[@at..], @language) is some(size) {
+    @at += size
+    :gap
+  } else {
+    token = tokens.token_at(source, @at)
+    if @enter_literal(source, token) { :literal } else { :code(token) }
+  }
 }
 
 fn Scanner.step_in_string(edit self, source: [u8], quote: Quote) {
