@@ -1787,3 +1787,18 @@ test "resolved isn't refused over a faulty line in a comment or a string" with s
     expect run_command("resolved w") == CommandResult { stderr: "age.py: taken as mended\n" }
   })
 }
+
+test "a line that the developer has built on is left alone" with scenarios {
+  with_project(() => {
+    (correct, planted, written) = each(
+      ("return self.age >= LIMIT", "return self.age < LIMIT", "return not self.age < LIMIT"),
+      ("ok = is_adult(age) == True", "ok = is_adult(age) != True", "ok = is_adult(age) != False"),
+      ("BACKOFF = 1.5", "BACKOFF = 0.5", "BACKOFF = 0.25"),
+      ("ok = age >= LIMIT", "ok = age < LIMIT", "ok = age < ADULT_AGE"),
+    )
+
+    form = "def check(self, age):\n    @\n\ndef name(self):\n    return self.first\n"
+    process = start_until(form.replace("@", correct), form.replace("@", planted))
+    expect stop_for_help(process, form.replace("@", written)).contains("it may be here now")
+  })
+}
