@@ -395,3 +395,67 @@ test "text in a comment or a string is taken neither for the fault nor for its m
     }
   }
 }
+
+// Lines whose fault is at the @, split into the pieces that spacing may come between. The ~ is a
+// space inside a string.
+const split_lines: [(Language, Str)] = [
+  (:python, "return self . age @< 18 or self . is_ward ( 'of~court' )"),
+  (:python, "ok = is_adult ( age ) @!= True"),
+  (:python, "BACKOFF = @0 . 5"),
+  (:python, "show ( a < b , a @< b , f'\{a}~#~\{b}' )"),
+  (:c, "if ( ! ( q -> size @!= q -> ring . cap ) ) i ++ ;"),
+  (:cpp, "n = a @< b ? 1'000 : 2'000 ; stop ( ) ;"),
+  (:javascript, "ok = n @< max && /a~b/ . test ( `c~$\{d}` ) ;"),
+]
+
+const new_pieces: [Str] = [
+  "not", "!", "-", "+", "other", "False", "25", "1'500", "'of~~court'", "<",
+]
+
+// The result is every way to add, drop or replace one piece other than the fault.
+fn rewritings(pieces: [Str]) -> List<Text> {
+  var all = List<Text>()
+  for at in 0..=pieces.size {
+    before = pieces[..at].join(" ")
+    for added in new_pieces { all.push("{before} {added} {pieces[at..].join(" ")}") }
+    if at == pieces.size or pieces[at].starts_with("@") { continue }
+    after = pieces[at + 1..].join(" ")
+    all.push("{before} {after}")
+    for added in new_pieces {
+      if added != pieces[at] { all.push("{before} {added} {after}") }
+    }
+  }
+
+  all
+}
+
+// Plants the fault that's marked in `line`, puts `edited` in that line's place, and adds a line at
+// the top. Returns whether recovery would change anything.
+fn is_removed(language: Language, line: Str, edited: Str) -> Bool {
+  in_file = "start(job, log, queue);\n_\nstop(job, log, queue);\n"
+  marked = in_file.replace("_", line.replace("~", " "))
+  planted = marked.replace("@", "")
+  flip = faults.candidates(planted, language).first_where(fault => fault.at == marked.find('@'))
+    else panic("the mark is at a fault")
+  fault = Fault { at: flip.at, correct: flip.faulty, faulty: flip.correct }
+  current = "begin();\n{in_file.replace("_", edited.replace("~", " "))}"
+  :planted(at) =
+    find(fault, language, flip.planted_in(planted), current.replace("@", "")) else return false
+  expect current[at] == '@'
+  true
+}
+
+test "no change to the code on the fault's line lets it be removed" {
+  (language, line) = each(split_lines)
+  for edited in rewritings(line.words().list()) { expect not is_removed(language, line, edited) }
+}
+
+test "spacing and comments on the fault's line don't stop it from being removed" {
+  (language, line) = each(split_lines)
+  comment = if language is :python { "# a < b" } else { "/* a < b */ // not 0" }
+  squeezed = line.replace(" ( ", "(").replace(" . ", ".").replace(" ;", ";")
+  for edited in [line[..], squeezed, line.replace(" ", " \t "), "{line}\r", "{line} {comment}"] {
+    expect is_removed(language, line, edited)
+    expect is_removed(language, edited, line)
+  }
+}
