@@ -20,6 +20,7 @@
 13. Once `clean` has exited with 0, no verdict that the folder had before ever comes back.
 14. `clean` leaves my acceptances, and every other folder's verdicts, as they were.
 15. Neither recovery nor `resolved` takes text in a comment or a string for the fault.
+16. Recovery changes only code, on a line that reads as the planted one, spacing and comments aside.
 
 ## Other rules
 - A comparison becomes its negation, `true` and `false` trade places, and a number's whole part or exponent has its lowest bit flipped.
@@ -40,7 +41,7 @@
 - A run reads the sources again for its report. The faults of a file that was edited after they were done, or was added during the run, count as not tried, so the exit code is 1. So do those of a source that the tests generate, unless it's ignored or skipped, since it can't be told from a file that I added.
 - A verdict holds only for the contents that its file had when it was tried. So after any edit, that file's faults count as not tried, unless the edit is undone byte for byte. Other files keep their verdicts. A different test command needs `--fresh`, and `--retry` won't do.
 - A stopped run's catches count if the tests pass when it resumes. Tests that broke before the stop and were mended after it look the same, so the resumed run says that it's counting them, and to add `--fresh` if the tests were broken. Tests that break and are mended within one run, or are flaky, get false catches with no warning.
-- An edit right beside the fault is ambiguous. If `a >= b` has become `not a >= b`, recovery stops for help. A renamed operand or a new comment doesn't stop it.
+- Any change to the code on the fault's line stops recovery for help, even a rename, a change inside a string, or breaking the line in two. A new comment at its end doesn't, though one that's within three tokens of the fault and has code after it can.
 - A fault that can't be found isn't gone. Recovery stops for help unless it sees the correct code back in its place. A line that's in a comment or a string counts as deleted, whether it's faulty or correct.
 - Nothing outside the fault's file is searched, such as a commit, a stash, another file or an editor's buffer.
 - A line that reads as the faulty one has to be where the lines around the fault say that it was, and in the same block, going by indentation. So recovery stops for help if that line alone has been moved, or if the four lines on each side have all changed or have twins.

@@ -2,6 +2,7 @@
 // line endings play no part in that. Comments and strings count among those tokens, but the fault
 // itself is only sought in code. A wrong answer would undo a developer's edit or leave a fault
 // behind, so every doubt gives `:unclear`.
+import ./code_lines { CodeLines }
 import ./faults { Fault, has_text_at }
 import ./neighbors { Neighbors }
 import ./syntax { Language, Role }
@@ -12,7 +13,31 @@ pub type Finding =
   | removed                       // The correct code is back in its place.
   | unclear(guesses: List<Size>)  // These offsets are worth a look. There may be none.
 
+// The fault only counts as planted where it's safe to remove. Once `a < b` is `not a < b`, or 0.5
+// is 0.25, the developer may have built on it.
 pub fn find(fault: Fault, language: Language, original: [u8], current: [u8]) -> Finding {
+  require has_text_at(original, fault.at, fault.correct)
+  claim if result is :planted(at) { has_text_at(current, at, fault.faulty) }
+  claim if current == fault.planted_in(original) { result == :planted(fault.at) }
+
+  // In an edited file that's in code, at the same spot on a line that reads as the planted one.
+  claim if result is :planted(at) and current != fault.planted_in(original) {
+    CodeLines.of(current, language).reading(at) is some(reading)
+      and CodeLines.of(fault.planted_in(original), language).reading(fault.at) == reading
+  }
+
+  planted = fault.planted_in(original)
+  finding = find_likeliest(fault, language, original, current)
+  :planted(at) = finding else return finding
+  if current == planted { return finding }
+
+  (before, after) = (CodeLines.of(planted, language), CodeLines.of(current, language))
+  is_as_planted = after.reading(at) is some(reading) and before.reading(fault.at) == reading
+  if is_as_planted { finding } else { :unclear([at]) }
+}
+
+// Goes by the context alone, so it follows the fault through a rename on its line.
+pub fn find_likeliest(fault: Fault, language: Language, original: [u8], current: [u8]) -> Finding {
   require has_text_at(original, fault.at, fault.correct)
   claim if result is :planted(at) { has_text_at(current, at, fault.faulty) }
   claim if current == fault.planted_in(original) { result == :planted(fault.at) }
@@ -194,7 +219,7 @@ fn have_same_shape(before: [Token], after: [Token]) -> Bool {
   true
 }
 
-// Once `a >= b` is `not a >= b`, or 1 is -1, the developer may have built on the fault.
+// Once `a >= b` is `not a >= b`, or 1 is -1, it's another expression.
 fn Search.is_credible(self, place: Place) -> Bool {
   have_same_shape(@planted.expression(@fault_index), @current.expression(place.index))
     and not @is_another_place(place)

@@ -53,8 +53,9 @@ test "a copy at the end of the file isn't taken for a mended fault that used to 
   expect after_edits("def f(a, b):\n  return a < b", "<", [("a >= b", edited)]) == "unclear [4]"
 }
 
-test "a fault is found after a rename or a comment on its line" {
-  expect comparison_after([("limit", "ceiling")]) == "line 3"
+test "a fault is found after a comment on its line, but a rename there makes it unclear" {
+  expect comparison_after([("limit", "ceiling")]) == "unclear [3]"
+  expect comparison_after([("base", "cost")]) == "line 3"
   expect comparison_after([(">= limit:", ">= limit:  # light parcels")]) == "line 3"
 }
 

@@ -157,7 +157,7 @@ test "a fault that comes back after its removal is unclear" {
   var undo = plant_one()
   undo.exchange = none
   exchange.attempt(top(), edit undo, :remove, faulty, correct)
-  io.save("src/age.py", "import os\n{faulty}")
+  io.save("src/age.py", "import os\n{faulty.replace("< limit", each("< limit", "< most"))}")
   expect recovered() fails Unclear { .. }
 }
 
