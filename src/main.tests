@@ -1802,3 +1802,13 @@ test "a line that the developer has built on is left alone" with scenarios {
     expect stop_for_help(process, form.replace("@", written)).contains("it may be here now")
   })
 }
+
+test "a copy beside the fault stops recovery, on the first line and the last too" with scenarios {
+  with_project(() => {
+    (first, second) = ("import os\n", "name = os.getenv(HOME)\n")
+    form = each("{first}{second}@", "@{first}{second}", "{first}@{second}")
+    process = start_until(form.replace("@", "ready = True\n"), form.replace("@", "ready = False\n"))
+    said = stop_for_help(process, form.replace("@", "ready = False\nready = False\n"))
+    expect said.count("it may be here now") == 2
+  })
+}
