@@ -460,3 +460,33 @@ test "spacing and comments on the fault's line don't stop it from being removed"
     expect is_removed(language, edited, line)
   }
 }
+
+// Such a file could have been made by adding either line, so neither is known to be the fault.
+test "wherever a line is, a copy that could as well be the fault makes it unclear" {
+  (correct, faulty) =
+    each(("ready = True", "ready = False"), ("1,", "0,"), ("ok = n < max", "ok = n >= max"))
+  above = each("", "# a\n", "import os\nname = os.getenv(HOME)\n", "is_up = False\n", "f(\n")
+  below = each("", "\n", "\n)", "\n# b", "\nshow(name, path)\nstop(job)\n", "\nis_down = False")
+  original = above + correct + below
+  fault = faults.candidates(original, :python).filter(each => each.at >= above.size)[0]
+  for between in ["\n", "\n\n", "  # c\n", "\n# or else\n", "\n  ", "\nlog(name)\n"] {
+    for (before, after) in [("", ""), ("import sys\n", ""), ("", "\nsys.exit()")] {
+      current = before + above + faulty + between + faulty + below + after
+      expect find(fault, :python, original, current) is :unclear(_)
+    }
+  }
+}
+
+test "a fault at an end of the file is still found if its twin is old, or somewhere else" {
+  (setup, work) = ("import os\nname = os.getenv(HOME)\n", "\nshow(name, path)\nstop(job)\n")
+  reset = "def reset():\n    ready = False\n"
+  expect after_edits("{setup}ready = True\n", "True", [("False\n", "False\n{reset}")]) == "line 3"
+  expect after_edits("{setup}ready = True", "True", [("import", "ready = False\nimport")])
+    == "line 4"
+  expect after_edits("ready = True{work}", "True", [("stop", "ready = False\nstop")]) == "line 1"
+  expect after_edits("{setup}ready = False\nready = True", "True", [("import os", "import os, io")])
+    == "line 4"
+  expect after_edits("def is_up(host):\n  return True\n", "True", [
+    ("False\n", "False\ndef is_down(name):\n  return False\n"),
+  ]) == "line 2"
+}
