@@ -45,7 +45,7 @@
 - A fault that can't be found isn't gone. Recovery stops for help unless it sees the correct code back in its place. A line that's in a comment or a string counts as deleted, whether it's faulty or correct.
 - Nothing outside the fault's file is searched, such as a commit, a stash, another file or an editor's buffer.
 - A line that reads as the faulty one has to be where the lines around the fault say that it was, and in the same block, going by indentation. So recovery stops for help if that line alone has been moved, or if the four lines on each side have all changed or have twins.
-- Recovery also stops for help if a line of three words or more that reads as the faulty one has been added or deleted elsewhere in the file.
+- Recovery also stops for help if a line of three words or more that reads as the faulty one has been added or deleted elsewhere in the file. So it does for a shorter one that's added right beside the fault, or in the same block with only new lines between them.
 - Whenever a fault is removed among edits, by `recover` or during a run, a second line gives the line, the column and both tokens. The place is as it was when the fault was removed.
 - `resolved` is refused while recovery could remove the fault, even with `--force`. Without `--force`, it's also refused while an extra line reads as the faulty one and the correct line hasn't come back, or if the fault has come back after its removal. Otherwise it takes your word, and dates the file as recovery would.
 - If a killed run had just displaced a save of yours, `resolved` exits with 3 and says to run `recover`, which puts that save back.

@@ -5,7 +5,7 @@ import ./tokens { is_word_byte }
 
 // `text` only has a space where it parts two words, or in a string. `offsets` says where each of
 // its bytes is in the source.
-pub data CodeLine { text: List<u8>, offsets: List<Size> }
+pub data CodeLine { text: List<u8>, offsets: List<Size>, indent: Int }
 
 // `rows` has no line that's blank or only a comment.
 pub type CodeLines { pub readonly rows: List<CodeLine>, roles: List<Role> }
@@ -29,7 +29,7 @@ pub fn CodeLines.of(source: [u8], language: Language) -> CodeLines {
 }
 
 fn code_between(source: [u8], roles: [Role], start: Int, end: Int) -> CodeLine {
-  var row = CodeLine { text: [], offsets: [] }
+  var row = CodeLine { text: [], offsets: [], indent: source[start..end].skip(0, tokens.spaces) }
   for at in start..end {
     if roles[at] is :gap { continue }
     is_after_a_word = row.text.last() is some(previous) and is_word_byte(previous)
@@ -50,11 +50,19 @@ pub fn CodeLines.row_at(self, at: Size) -> Int {
   @rows.partition_point(row => row.offsets[0] <= at) - 1
 }
 
+pub fn CodeLines.count(self, text: [u8]) -> Int { @rows.count(row => row.text == text) }
+
 // Returns none unless the byte at that offset is code.
 pub fn CodeLines.reading(self, at: Size) -> Reading? {
   if @roles[at] is not :code { return none }
   row = @rows[@row_at(at)]
   Reading { text: row.text, index: row.offsets.partition_point(offset => offset < at) }
+}
+
+// Returns where a byte of a row's text is in the source, or none if that's in a string.
+pub fn CodeLines.code_offset(self, row: Int, index: Int) -> Size? {
+  at = @rows[row].offsets[index]
+  if @roles[at] is :code { at } else { none }
 }
 
 fn texts(source: Str) -> Text {

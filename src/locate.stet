@@ -32,8 +32,37 @@ pub fn find(fault: Fault, language: Language, original: [u8], current: [u8]) -> 
   if current == planted { return finding }
 
   (before, after) = (CodeLines.of(planted, language), CodeLines.of(current, language))
-  is_as_planted = after.reading(at) is some(reading) and before.reading(fault.at) == reading
-  if is_as_planted { finding } else { :unclear([at]) }
+  reading = after.reading(at) else panic("the fault is only sought in code")
+  if before.reading(fault.at) != reading { return :unclear([at]) }
+
+  rivals = rival_rows(before, before.row_at(fault.at), after, after.row_at(at))
+    .filter_map(row => after.code_offset(row, reading.index))
+  if rivals.is_empty() { finding } else { :unclear((rivals + [at]).sorted()) }
+}
+
+// If the faulty line has been written again, returns its twins that no old line parts from it. At
+// an end of the file, the context would favor one of them for no good reason.
+fn rival_rows(before: CodeLines, old_row: Int, after: CodeLines, row: Int) -> List<Int> {
+  line = after.rows[row]
+  if after.count(line.text) <= before.count(line.text) { return [] }
+
+  var rivals = List<Int>()
+  for step in [-1, 1] {
+    old_side = if step < 0 { before.rows[..old_row] } else { before.rows[old_row + 1..] }
+    old_texts = Set.of(old_side.map(other => other.text))
+    var next = row + step
+    while after.rows.get(next) is some(other) {
+      if other.text == line.text {
+        if next == row + step or other.indent == line.indent { rivals.push(next) }
+      } else if old_texts.has(other.text) or other.indent < line.indent {
+        break
+      }
+
+      next += step
+    }
+  }
+
+  rivals
 }
 
 // Goes by the context alone, so it follows the fault through a rename on its line.
