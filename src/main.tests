@@ -1812,3 +1812,24 @@ test "a copy beside the fault stops recovery, on the first line and the last too
     expect said.count("it may be here now") == 2
   })
 }
+
+const two_faults = """
+  def fee(age):
+      if age >= LIMIT:
+          return full_price(age)
+      log("child visitor here")
+      return 5
+
+  """
+
+// What an editor saves if it opened the file during the first fault, and a comment was added.
+const stale_save = "# mine\n" + two_faults.replace(">=", "<")
+
+fn start_second_fault() -> HostProcess { start_until(two_faults, two_faults.replace("5", "4")) }
+
+test "an earlier fault that an editor saves back is named, and stops for help" with scenarios {
+  with_project(() => {
+    said = stop_for_help(start_second_fault(), stale_save)
+    expect said.contains("w/age.py:3:12") and not said.contains("It has no fault in it")
+  })
+}
