@@ -1833,3 +1833,67 @@ test "an earlier fault that an editor saves back is named, and stops for help" w
     expect said.contains("w/age.py:3:12") and not said.contains("It has no fault in it")
   })
 }
+
+test "whenever a stale copy is saved, a run that sees the edit names its fault" with scenarios {
+  set_time_limit(120s)
+  with_project(() => {
+    write_file("w/age.py", two_faults)
+    written_second = modified_second("/here/w/age.py")
+    operation = each(1..=900)
+    (result, was_saved) = sim.pause_at_file_operation(
+      operation,
+      2m,
+      () => run_command("run w --test slow"),
+      _ => {
+        has_been_planted = modified_second("/here/w/age.py") > written_second
+        if has_been_planted { write_file("w/age.py", stale_save) }
+        has_been_planted
+      },
+    )
+
+    if operation == 900 { expect was_saved is none }  // So no operation was left out.
+    is_unseen = result.stdout.ends_with("2 survived, 0 not tried\n")
+    if was_saved != true or is_unseen { return }
+
+    // While the first fault is the latest one, it's removed like any other.
+    if read_file("w/age.py") == "# mine\n{two_faults}" {
+      expect result.exit_code == 2
+    } else {
+      expect read_file("w/age.py") == stale_save and result.stderr.contains("w/age.py:3:12")
+      is_finished = result.stderr.contains("[2/2]")
+      expect result.exit_code == if is_finished { 1 } else { 3 }
+      scenarios.power_loss()
+      expect run_command("recover w").exit_code == if is_finished { 0 } else { 3 }
+    }
+  })
+}
+
+test "a fault is named exactly if it was planted before, whichever is being tried" with scenarios {
+  set_time_limit(120s)
+  with_project(() => {
+    source =
+      "def fee(age):\n    if age >= 18:\n        return 5\n    log(age, name)\n    return 7\n"
+    versions = [(">=", "<", "3:12"), ("18", "19", "3:15"), ("5", "4", "4:16"), ("7", "6", "6:12")]
+    (latest, opened) = (each(0..4), each(0..4))
+    if latest == opened { return }
+
+    // A retry's faults have all been planted by the run before it.
+    is_retry = each(false, true)
+    write_file("w/age.py", source)
+    if is_retry { _ = run_command("run w --test slow") }
+    planted = source.replace(versions[latest].0, versions[latest].1)
+    kill(start_until(source, planted, if is_retry { "--retry" } else { "" }))
+
+    (correct, faulty, place) = versions[opened]
+    write_file("w/age.py", "# mine\n{source.replace(correct, faulty)}")
+    result = run_command("recover w")
+    was_planted = is_retry or opened < latest
+    expect result.stderr.contains("w/age.py:{place}") == was_planted
+    if was_planted {
+      expect result.exit_code == 3 and run_command("resolved w").exit_code == 3
+    }
+
+    write_file("w/age.py", "# mine\n{source}")
+    expect run_command("recover w").exit_code == 0
+  })
+}
