@@ -140,7 +140,7 @@ pub fn LockedFolder.run(self, plan: Plan) -> Report {
   // The tests may remove the saved verdicts, so those need their backup first.
   if not state.verdicts.is_empty() { state.save(@top) }
   if not due.is_empty() or not state.unconfirmed.is_empty() {
-    @try_all(due, found, plan, edit state)
+    @try_all(due, found, tried_ends(trials, found, state), plan, edit state)
 
     // A file may have been edited since its faults were tried.
     trials = verdicts.trials(sources.find_again(@top, plan.selection, found))
@@ -165,6 +165,16 @@ table is_due(verdict: Verdict?, is_retry: Bool, is_accepted: Bool) -> Bool {
   _               | _    | _     => false
 }
 
+// For each source, the offset just past the last of its faults that has a verdict.
+fn tried_ends(trials: [Trial], found: [Source], state: Progress) -> List<Size> {
+  var ends = List.filled(found.size, Size(0))
+  for trial in trials {
+    if state.verdicts.has(trial.key) { ends[trial.source_index] = trial.fault.at + 1 }
+  }
+
+  ends
+}
+
 fn LockedFolder.starting_progress(self, plan: Plan) -> Progress {
   empty = Progress { test_line: plan.tests.line, selection: plan.selection, verdicts: Map() }
   if plan.is_fresh { return empty }
@@ -176,7 +186,14 @@ fn LockedFolder.starting_progress(self, plan: Plan) -> Progress {
   Progress { ..saved, test_line: plan.tests.line, selection: plan.selection }
 }
 
-fn LockedFolder.try_all(self, trials: [Trial], found: [Source], plan: Plan, edit state: Progress) {
+fn LockedFolder.try_all(
+  self,
+  trials: [Trial],
+  found: [Source],
+  tried: [Size],
+  plan: Plan,
+  edit state: Progress,
+) {
   // Each verdict is saved before the next fault is planted, so a stop loses none.
   claim before planting.plant {
     after LockedFolder.try_fault returned some(verdict) {
@@ -190,12 +207,13 @@ fn LockedFolder.try_all(self, trials: [Trial], found: [Source], plan: Plan, edit
 
   // No fault gets another's verdict, or one that its trial didn't give.
   claim before Progress.record(_, key, recorded) {
-    last LockedFolder.try_fault(_, source, fault, _, _) returned verdict and any trial in trials {
-      verdict == recorded
-        and trial.key == key
-        and trial.fault == fault
-        and found.get(trial.source_index)?.file == source.file
-    }
+    last LockedFolder.try_fault(_, source, fault, _, _, _) returned verdict
+      and any trial in trials {
+        verdict == recorded
+          and trial.key == key
+          and trial.fault == fault
+          and found.get(trial.source_index)?.file == source.file
+      }
   }
 
   // Only a limit that the developer set can make a time-out a verdict.
@@ -226,7 +244,8 @@ fn LockedFolder.try_all(self, trials: [Trial], found: [Source], plan: Plan, edit
 
   for index, trial in trials {
     step = "[{index + 1}/{trials.size}] {trial.description}"
-    verdict = @try_fault(found[trial.source_index], trial.fault, plan.tests, limit) else {
+    (source, tried_end) = (found[trial.source_index], tried[trial.source_index])
+    verdict = @try_fault(source, trial.fault, tried_end, plan.tests, limit) else {
       io.print_error(
         "{step} has no verdict: the tests ran past {limit.time}, which is a guess. Add --timeout"
       )
@@ -272,12 +291,13 @@ fn LockedFolder.try_fault(
   self,
   source: Source,
   fault: Fault,
+  tried_end: Size,
   tests: TestCommand,
   limit: Limit,
 ) -> Verdict? {
   // The tests run with this fault planted, and their outcome counts only if nobody edited its file.
   claim before TestCommand.run {
-    last planting.plant(_, file, _, planted) returned _
+    last planting.plant(_, file, _, planted, _) returned _
       and file == source.file
       and planted == fault
       and planting.restore never called
@@ -294,7 +314,7 @@ fn LockedFolder.try_fault(
 
   claim if succeeds and limit.is_guess { result is not some(:timed_out) }
 
-  undo = planting.plant(@top, source.file, source.contents, fault) catch e {
+  undo = planting.plant(@top, source.file, source.contents, fault, tried_end) catch e {
     _ = @recover()
     fail e
   }
@@ -376,6 +396,11 @@ fn see_past_fault(top: io.Folder, edit found: List<Source>) -> (Undo?, List<Text
     }
 
     if record is some(undo) and source.file == undo.file {
+      if not undo.returned.is_empty() {
+        in_doubt.push(source.file)
+        continue
+      }
+
       match locate.find(undo.fault, undo.language(), undo.original, source.contents) {
         :planted(at) => source.contents = undo.fault.removed_from(source.contents, at)
         :unclear(_) => in_doubt.push(source.file)

@@ -209,6 +209,10 @@ fn execute_and_explain(command: Faultline) -> u8 {
   execute(command) catch failure {
     match failure {
       planting.Unclear(unclear) => stop(exit_needs_help, explain_unclear(unclear))
+      planting.CameBack(e) => {
+        if e.removal is some(removal) { io.print_error(removal) }
+        stop(exit_needs_help, explain_came_back(e))
+      }
       exchange.TwoVersions(versions) => stop(exit_needs_help, explain_two_versions(versions))
       state_folder.Damaged(e) => stop(
         exit_needs_help,
@@ -287,7 +291,16 @@ fn explain_unclear(unclear: planting.Unclear) -> Text {
   var text = "can't tell where the fault in {file} is now, so nothing was changed.\n"
   text += "{unclear.planted_at.in_file(file)}: `{fault.correct}` was changed to `{fault.faulty}` here"
   for guess in unclear.guesses { text += "\n{guess.in_file(file)}: it may be here now" }
+  for sighting in unclear.earlier { text += "\n{sighting.describe(file)}" }
   text + "\nTake the fault out by hand, and then run `faultline resolved`."
+}
+
+fn explain_came_back(e: planting.CameBack) -> Text {
+  """
+    {e.earlier.map(sighting => sighting.describe(e.file)).join("\n")}
+    An editor may have saved an old copy. Mend it by hand, and then run `faultline recover`.
+    If you mean to have it so, run `faultline resolved` with --force.
+    """
 }
 
 fn explain_not_mended(e: planting.NotMended) -> Text {

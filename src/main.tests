@@ -1897,3 +1897,78 @@ test "a fault is named exactly if it was planted before, whichever is being trie
     expect run_command("recover w").exit_code == 0
   })
 }
+
+test "the stop for an earlier fault lasts until it's mended, or --force is given" with scenarios {
+  with_project(() => {
+    process = start_second_fault()
+    write_file("w/age.py", stale_save)
+    expect process.wait_for_exit(1m) == 3
+    if each(false, true) { remove_own_folder() }
+    scenarios.power_loss()
+
+    for written in [stale_save, stale_save.replace("LIMIT", "ADULT_AGE")] {
+      write_file("w/age.py", "import os\n{written}")
+      for command in ["recover w", "resolved w", "clean w", "run w --test slow --fresh"] {
+        result = run_command(command)
+        expect result.exit_code == 3 and result.stderr.contains("w/age.py:4:12")
+      }
+    }
+
+    expect run_command("accept w age.py:2:12 --reason fine").exit_code == 3
+    (written, command) = each(
+      ("# mine\n{two_faults}", "recover w"),
+      ("# mine\n{two_faults}", "resolved w"),
+      ("pass", "recover w"),
+      (stale_save, "resolved w --force"),
+    )
+
+    write_file("w/age.py", written)
+    written_second = modified_second("/here/w/age.py")
+    if written == "pass" {
+      expect run_command("list w").stderr.contains("may have a fault")
+    }
+
+    expect run_command(command).exit_code == 0 and read_file("w/age.py") == written
+    expect modified_second("/here/w/age.py") > written_second
+    expect run_command("recover w") == CommandResult { stderr: "no fault is planted\n" }
+  })
+}
+
+test "if a file has the latest fault and an earlier one, the latest is removed" with scenarios {
+  with_project(() => {
+    kill(start_second_fault())
+    write_file("w/age.py", stale_save.replace("5", "4"))
+    expect run_command("recover w") == CommandResult {
+      exit_code: 3,
+      stderr: """
+        age.py: removed the fault, and kept the edits around it
+        age.py:6:12: `4` was changed back to `5`
+        faultline: w/age.py:3:12: an earlier fault is back, with `<` in place of `>=`
+        An editor may have saved an old copy. Mend it by hand, and then run `faultline recover`.
+        If you mean to have it so, run `faultline resolved` with --force.
+
+        """,
+    }
+
+    expect read_file("w/age.py") == stale_save
+
+    // Now that it's out, the latest fault is only named if it comes back too.
+    write_file("w/age.py", two_faults.replace("5", "4"))
+    result = run_command("recover w")
+    expect result.exit_code == 3 and result.stderr.contains("w/age.py:5:12: an earlier fault")
+    expect run_command("resolved w --force").exit_code == 0
+  })
+}
+
+test "whatever stops a recovery, it doesn't lose sight of an earlier fault" with scenarios {
+  set_time_limit(120s)
+  with_project(() => {
+    kill(start_second_fault())
+    write_file("w/age.py", stale_save.replace("5", each("4", "5")))
+    expect simulate(() => run_command("recover w")).exit_code != 0
+    scenarios.power_loss()
+    result = run_command("recover w")
+    expect result.exit_code == 3 and result.stderr.contains("w/age.py:3:12")
+    expect read_file("w/age.py") == stale_save
+  })
+}

@@ -7,7 +7,9 @@ import ./file_times
 import ./journal { Undo }
 import ./lines { Lines, Position }
 import ./locate
+import ./stale { Sighting }
 import ./state_folder { digest, spare_file }
+import ./syntax
 
 pub type Restored =
   | exactly
@@ -29,7 +31,17 @@ pub fn Restored.describe(self, file: Str) -> Text {
 }
 
 // The fault's place can't be told, so the file and the undo record were left as they are.
-pub data Unclear { file: Text, fault: Fault, planted_at: Position, guesses: List<Position> }
+pub data Unclear {
+  file: Text,
+  fault: Fault,
+  planted_at: Position,
+  guesses: List<Position>,
+  earlier: List<Sighting>,
+}
+
+// The latest fault is out, but earlier ones are back, so the undo record stays. `removal` describes
+// any change that was just made among the edits.
+pub data CameBack { file: Text, earlier: List<Sighting>, removal: Text? }
 
 // The file isn't as the campaign read it, or another program has it open to write.
 pub data Edited { file: Text }
@@ -41,8 +53,9 @@ pub data NotMended { file: Text, fault: Fault, at: Position, is_removable: Bool 
 // A swap displaced the developer's save, and only recovery puts that back.
 pub data SaveDisplaced { file: Text }
 
-// After a failure there may be an undo record, which `recover` deals with.
-pub fn plant(top: io.Folder, file: Str, original: [u8], fault: Fault) -> Undo {
+// After a failure there may be an undo record, which `recover` deals with. `tried_end` is as in
+// that record.
+pub fn plant(top: io.Folder, file: Str, original: [u8], fault: Fault, tried_end: Size = 0) -> Undo {
   // No fault is planted before its undo record is durable.
   claim before io.Folder.swap(_, _, target, _) {
     last journal.save(_, saved) returned _
@@ -50,6 +63,7 @@ pub fn plant(top: io.Folder, file: Str, original: [u8], fault: Fault) -> Undo {
       and saved.original == original
       and saved.fault == fault
       and saved.is_planting()
+      and saved.returned.is_empty()
   }
 
   claim journal.clear never called
@@ -58,10 +72,16 @@ pub fn plant(top: io.Folder, file: Str, original: [u8], fault: Fault) -> Undo {
   }
 
   edited = Edited { file: top.name_of(file) }
-  if (read_if_present(top, file) else fail edited) != original { fail edited }
-
+  current = read_if_present(top, file) else fail edited
   latest_time = file_times.modified(top, file)
-  var undo = Undo { file, original, fault, latest_time, exchange: none }
+  var undo = Undo { file, original, fault, latest_time, exchange: none, tried_end }
+  if current != original {
+    earlier = earlier_faults(undo, current, is_out: true)
+    if earlier.is_empty() { fail edited }
+    keep_record(top, undo, earlier, is_new: true)
+    fail CameBack { file: top.name_of(file), earlier, removal: none }
+  }
+
   exchange.attempt(top, edit undo, :plant, original, fault.planted_in(original))
   pending = undo.exchange else panic("an attempt records its exchange")
   if exchange.settle(top, edit undo, pending) is not :made { fail edited }
@@ -83,20 +103,66 @@ pub fn recover(top: io.Folder) -> (Text, Restored)? {
 }
 
 pub fn restore(top: io.Folder, take undo: Undo) -> Restored {
-  claim before close_record(_, closed) {
-    last remove_fault(_, record) returned _ and record.file == closed.file
+  // The record is only closed, or marked as having no fault of its own left, once that's out.
+  claim before close_record(_, closed) { was_taken_out(undo, closed.file) }
+  claim before keep_record(_, kept, _, _) { was_taken_out(undo, kept.file) }
+
+  // Nor is it closed while an earlier fault can be seen in the file.
+  claim before close_record(_, closed) { was_seen_without_earlier(closed) }
+
+  is_out = not undo.returned.is_empty()
+  restored = if is_out { Restored.already_mended } else { remove_fault(top, edit undo) }
+  if not is_out and restored is not :never_planted {
+    undo.tried_end = max(undo.tried_end, undo.fault.at + 1)
   }
 
-  restored = remove_fault(top, edit undo)
+  if read_if_present(top, undo.file) is some(current) {
+    earlier = earlier_faults(undo, current, is_out: true)
+    if not earlier.is_empty() {
+      keep_record(top, undo, earlier)
+      removal = if restored is :among_edits(_, _) { restored.describe(undo.file) } else { none }
+      fail CameBack { file: top.name_of(undo.file), earlier, removal }
+    }
 
-  // A version is dated before it's swapped in. If the swap came later than that date, the fault may
-  // have been built in between.
-  if file_times.has_come(undo.latest_time) and read_if_present(top, undo.file) is not none {
-    mark_newer(top, edit undo)
+    // A version is dated before it's swapped in. If the swap came later than that date, the fault
+    // may have been built in between.
+    if is_out or file_times.has_come(undo.latest_time) { mark_newer(top, edit undo) }
   }
 
   close_record(top, undo)
   restored
+}
+
+spec fn was_taken_out(undo: Undo, file: Str) -> Bool {
+  (last remove_fault(_, record) returned _ and record.file == file)
+    or (not undo.returned.is_empty() and undo.file == file)
+}
+
+spec fn was_seen_without_earlier(undo: Undo) -> Bool {
+  last read_if_present(_, file) returned contents
+    and file == undo.file
+    and if contents is some(current) {
+      last earlier_faults(record, searched, _) returned seen
+        and record.original == undo.original
+        and searched == current
+        and seen.is_empty()
+    }
+}
+
+// Returns the faults that have come back. Once the record's own is out, it may be one of them.
+fn earlier_faults(undo: Undo, current: [u8], is_out: Bool) -> List<Sighting> {
+  language = syntax.language_of(undo.file) else return []
+  stale.find(undo.original, current, language, max(undo.tried_end, undo.fault.at), undo.returned)
+    .filter(sighting => is_out or sighting.fault != undo.fault)
+}
+
+// The record's own fault is out, or was never planted.
+fn keep_record(top: io.Folder, undo: Undo, earlier: [Sighting], is_new: Bool = false) {
+  returned = earlier.map(sighting => sighting.fault)
+  if returned == undo.returned { return }
+  sync_source(top, undo.file)
+  state_folder.prepare(top)
+  journal.save(top, Undo { ..undo, exchange: none, returned }, is_new)
 }
 
 // Closes the record on the developer's word that they took the fault out. Returns its file.
@@ -117,7 +183,11 @@ pub fn accept_as_mended(top: io.Folder, is_forced: Bool = false) -> Text? {
       }
   }
 
-  var undo = try journal.load(top), is_known_out = false
+  // Nor is it if an earlier fault can.
+  claim before close_record(_, closed) { is_forced or was_seen_without_earlier(closed) }
+
+  var undo = try journal.load(top)
+  var is_known_out = not undo.returned.is_empty()
   if undo.exchange is some(pending) {
     settled = exchange.examine(top, undo, pending)
       else fail SaveDisplaced { file: top.name_of(undo.file) }
@@ -135,6 +205,11 @@ pub fn accept_as_mended(top: io.Folder, is_forced: Bool = false) -> Text? {
       }
     }
 
+    if not is_forced and earlier_faults(undo, current, is_known_out) is [first, ..] {
+      file = top.name_of(undo.file)
+      fail NotMended { file, fault: first.fault, at: first.at, is_removable: false }
+    }
+
     mark_newer(top, edit undo)
   }
 
@@ -142,9 +217,10 @@ pub fn accept_as_mended(top: io.Folder, is_forced: Bool = false) -> Text? {
   undo.file
 }
 
-// The fault was seen to be swapped out or never swapped in, or else the search couldn't place it.
+// The fault was seen to be out or never swapped in, or else the search couldn't place it.
 spec fn was_found_unremovable(undo: Undo, current: [u8]) -> Bool {
-  (last exchange.examine(_, _, pending) returned some(:made) and pending.purpose is :remove)
+  not undo.returned.is_empty()
+    or (last exchange.examine(_, _, pending) returned some(:made) and pending.purpose is :remove)
     or (last exchange.examine(_, _, pending) returned some(:not_made) and pending.purpose is :plant)
     or (last locate.find(fault, _, original, searched) returned :removed | :unclear(_)
       and fault == undo.fault
@@ -282,5 +358,6 @@ fn unclear(top: io.Folder, undo: Undo, current: [u8], guesses: [Size]) -> Unclea
     fault: undo.fault,
     planted_at: Lines.of(undo.original).position(undo.fault.at),
     guesses: guesses.map(at => current_lines.position(at)),
+    earlier: earlier_faults(undo, current, is_out: false),
   }
 }

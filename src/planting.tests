@@ -177,3 +177,22 @@ test "a power cut after the record is closed can't undo the developer's mending"
   Disk.restart(each(0..10))
   expect read_if_present(top(), "src/age.py") != faulty.bytes and recovered() is none
 }
+
+const two_constants = "LOW = 1\nshow(LOW, name)\nHIGH = 5\n"
+
+test "an earlier fault that's saved between two faults gets a record, and a copy of it" {
+  stale_save = two_constants.replace("1", "0")
+  io.save("src/age.py", stale_save)
+  [first, second] = faults.candidates(two_constants, :python) else panic("there are two")
+  expect plant(top(), "src/age.py", two_constants, first) fails Edited { .. }
+  expect recovered() is none
+
+  expect plant(top(), "src/age.py", two_constants, second) fails CameBack { .. }
+  io.remove_tree(".faultline")
+  Disk.restart(0)
+  expect recovered() fails CameBack { .. }
+
+  // The second fault was never planted, so this is the developer's own change.
+  io.save("src/age.py", two_constants.replace("5", "4"))
+  expect recovered() == :already_mended and source() == two_constants.replace("5", "4")
+}
