@@ -21,6 +21,7 @@
 14. `clean` leaves my acceptances, and every other folder's verdicts, as they were.
 15. Neither recovery nor `resolved` takes text in a comment or a string for the fault.
 16. Recovery changes only code, on a line that reads as the planted one, spacing and comments aside.
+17. If an earlier fault's line has replaced the correct one in the file being tried, a run or a recovery that finds the file edited names it and stops for help.
 
 ## Other rules
 - A comparison becomes its negation, `true` and `false` trade places, and a number's whole part or exponent has its lowest bit flipped.
@@ -43,6 +44,9 @@
 - A stopped run's catches count if the tests pass when it resumes. Tests that broke before the stop and were mended after it look the same, so the resumed run says that it's counting them, and to add `--fresh` if the tests were broken. Tests that break and are mended within one run, or are flaky, get false catches with no warning.
 - Any change to the code on the fault's line stops recovery for help, even a rename, a change inside a string, or breaking the line in two. A new comment at its end doesn't, though one that's within three tokens of the fault and has code after it can.
 - A fault that can't be found isn't gone. Recovery stops for help unless it sees the correct code back in its place. A line that's in a comment or a string counts as deleted, whether it's faulty or correct.
+- A file's earlier faults are those that come before the latest one, and any others that an earlier run had reached in the same contents, going by the saved verdicts. They're only named, and never removed. If the latest fault is there too, it's removed first.
+- The stop for an earlier fault keeps the undo record, so other commands treat it as they do a planted fault. An edit to one side of the faulty token, such as a rename, doesn't end it. Deleting or rewriting the line does. `resolved` is refused meanwhile, unless it has `--force`.
+- A run looks at the files that it had finished once, as it ends, even by an error or Ctrl-C. What it names there doesn't change its exit code.
 - Nothing outside the fault's file is searched, such as a commit, a stash, another file or an editor's buffer.
 - A line that reads as the faulty one has to be where the lines around the fault say that it was, and in the same block, going by indentation. So recovery stops for help if that line alone has been moved, or if the four lines on each side have all changed or have twins.
 - Recovery also stops for help if a line of three words or more that reads as the faulty one has been added or deleted elsewhere in the file. So it does for a shorter one that's added right beside the fault, or in the same block with only new lines between them.

@@ -12,6 +12,7 @@ import ./overlap
 import ./planting { Edited, Restored }
 import ./progress { Progress }
 import ./sources { Selection, Source }
+import ./stale
 import ./state_folder
 import ./test_command { Limit, TestCommand }
 import ./verdicts { Report, Trial, Verdict }
@@ -140,10 +141,16 @@ pub fn LockedFolder.run(self, plan: Plan) -> Report {
   // The tests may remove the saved verdicts, so those need their backup first.
   if not state.verdicts.is_empty() { state.save(@top) }
   if not due.is_empty() or not state.unconfirmed.is_empty() {
-    @try_all(due, found, tried_ends(trials, found, state), plan, edit state)
+    var tried = tried_ends(trials, found, state)
+    @try_all(due, found, edit tried, plan, edit state) catch e {
+      // A fault that has come back may be why the tests broke. No other failure should hide `e`.
+      tasks.uncanceled(forever, () => @warn_of_stale_saves(found, tried)) catch _ {}
+      fail e
+    }
 
     // A file may have been edited since its faults were tried.
     trials = verdicts.trials(sources.find_again(@top, plan.selection, found))
+    @warn_of_stale_saves(found, tried)
     if not standings.is_empty() and not @top.exists(accepted_file.name) {
       io.print_error(
         "{accepted_file.name} was removed during the run. If the tests clean the folder, commit it first"
@@ -175,6 +182,18 @@ fn tried_ends(trials: [Trial], found: [Source], state: Progress) -> List<Size> {
   ends
 }
 
+// Names the tried faults that are back in their files. A stop for help has named its own file's.
+fn LockedFolder.warn_of_stale_saves(self, found: [Source], tried: [Size]) {
+  on_record = journal.load(@top)?.file
+  for index, source in found {
+    if tried[index] == 0 or on_record == source.file { continue }
+    current = exchange.read_if_present(@top, source.file) else continue
+    for sighting in stale.find(source.contents, current, source.language, tried[index]) {
+      io.print_error(sighting.describe(@top.name_of(source.file)))
+    }
+  }
+}
+
 fn LockedFolder.starting_progress(self, plan: Plan) -> Progress {
   empty = Progress { test_line: plan.tests.line, selection: plan.selection, verdicts: Map() }
   if plan.is_fresh { return empty }
@@ -190,7 +209,7 @@ fn LockedFolder.try_all(
   self,
   trials: [Trial],
   found: [Source],
-  tried: [Size],
+  edit tried: [Size],
   plan: Plan,
   edit state: Progress,
 ) {
@@ -245,7 +264,9 @@ fn LockedFolder.try_all(
   for index, trial in trials {
     step = "[{index + 1}/{trials.size}] {trial.description}"
     (source, tried_end) = (found[trial.source_index], tried[trial.source_index])
-    verdict = @try_fault(source, trial.fault, tried_end, plan.tests, limit) else {
+    outcome = @try_fault(source, trial.fault, tried_end, plan.tests, limit)
+    tried[trial.source_index] = max(tried_end, trial.fault.at + 1)
+    verdict = outcome else {
       io.print_error(
         "{step} has no verdict: the tests ran past {limit.time}, which is a guess. Add --timeout"
       )

@@ -1972,3 +1972,24 @@ test "whatever stops a recovery, it doesn't lose sight of an earlier fault" with
     expect read_file("w/age.py") == stale_save
   })
 }
+
+test "a fault that's back in a finished file is only named, however the run ends" with scenarios {
+  with_project(() => {
+    if each(false, true) { _ = run_command("run w --test slow-fragile") }
+    write_file("w/more.py", "x = 1")
+    process = start_command("run w --test slow-fragile")
+    expect becomes_true(2m, () => read_file("w/more.py") == "x = 0")
+
+    // The tests catch the first of these, and so they no longer pass at the end.
+    (faulty, place, exit_code) =
+      each((first_faulty, "3:16", 2), (adult.replace("18", "19"), "3:19", 1))
+    write_file("w/age.py", "# mine\n{faulty}")
+    is_interrupted = each(false, true)
+    if is_interrupted { process.signal(:term) }
+    expect process.wait_for_exit(1m) == if is_interrupted { 143 } else { exit_code }
+    expect process.stderr().count("an earlier fault") == 1
+    expect process.stderr().contains("w/age.py:{place}: an earlier fault is back")
+    expect read_file("w/age.py") == "# mine\n{faulty}"
+    expect run_command("recover w") == CommandResult { stderr: "no fault is planted\n" }
+  })
+}
