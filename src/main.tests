@@ -1993,3 +1993,18 @@ test "a fault that's back in a finished file is only named, however the run ends
     expect run_command("recover w") == CommandResult { stderr: "no fault is planted\n" }
   })
 }
+
+const none_tried = "0 caught, 0 timed out, 0 survived, 2 not tried\n"
+
+test "a --fresh run that's stopped in its first tests has forgotten the verdicts" with scenarios {
+  with_project(() => {
+    expect run_wanting(">= 18").exit_code == 0
+    write_file("wanted", "")
+    process = start_command("run w --test wanted --fresh")
+    scenarios.wait(5s)
+    process.signal(each(:int, :kill))
+    _ = process.wait_for_exit(10s)
+    expect run_command("report w") == CommandResult { exit_code: 1, stdout: none_tried }
+    expect run_wanting("").stdout == both_survived
+  })
+}
