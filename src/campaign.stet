@@ -110,6 +110,14 @@ pub fn LockedFolder.run(self, plan: Plan) -> Report {
     after TestCommand.run returned _ { sources.find_again returned _ }
   }
 
+  // A fresh run has replaced the saved verdicts by the time that it starts the tests, and never takes
+  // them up.
+  claim before TestCommand.run {
+    not plan.is_fresh or any Progress.save(saved, _) returned _ { saved.verdicts.is_empty() }
+  }
+
+  claim if plan.is_fresh { progress.load never called }
+
   // Acceptances that can't be understood don't keep a fault in its file.
   claim before accepted_file.load { planting.recover returned _ }
 

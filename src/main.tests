@@ -38,6 +38,11 @@ fn fake_shell() -> u8 {
     io.remove_tree("/here/w/.faultline") catch _ {}
   }
 
+  if line.ends_with("witness") {
+    io.save("/here/started", "") catch _ {}
+    return if is_broken() { 1 } else { 0 }
+  }
+
   // A suite that failed at a passing read error would be flaky, and no tester could tell that from
   // a catch.
   source = backoff.retry_any_failure(() => io.read_text("/here/w/age.py")) catch _ { return 1 }
@@ -2006,5 +2011,50 @@ test "a --fresh run that's stopped in its first tests has forgotten the verdicts
     _ = process.wait_for_exit(10s)
     expect run_command("report w") == CommandResult { exit_code: 1, stdout: none_tried }
     expect run_wanting("").stdout == both_survived
+  })
+}
+
+test "however a --fresh run ends, no older verdict counts once its tests have started"
+    with scenarios {
+  set_time_limit(120s)
+  with_project(() => {
+    // This leaves a catch, a survivor and a copy of both.
+    process = start_command("run w --test slow-fragile")
+    expect becomes_true(1m, () => process.stderr().contains("[2/2]"))
+    kill(process)
+
+    // These tests catch nothing, so any catch is an old one.
+    if each(false, true) { write_file("broken", "") }
+    tests = each("witness", "clean;witness")
+    _ = simulate(() => run_command("run w --test '{tests}' --fresh"))
+    if read_file("started") is none { return }
+    scenarios.power_loss()
+    expect run_command("report w").stdout.contains("0 caught")
+    remove_own_folder()
+    expect not run_command("report w").stdout.contains("1 caught")
+    expect not run_command("run w --test slow-fragile").stderr.contains("resuming")
+  })
+}
+
+test "a --fresh run that's refused before its tests forgets nothing" with scenarios {
+  with_project(() => {
+    write_file("w/lib/age.py", adult)
+    _ = run_command("run w --test weak")
+    before = read_file("w/.faultline/campaign.json")
+    (environment, options) = match each("no faults", "no place", "acceptances", "overlap") {
+      "no faults" => ("", "--only '*.c'")
+      "no place" => ("HOME= ", "")
+      "acceptances" => {
+        write_file(accepted_path, conflict)
+        ("", "")
+      }
+      else => {
+        kill(start_slow("w/lib", "w/lib/age.py"))
+        ("", "")
+      }
+    }
+
+    expect run_command("{environment}run w --test strict --fresh {options}").exit_code >= 2
+    expect before is not none and read_file("w/.faultline/campaign.json") == before
   })
 }

@@ -73,6 +73,13 @@ pub fn Progress.save(self, top: io.Folder) {
     }
   }
 
+  // No older copy is left, to be read if the tests remove the original.
+  claim if succeeds {
+    any backup.save(_, path, saved) returned _ {
+      path == progress_file and saved == json.encode(self).bytes
+    }
+  }
+
   state_folder.prepare(top)
   encoded = json.encode(self)
   top.save(progress_file, encoded)
