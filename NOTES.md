@@ -22,6 +22,7 @@
 15. Neither recovery nor `resolved` takes text in a comment or a string for the fault.
 16. Recovery changes only code, on a line that reads as the planted one, spacing and comments aside.
 17. If an earlier fault's line has replaced the correct one in the file being tried, a run or a recovery that finds the file edited names it and stops for help.
+18. No verdict from before a `--fresh` run counts once that run has started the tests. One that's refused before that forgets nothing.
 
 ## Other rules
 - A comparison becomes its negation, `true` and `false` trade places, and a number's whole part or exponent has its lowest bit flipped.
@@ -41,6 +42,7 @@
 - If a file is edited before its faults are done, the edit is kept, the fault is removed and the run stops with 2. Running it again tries that file afresh.
 - A run reads the sources again for its report. The faults of a file that was edited after they were done, or was added during the run, count as not tried, so the exit code is 1. So do those of a source that the tests generate, unless it's ignored or skipped, since it can't be told from a file that I added.
 - A verdict holds only for the contents that its file had when it was tried. So after any edit, that file's faults count as not tried, unless the edit is undone byte for byte. Other files keep their verdicts. A different test command needs `--fresh`, and `--retry` won't do.
+- A `--fresh` run forgets every file's verdicts, whatever its `--only` and `--skip`, just before it starts the tests. So a signal or an error in that moment can leave them forgotten, though no test ran.
 - A stopped run's catches count if the tests pass when it resumes. Tests that broke before the stop and were mended after it look the same, so the resumed run says that it's counting them, and to add `--fresh` if the tests were broken. Tests that break and are mended within one run, or are flaky, get false catches with no warning.
 - Any change to the code on the fault's line stops recovery for help, even a rename, a change inside a string, or breaking the line in two. A new comment at its end doesn't, though one that's within three tokens of the fault and has code after it can.
 - A fault that can't be found isn't gone. Recovery stops for help unless it sees the correct code back in its place. A line that's in a comment or a string counts as deleted, whether it's faulty or correct.

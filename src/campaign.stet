@@ -110,8 +110,8 @@ pub fn LockedFolder.run(self, plan: Plan) -> Report {
     after TestCommand.run returned _ { sources.find_again returned _ }
   }
 
-  // A fresh run has replaced the saved verdicts by the time that it starts the tests, and never takes
-  // them up.
+  // A fresh run has replaced the saved verdicts by the time that it starts the tests, and never
+  // takes them up.
   claim before TestCommand.run {
     not plan.is_fresh or any Progress.save(saved, _) returned _ { saved.verdicts.is_empty() }
   }
@@ -146,8 +146,9 @@ pub fn LockedFolder.run(self, plan: Plan) -> Report {
     io.print_error("resuming with {due.size} of {trials.size} faults left{hint}")
   }
 
-  // The tests may remove the saved verdicts, so those need their backup first.
-  if not state.verdicts.is_empty() { state.save(@top) }
+  // The tests may remove the saved verdicts, so those need their backup first. A fresh start has to
+  // hold however the tests end.
+  if plan.is_fresh or not state.verdicts.is_empty() { state.save(@top) }
   if not due.is_empty() or not state.unconfirmed.is_empty() {
     var tried = tried_ends(trials, found, state)
     @try_all(due, found, edit tried, plan, edit state) catch e {

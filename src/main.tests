@@ -528,13 +528,18 @@ test "a kill during the last run with no fault loses no verdict" with scenarios 
   })
 }
 
-test "confirmed catches outlast tests that break later" with scenarios {
+test "confirmed catches outlast tests that break later, unless the run is --fresh" with scenarios {
   with_project(() => {
     expect run_command("run w --test fragile").exit_code == 0
     write_file("w/more.py", "x = 1")
     write_file("broken", "")
-    expect run_command("run w --test fragile {each("", "--fresh")}").exit_code == 2
-    expect run_command("report w").stdout == "2 caught, 0 timed out, 0 survived, 1 not tried\n"
+    (option, counts) = each(
+      ("", "2 caught, 0 timed out, 0 survived, 1"),
+      ("--fresh", "0 caught, 0 timed out, 0 survived, 3"),
+    )
+
+    expect run_command("run w --test fragile {option}").exit_code == 2
+    expect run_command("report w").stdout == "{counts} not tried\n"
   })
 }
 
