@@ -2063,3 +2063,31 @@ test "a --fresh run that's refused before its tests forgets nothing" with scenar
     expect before is not none and read_file("w/.faultline/campaign.json") == before
   })
 }
+
+// In Shift JIS, the second byte of 表 is a backslash.
+fn in_shift_jis() -> List<u8> {
+  table_of: [u8] = [0x88, 0xea, 0x97, 0x97, 0x95, 0x5c]
+  concat([`print("`, table_of, `", "page 2")`])
+}
+
+fn in_utf_16(ascii: Str) -> List<u8> { ascii.bytes.flat_map(byte => [byte, 0]) }
+
+test "a source that isn't UTF-8 text is left out, with one warning" with scenarios {
+  with_project(() => {
+    (file, contents) = each(
+      ("jis.py", in_shift_jis()),
+      ("Wide.java", in_utf_16("// Copyright 2024\nclass Wide \{ }\n")),
+      ("latin.py", concat(["x = 1  # caf", [0xe9]])),
+    )
+
+    write_file("w/{file}", contents)
+    write_file("w/utf8.py", "\u{feff}print(\"一覧表\", \"page 2\")\nX = 1\n")
+    warning = "skipping {file}: it has a zero byte, or isn't valid UTF-8\n"
+    expect run_command("list w --skip age.py")
+      == CommandResult { stdout: "utf8.py:2:5: `1` to `0`\n", stderr: warning }
+
+    result = run_command("run w --test weak --skip utf8.py")
+    expect result.stdout == weak_report and result.stderr.count(warning) == 1
+    expect run_command("list w --skip {file}").stderr.is_empty()
+  })
+}
