@@ -31,6 +31,13 @@ const skipped_by_default = """
 
 // Reads the selected sources, in the order of their names. Symbolic links aren't followed.
 pub fn find(top: io.Folder, selection: Selection, is_quiet: Bool = false) -> List<Source> {
+  // In any other encoding, the scanner could take a comment or a string for code.
+  claim if succeeds {
+    every source in result {
+      source.contents.utf8() is not none and not source.contents.has(0)
+    }
+  }
+
   wanted = glob.parse_gitignore(selection.only.join("\n"))
   var found = List<Source>()
   for file in unskipped_files(top, selection.skip).sorted() {

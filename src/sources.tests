@@ -2,7 +2,7 @@ import system { FakeDisk }
 
 with Fs, Disk, FileInfo, FileControl = FakeDisk.new()
 
-fn is_found(file: Str, contents: Str) -> Bool {
+fn is_found(file: Str, contents: [u8]) -> Bool {
   io.save("./{file}", contents)
   find(io.Folder.open_to_read("."), Selection { only: [], skip: [] })
     .any(source => source.file == file)
@@ -118,4 +118,16 @@ test "a comparison or a shift doesn't count, however much it looks like a tag" {
 
   expect is_found("a.js", each("a\n  < b > c; '</b>'", "a\n<b && c>d; '</b>'", "a\n<b>c"))
   expect is_found("a.js", "x = {each(`{}`, "yield", "await")} < {each("b;", "b.c)", "2 > c")}")
+}
+
+test "in any language, one stray byte leaves a file out, and no character but zero does" (
+  before: Text,
+  after: Text,
+  byte: u8,
+  language: Language,
+) {
+  file = "a.{language.extensions.words().last() else panic("it has one")}"
+  (head, tail) = (before.replace("\u{0}", ""), after.replace("\u{0}", ""))
+  expect is_found(file, concat([head, [byte], tail])) == (1 <= byte <= 127)
+  expect is_found(file, "{head}{Char(byte)}{tail}") == (byte != 0)
 }
