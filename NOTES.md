@@ -29,6 +29,7 @@
 - In languages with `<T>` generics, and in .h files, a bare `<` or `>` counts only with a space on each side.
 - Code that's interpolated into a string counts as string. A JavaScript regular expression counts as one too. JSX isn't understood, so .jsx and .tsx files are left out, and so is any .js, .mjs or .cjs file that holds a tag or a fragment. A tag in a template's `${…}` does count, since it's real JSX and could hide the template's end.
 - Ignore rules from outside FOLDER don't apply, and .git/info/exclude isn't read. So a run in a subfolder of a repository can plant faults in generated files that git ignores.
+- A source that comes to have a zero byte or invalid UTF-8 during a run is still in that run's report, with its faults not tried. Later commands leave it out.
 - Symbolic links aren't followed, and a file with several hard links is skipped with a warning.
 - A restored file keeps its mode and group, but is a new inode. A colleague's file becomes yours, unless you're root.
 - The disk has to swap two files atomically, which NFS can't, and the sources have to be on the same mount as the folder. Otherwise nothing is planted.

@@ -196,3 +196,13 @@ test "an earlier fault that's saved between two faults gets a record, and a copy
   io.save("src/age.py", two_constants.replace("5", "4"))
   expect recovered() == :already_mended and source() == two_constants.replace("5", "4")
 }
+
+test "a fault is removed among edits that aren't UTF-8, from a file that never was" {
+  (latin_1, zero) = (concat(["# caf", [0xe9], "\n"]), concat(["# ", [0], "\n"]))
+  original = concat([latin_1, correct])
+  io.save("src/age.py", original)
+  _ = plant(top(), "src/age.py", original, faults.candidates(original, :python)[0])
+  io.save("src/age.py", concat([zero, latin_1, faulty, latin_1]))
+  expect recovered() is some(:among_edits(_, _))
+  expect io.read("src/age.py") == concat([zero, latin_1, correct, latin_1])
+}

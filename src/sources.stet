@@ -52,6 +52,14 @@ pub fn find(top: io.Folder, selection: Selection, is_quiet: Bool = false) -> Lis
     }
 
     contents = top.read(file)
+    if contents.has(0) or contents.utf8() is none {
+      if not is_quiet {
+        Log.line("skipping {file}: it has a zero byte, or isn't valid UTF-8")
+      }
+
+      continue
+    }
+
     if syntax.holds_jsx(file, contents) {
       if not is_quiet { Log.line("skipping {file}: it holds JSX") }
       continue
