@@ -1,0 +1,98 @@
+#!/usr/bin/env python3
+"""Tries the built program, $PROGRAM, on edits during a fault, fresh starts and other encodings."""
+import os
+import subprocess
+import tempfile
+import unittest
+from pathlib import Path
+
+PROGRAM = os.environ["PROGRAM"]
+FEE = (
+    "def fee(age):\n    if age >= LIMIT:\n        return full_price(age)\n"
+    '    log("child visitor here")\n    return 5\n'
+)
+
+
+class Recoveries(unittest.TestCase):
+    def setUp(self):
+        self.top = Path(tempfile.mkdtemp(dir=".")).absolute()
+        (self.top / "p").mkdir()
+
+    def write(self, name, contents, encoding="utf-8"):
+        (self.top / "p" / name).write_text(contents, encoding)
+
+    def faultline(self, exit_code, command, *options, stdout=""):
+        result = subprocess.run(
+            [PROGRAM, command, "p", *options],
+            cwd=self.top,
+            env={**os.environ, "XDG_STATE_HOME": str(self.top / "state")},
+            capture_output=True,
+            text=True,
+            timeout=50,
+        )
+        self.assertEqual((result.returncode, result.stdout), (exit_code, stdout), result.stderr)
+        return result.stderr
+
+    def stop_for_help(self, source, correct, edited):
+        """Saves `edited` once a fault has replaced `correct`."""
+        self.write("a.py", source)
+        self.write("edited.txt", edited)
+        said = self.faultline(3, "run", "--test", f"grep -q '{correct}' a.py || cp edited.txt a.py")
+        self.assertIn("resolved", said)
+        self.faultline(3, "recover")
+        self.assertTrue((self.top / "p/a.py").read_text() == edited)
+        return said
+
+    def test_line_kept_as_a_comment(self):
+        source = (
+            'def fee(age):\n    log("fee asked")\n    if age >= LIMIT:\n'
+            "        return full_price(age)\n    return child_price(age)\n"
+        )
+        lines = "# if age < LIMIT:\n    if age < ADULT_AGE:"
+        self.stop_for_help(source, ">=", source.replace("if age >= LIMIT:", lines))
+
+    def test_twin_on_the_last_line(self):
+        above = "import os\nname = os.getenv(HOME)\n"
+        self.stop_for_help(above + "ready = True\n", "True", above + "ready = False\n" * 2)
+
+    def test_mended_logic(self):
+        source = (
+            "class User:\n    def is_adult(self):\n        return self.age >= 18\n\n"
+            "    def name(self):\n        return self.first\n"
+        )
+        self.stop_for_help(source, ">=", source.replace("self.age >=", "not self.age <"))
+
+    def test_earlier_fault(self):
+        said = self.stop_for_help(FEE, "return 5", "# mine\n" + FEE.replace(">=", "<"))
+        self.assertIn("a.py:3:12", said)
+        self.faultline(3, "resolved")
+        self.write("a.py", "# mine\n" + FEE)
+        self.faultline(0, "recover")
+
+    def test_earlier_fault_in_a_large_file_that_was_rewritten(self):
+        rest = "".join(f"row_{n} = old(a < b)\nreset(0)\n" for n in range(30_000))
+        edited = FEE.replace(">=", "<") + rest.replace("old", "new")
+        self.assertIn("a.py:2:12", self.stop_for_help(FEE + rest, "return 5", edited))
+
+    def test_fresh_run_whose_tests_fail(self):
+        run = ("run", "--test", "sh check.sh")
+        self.write("a.py", "X = 1\n")
+        self.write("check.sh", "grep -q 1 a.py\n")
+        self.faultline(0, *run, stdout="1 caught, 0 timed out, 0 survived, 0 not tried\n")
+        self.write("check.sh", "false\n")
+        self.assertIn("tests.log", self.faultline(2, *run, "--fresh"))
+        self.write("check.sh", "true\n")
+        report = "a.py:1:5: `1` to `0` survived\n0 caught, 0 timed out, 1 survived, 0 not tried\n"
+        self.faultline(1, *run, stdout=report)
+
+    def test_other_encodings(self):
+        source = 'print("一覧表", "page 2")\nX = 1\n'
+        self.write("Wide.java", "// Copyright 2024\nclass Wide { }\n", "utf-16-le")
+        self.write("jis.py", source, "shift_jis")
+        self.write("b.py", source)
+        said = self.faultline(0, "list", stdout="b.py:2:5: `1` to `0`\n")
+        self.assertIn("Wide.java", said)
+        self.assertIn("jis.py", said)
+
+
+unittest.main()
