@@ -1,8 +1,7 @@
 # Notes
 
 ## Open questions
-- **What should `clean` do if a killed run has left a fault planted?** Removing its undo record would break rule 1. We say that it first removes the fault, as `run` does. If that stops for help, it exits with 3, and keeps the record and the verdicts.
-- **Which is "my state folder" if XDG_STATE_HOME or HOME has changed since the run?** We say the one that they name now, as for every command. So copies in another one stay, and come back if you return to it. If neither is set, `clean` can't look for copies, so it keeps the verdicts and exits with 2.
+None.
 
 ## Rules that must always hold
 1. No fault is planted before its undo record is durable, and the record stays until the fault is durably gone.
@@ -23,6 +22,8 @@
 16. Recovery changes only code, on a line that reads as the planted one, spacing and comments aside.
 17. If an earlier fault's line has replaced the correct one in the file being tried, a run or a recovery that finds the file edited names it and stops for help.
 18. No verdict from before a `--fresh` run counts once that run has started the tests. One that's refused before that forgets nothing.
+19. `clean` first removes any planted fault, or else stops with 3 and keeps the record and the verdicts.
+20. My state folder is the one that XDG_STATE_HOME or HOME names now.
 
 ## Other rules
 - A comparison becomes its negation, `true` and `false` trade places, and a number's whole part or exponent has its lowest bit flipped.
@@ -40,7 +41,7 @@
 - Any failure of the test command is a catch, including a build error. Tests that run past `--timeout` or are killed get one more try, and count as noticing the fault if it happens again.
 - Without `--timeout`, the limit is a guess: ten times as long as the first run with no fault took, and at least 30 seconds. A fault that runs past it gets no second try in that run, and no verdict. Standard error names it and says to add `--timeout`, the run goes on, and the next run tries it again.
 - Whatever the test command leaves running is killed when it ends.
-- If a file is edited before its faults are done, the edit is kept, the fault is removed and the run stops with 2. Running it again tries that file afresh.
+- If a file is edited before its faults are done, the edit is kept, the fault is removed and the run stops with 2, unless it has to stop for help. Running it again tries that file afresh.
 - A run reads the sources again for its report. The faults of a file that was edited after they were done, or was added during the run, count as not tried, so the exit code is 1. So do those of a source that the tests generate, unless it's ignored or skipped, since it can't be told from a file that I added.
 - A verdict holds only for the contents that its file had when it was tried. So after any edit, that file's faults count as not tried, unless the edit is undone byte for byte. Other files keep their verdicts. A different test command needs `--fresh`, and `--retry` won't do.
 - A `--fresh` run forgets every file's verdicts, whatever its `--only` and `--skip`, just before it starts the tests. So a signal or an error in that moment can leave them forgotten, though no test ran.
@@ -54,7 +55,7 @@
 - A line that reads as the faulty one has to be where the lines around the fault say that it was, and in the same block, going by indentation. So recovery stops for help if that line alone has been moved, or if the four lines on each side have all changed or have twins.
 - Recovery also stops for help if a line of three words or more that reads as the faulty one has been added or deleted elsewhere in the file. So it does for a shorter one that's added right beside the fault, or in the same block with only new lines between them.
 - Whenever a fault is removed among edits, by `recover` or during a run, a second line gives the line, the column and both tokens. The place is as it was when the fault was removed.
-- `resolved` is refused while recovery could remove the fault, even with `--force`. Without `--force`, it's also refused while an extra line reads as the faulty one and the correct line hasn't come back, or if the fault has come back after its removal. Otherwise it takes your word, and dates the file as recovery would.
+- `resolved` is refused while recovery could remove the fault, even with `--force`. Without `--force`, it's also refused while an extra line reads as the faulty one and the correct line hasn't come back, or if the fault has come back after its removal. Otherwise it takes your word, as after a rename on the fault's line, and dates the file as recovery would.
 - If a killed run had just displaced a save of yours, `resolved` exits with 3 and says to run `recover`, which puts that save back.
 - Only one command at a time changes a folder. Another waits two seconds, and then exits with 2.
 - A run also exits with 2 while there's one in a folder above it or inside it. If such a run may have left a fault, `run`, `recover` and `resolved` name its folder and exit with 3, and `list` and `report` warn. This goes by a marker among the copies, so it misses another user's run, and a folder that has been moved since.
@@ -72,4 +73,5 @@
 - A change of line endings in a passage makes its acceptance lapse. So a clone that git converts to CR LF can't use acceptances that were made with LF.
 - A run or a fault in a folder above or inside doesn't stop `clean`, which leaves that fault and its record alone.
 - `clean` also removes a copy that a killed run had only begun to save. It leaves the state folder itself, which every folder shares.
+- Copies in another state folder outlast `clean` and `--fresh`, and come back if you return to it while their originals are missing.
 - Damaged verdicts don't stop `clean`. An undo record that it can't read stops it with 3, and so does a .faultline that's a link or a file.
