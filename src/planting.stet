@@ -105,7 +105,9 @@ pub fn recover(top: io.Folder) -> (Text, Restored)? {
 pub fn restore(top: io.Folder, take undo: Undo) -> Restored {
   // The record is only closed, or marked as having no fault of its own left, once that's out.
   claim before close_record(_, closed) { was_taken_out(undo, closed.file) }
-  claim before keep_record(_, kept, _, _) { was_taken_out(undo, kept.file) }
+  claim before journal.save(_, saved) {
+    saved.returned.is_empty() or was_taken_out(undo, saved.file)
+  }
 
   // Nor is it closed while an earlier fault can be seen in the file.
   claim before close_record(_, closed) { was_seen_without_earlier(closed) }
@@ -231,7 +233,10 @@ spec fn was_found_unremovable(undo: Undo, current: [u8]) -> Bool {
 fn remove_fault(top: io.Folder, edit undo: Undo) -> Restored {
   // A version is replaced only if the fault was found in it, and only by itself less the fault.
   claim before exchange.attempt(_, record, _, outgoing, incoming) {
-    last locate.find(_, _, _, searched) returned :planted(at)
+    last locate.find(fault, language, original, searched) returned :planted(at)
+      and fault == record.fault
+      and language == syntax.language_of(record.file)
+      and original == record.original
       and searched == outgoing
       and incoming == record.fault.removed_from(outgoing, at)
   }
