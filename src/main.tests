@@ -2023,21 +2023,20 @@ test "however a --fresh run ends, no older verdict counts once its tests have st
     with scenarios {
   set_time_limit(120s)
   with_project(() => {
-    // This leaves a catch, a survivor and a copy of both.
-    process = start_command("run w --test slow-fragile")
-    expect becomes_true(1m, () => process.stderr().contains("[2/2]"))
-    kill(process)
+    // This leaves a time-out and its copy. With no --timeout, the fresh run can't give that
+    // verdict.
+    kill_at_second_fault()
+    expect run_command("report w").stdout.contains("1 timed out")
 
-    // These tests catch nothing, so any catch is an old one.
     if each(false, true) { write_file("broken", "") }
     tests = each("witness", "clean;witness")
     _ = simulate(() => run_command("run w --test '{tests}' --fresh"))
     if read_file("started") is none { return }
     scenarios.power_loss()
-    expect run_command("report w").stdout.contains("0 caught")
+    expect run_command("report w").stdout.contains("0 timed out")
     remove_own_folder()
-    expect not run_command("report w").stdout.contains("1 caught")
-    expect not run_command("run w --test slow-fragile").stderr.contains("resuming")
+    expect not run_command("report w").stdout.contains("1 timed out")
+    expect not run_command("run w --test hanging --timeout 5s").stderr.contains("resuming")
   })
 }
 
