@@ -75,6 +75,9 @@ class Survivors(unittest.TestCase):
     def test_file_that_is_not_utf8_in_name_or_contents(self):
         source = self.folder / os.fsdecode(b"caf\xe9.py")
         source.write_bytes(b"# caf\xe9\r\nx = 1\r\n")
+        self.assertIn("isn't valid UTF-8", self.faultline(2, "run", "--test", "true").stderr)
+
+        source.write_bytes("# café\r\nx = 1\r\n".encode())
         self.faultline(1, "run", "--test", "true")
         place = self.faultline(0, "list").stdout.split(": ")[0]
         self.faultline(0, "accept", place, "--reason", "déjà vu")
