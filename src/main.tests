@@ -2025,7 +2025,9 @@ test "however a --fresh run ends, no older verdict counts once its tests have st
   with_project(() => {
     // This leaves a time-out and its copy. With no --timeout, the fresh run can't give that
     // verdict.
-    kill_at_second_fault()
+    process = start_command("run w --test hanging --timeout 5s")
+    expect becomes_true(1m, () => process.stderr().contains("[1/2]"))
+    kill(process)
     expect run_command("report w").stdout.contains("1 timed out")
 
     if each(false, true) { write_file("broken", "") }
