@@ -2030,15 +2030,15 @@ test "however a --fresh run ends, no older verdict counts once its tests have st
     kill(process)
     expect run_command("report w").stdout.contains("1 timed out")
 
-    if each(false, true) { write_file("broken", "") }
-    tests = each("witness", "clean;witness")
+    (tests, do_fail) = each(("witness", true), ("clean;witness", true), ("clean;witness", false))
+    if do_fail { write_file("broken", "") }
     _ = simulate(() => run_command("run w --test '{tests}' --fresh"))
     if read_file("started") is none { return }
     scenarios.power_loss()
     expect run_command("report w").stdout.contains("0 timed out")
     remove_own_folder()
     expect not run_command("report w").stdout.contains("1 timed out")
-    expect not run_command("run w --test hanging --timeout 5s").stderr.contains("resuming")
+    expect not run_command("run w --test broken").stderr.contains("verdicts are for `hanging`")
   })
 }
 
