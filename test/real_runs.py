@@ -1,17 +1,13 @@
 #!/usr/bin/env python3
 """Tries the built program, $PROGRAM, with real builds, processes and signals."""
 import fcntl
-import os
 import signal
 import subprocess
-import tempfile
 import time
 import unittest
-from pathlib import Path
 
-PROGRAM = os.environ["PROGRAM"]
-STATE = Path("state").absolute()
-os.environ["XDG_STATE_HOME"] = str(STATE)
+from harness import ProgramTest
+
 CORRECT = "def is_adult(age):\n    return age >= 18\n"
 FAULTY = CORRECT.replace(">=", "<")
 
@@ -29,22 +25,14 @@ HANGING_TESTS = """
 """
 
 
-class RealRuns(unittest.TestCase):
+class RealRuns(ProgramTest):
     def setUp(self):
-        self.folder = Path(tempfile.mkdtemp(dir="."))
+        super().setUp()
         self.source = self.folder / "age.py"
         self.source.write_text(CORRECT)
 
-    def faultline(self, exit_code, command, *options):
-        result = subprocess.run(
-            [PROGRAM, command, self.folder, *options], capture_output=True, text=True, timeout=50
-        )
-        self.assertEqual(result.returncode, exit_code, result.stderr)
-        return result
-
     def start_hanging(self, tests=HANGING_TESTS):
-        process = subprocess.Popen([PROGRAM, "run", self.folder, "--test", tests])
-        self.addCleanup(process.kill)
+        process = self.start("run", "--test", tests)
         deadline = time.monotonic() + 30
         while not (self.folder / "hanging").exists():
             self.assertLess(time.monotonic(), deadline)
@@ -57,8 +45,8 @@ class RealRuns(unittest.TestCase):
             fcntl.flock(stray, fcntl.LOCK_EX | fcntl.LOCK_NB)
 
     def test_bytecode_is_never_stale(self):
-        result = self.faultline(0, "run", "--test", CACHING_TESTS)
-        self.assertEqual(result.stdout, "2 caught, 0 timed out, 0 survived, 0 not tried\n")
+        printed = "2 caught, 0 timed out, 0 survived, 0 not tried\n"
+        self.faultline(0, "run", "--test", CACHING_TESTS, stdout=printed)
         self.assertEqual(self.source.read_text(), CORRECT)
 
     def test_kill_then_edit(self):
@@ -68,7 +56,7 @@ class RealRuns(unittest.TestCase):
         process.wait()
         self.source.write_text("import os\n" + FAULTY)
 
-        result = self.faultline(1, "run", "--test", HANGING_TESTS)
+        result = self.faultline(1, "run", "--test", HANGING_TESTS, stdout=None)
         self.assertIn("age.py:3:19: `18` to `19` survived", result.stdout)
         self.assertEqual(self.source.read_text(), "import os\n" + CORRECT)
         self.assertEqual(self.source.stat().st_mode & 0o777, 0o750)
@@ -85,17 +73,15 @@ class RealRuns(unittest.TestCase):
         self.assertEqual(self.faultline(0, "recover").stderr, "no fault is planted\n")
 
     def test_subfolder_waits_for_the_run_and_its_recovery(self):
-        inner = self.folder / "lib"
-        inner.mkdir()
-        (inner / "more.py").write_text("x = 1\n")
-        run_inner = [PROGRAM, "run", inner, "--test", "true"]
+        self.write("lib/more.py", "x = 1\n")
+        run = ("run", "--test", "true")
         process = self.start_hanging()
-        self.assertEqual(subprocess.run(run_inner, timeout=50).returncode, 2)
+        self.faultline(2, *run, folder="p/lib")
         process.kill()
         process.wait()
-        self.assertEqual(subprocess.run(run_inner, timeout=50).returncode, 3)
+        self.faultline(3, *run, folder="p/lib")
         self.faultline(0, "recover")
-        self.assertEqual(subprocess.run(run_inner, timeout=50).returncode, 1)
+        self.faultline(1, *run, folder="p/lib", stdout=None)
 
     def test_recovery_outdates_the_killed_build(self):
         process = self.start_hanging()
@@ -116,12 +102,8 @@ class RealRuns(unittest.TestCase):
 
     def test_endless_loop_times_out(self):
         tests = "grep -q '>=' age.py || yes"
-        result = self.faultline(1, "run", "--test", tests, "--timeout", "2s")
+        result = self.faultline(1, "run", "--test", tests, "--timeout", "2s", stdout=None)
         self.assertIn("0 caught, 1 timed out, 1 survived", result.stdout)
-
-    def write(self, files):
-        for name, contents in files.items():
-            (self.folder / name).write_text(contents)
 
     def test_replaced_function_is_tried_again(self):
         self.source.unlink()
@@ -129,30 +111,35 @@ class RealRuns(unittest.TestCase):
             "grep -q 'LIMIT = 3' limit.py || exit 1\n"
             "if grep -q is_open shop.py; then grep -q True shop.py; fi\n"
         )
-        self.write({"limit.py": "LIMIT = 3\n", "shop.py": "def is_open():\n    return True\n"})
-        result = self.faultline(0, "run", "--test", tests)
-        self.assertEqual(result.stdout, "2 caught, 0 timed out, 0 survived, 0 not tried\n")
+        self.write("limit.py", "LIMIT = 3\n")
+        self.write("shop.py", "def is_open():\n    return True\n")
+        printed = "2 caught, 0 timed out, 0 survived, 0 not tried\n"
+        self.faultline(0, "run", "--test", tests, stdout=printed)
 
-        self.write({"shop.py": "def has_stock():\n    return True\n"})
-        result = self.faultline(1, "report")
-        self.assertEqual(result.stdout, "1 caught, 0 timed out, 0 survived, 1 not tried\n")
-        self.assertEqual(
-            self.faultline(1, "run", "--test", tests).stdout,
+        self.write("shop.py", "def has_stock():\n    return True\n")
+        printed = "1 caught, 0 timed out, 0 survived, 1 not tried\n"
+        self.faultline(1, "report", stdout=printed)
+        printed = (
             "shop.py:2:12: `True` to `False` survived\n"
-            "1 caught, 0 timed out, 1 survived, 0 not tried\n",
+            "1 caught, 0 timed out, 1 survived, 0 not tried\n"
         )
+        self.faultline(1, "run", "--test", tests, stdout=printed)
 
     def test_jsx_is_left_out(self):
         self.source.unlink()
-        self.write({
-            "App.js": "export function Hint({ count }) {\n  if (count === 0) return null;\n"
+        self.write(
+            "App.js",
+            "export function Hint({ count }) {\n  if (count === 0) return null;\n"
             "  return <p>It's {format(count, 'up to 10 items')}</p>;\n}\n",
-            "Group.mjs": "export const group = open => open === true && <>Step 2</>;\n",
-            "plain.js": '// return <p>hi</p>\nconst tag = "<b>7</b>";\n'
+        )
+        self.write("Group.mjs", "export const group = open => open === true && <>Step 2</>;\n")
+        self.write(
+            "plain.js",
+            '// return <p>hi</p>\nconst tag = "<b>7</b>";\n'
             "const few = n => n < 4 && /<br>/.test(tag);\n",
-        })
-        result = self.faultline(0, "list")
-        self.assertEqual(result.stdout, "plain.js:3:20: `<` to `>=`\nplain.js:3:22: `4` to `5`\n")
+        )
+        printed = "plain.js:3:20: `<` to `>=`\nplain.js:3:22: `4` to `5`\n"
+        result = self.faultline(0, "list", stdout=printed)
         self.assertIn("App.js", result.stderr)
         self.assertIn("Group.mjs", result.stderr)
 
@@ -164,13 +151,14 @@ class RealRuns(unittest.TestCase):
         )
         edited = user.replace("True", "self.enabled")
         edited += "\n    def is_admin(self):\n        return False\n"
-        self.write({"user.py": user, "edited.txt": edited})
+        self.write("user.py", user)
+        self.write("edited.txt", edited)
         tests = "grep -q True user.py || cp edited.txt user.py"
         self.assertIn("resolved", self.faultline(3, "run", "--test", tests).stderr)
         self.assertIn("--force", self.faultline(3, "resolved").stderr)
         self.faultline(0, "resolved", "--force")
-        self.assertEqual((self.folder / "user.py").read_text(), edited)
-        self.assertEqual(self.faultline(0, "list").stdout, "user.py:9:16: `False` to `True`\n")
+        self.assertEqual(self.read("user.py"), edited)
+        self.faultline(0, "list", stdout="user.py:9:16: `False` to `True`\n")
 
     def test_open_file_is_left_alone(self):
         with open(self.source, "a") as writer:

@@ -1,46 +1,25 @@
 #!/usr/bin/env python3
 """Tries the built program, $PROGRAM, on edits during a fault, fresh starts and other encodings."""
-import os
-import subprocess
-import tempfile
 import unittest
-from pathlib import Path
 
-PROGRAM = os.environ["PROGRAM"]
+from harness import ProgramTest
+
 FEE = (
     "def fee(age):\n    if age >= LIMIT:\n        return full_price(age)\n"
     '    log("child visitor here")\n    return 5\n'
 )
 
 
-class Recoveries(unittest.TestCase):
-    def setUp(self):
-        self.top = Path(tempfile.mkdtemp(dir=".")).absolute()
-        (self.top / "p").mkdir()
-
-    def write(self, name, contents, encoding="utf-8"):
-        (self.top / "p" / name).write_text(contents, encoding)
-
-    def faultline(self, exit_code, command, *options, stdout=""):
-        result = subprocess.run(
-            [PROGRAM, command, "p", *options],
-            cwd=self.top,
-            env={**os.environ, "XDG_STATE_HOME": str(self.top / "state")},
-            capture_output=True,
-            text=True,
-            timeout=50,
-        )
-        self.assertEqual((result.returncode, result.stdout), (exit_code, stdout), result.stderr)
-        return result.stderr
-
+class Recoveries(ProgramTest):
     def stop_for_help(self, source, correct, edited):
         """Saves `edited` once a fault has replaced `correct`."""
         self.write("a.py", source)
         self.write("edited.txt", edited)
-        said = self.faultline(3, "run", "--test", f"grep -q '{correct}' a.py || cp edited.txt a.py")
+        tests = f"grep -q '{correct}' a.py || cp edited.txt a.py"
+        said = self.faultline(3, "run", "--test", tests).stderr
         self.assertIn("resolved", said)
         self.faultline(3, "recover")
-        self.assertTrue((self.top / "p/a.py").read_text() == edited)
+        self.assertTrue(self.read("a.py") == edited)
         return said
 
     def test_line_kept_as_a_comment(self):
@@ -80,7 +59,7 @@ class Recoveries(unittest.TestCase):
         self.write("check.sh", "grep -q 1 a.py\n")
         self.faultline(0, *run, stdout="1 caught, 0 timed out, 0 survived, 0 not tried\n")
         self.write("check.sh", "false\n")
-        self.assertIn("tests.log", self.faultline(2, *run, "--fresh"))
+        self.assertIn("tests.log", self.faultline(2, *run, "--fresh").stderr)
         self.write("check.sh", "true\n")
         report = "a.py:1:5: `1` to `0` survived\n0 caught, 0 timed out, 1 survived, 0 not tried\n"
         self.faultline(1, *run, stdout=report)
@@ -90,7 +69,7 @@ class Recoveries(unittest.TestCase):
         self.write("Wide.java", "// Copyright 2024\nclass Wide { }\n", "utf-16-le")
         self.write("jis.py", source, "shift_jis")
         self.write("b.py", source)
-        said = self.faultline(0, "list", stdout="b.py:2:5: `1` to `0`\n")
+        said = self.faultline(0, "list", stdout="b.py:2:5: `1` to `0`\n").stderr
         self.assertIn("Wide.java", said)
         self.assertIn("jis.py", said)
 
