@@ -197,6 +197,36 @@ test "an earlier fault that's saved between two faults gets a record, and a copy
   expect recovered() == :already_mended and source() == two_constants.replace("5", "4")
 }
 
+// Saves a record of the first fault in `two_constants`, as the releases so far have written it.
+fn save_record(last_fields: Str) {
+  io.make_folders(".faultline")
+  io.save(".faultline/undo.json", concat([
+    `{"file":"src/age.py","original":"TE9XID0gMQpzaG93KExPVywgbmFtZSkKSElHSCA9IDUK",`,
+    `"fault":{"at":6,"correct":"1","faulty":"0"},"latest_time":"9000000000"`,
+    "{last_fields}}",
+  ]))
+}
+
+test "a saved record still says where its fault is, and how far its file was tried" {
+  save_record(each("", `,"tried_end":0,"returned":[]`))
+  io.save("src/age.py", two_constants.replace("1", "0").replace("5", "4"))
+  expect recovered() is some(:among_edits(_, _)) and source() == two_constants.replace("5", "4")
+
+  save_record(`,"tried_end":32,"returned":[]`)
+  io.save("src/age.py", two_constants.replace("1", "0").replace("5", "4"))
+  expect recovered() fails CameBack { .. }
+  expect top()
+    .read_text(".faultline/undo.json")
+    .ends_with(`"tried_end":32,"returned":[{"at":31,"correct":"5","faulty":"4"}]}`)
+}
+
+test "a saved record still says that its own fault is out" {
+  save_record(`,"tried_end":32,"returned":[{"at":31,"correct":"5","faulty":"4"}]`)
+  io.save("src/age.py", two_constants.replace("1", "0"))
+  expect recovered() fails CameBack { .. }
+  expect source() == two_constants.replace("1", "0")
+}
+
 test "a fault is removed among edits that aren't UTF-8, from a file that never was" {
   (latin_1, zero) = (concat(["# caf", [0xe9], "\n"]), concat(["# ", [0], "\n"]))
   original = concat([latin_1, correct])

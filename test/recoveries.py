@@ -4,6 +4,10 @@ import unittest
 
 from harness import ProgramTest
 
+ONE_FAULT = (
+    'def fee(age):\n    log("fee asked")\n    if age >= LIMIT:\n'
+    "        return full_price(age)\n    return child_price(age)\n"
+)
 FEE = (
     "def fee(age):\n    if age >= LIMIT:\n        return full_price(age)\n"
     '    log("child visitor here")\n    return 5\n'
@@ -11,24 +15,30 @@ FEE = (
 
 
 class Recoveries(ProgramTest):
-    def stop_for_help(self, source, correct, edited):
+    def save_during_fault(self, exit_code, source, correct, edited):
         """Saves `edited` once a fault has replaced `correct`."""
         self.write("a.py", source)
         self.write("edited.txt", edited)
         tests = f"grep -q '{correct}' a.py || cp edited.txt a.py"
-        said = self.faultline(3, "run", "--test", tests).stderr
+        return self.faultline(exit_code, "run", "--test", tests).stderr
+
+    def stop_for_help(self, source, correct, edited):
+        said = self.save_during_fault(3, source, correct, edited)
         self.assertIn("resolved", said)
         self.faultline(3, "recover")
         self.assertTrue(self.read("a.py") == edited)
         return said
 
+    def test_respaced_line_with_a_new_comment(self):
+        edited = "import os\n" + ONE_FAULT.replace("age >= LIMIT:", "age<LIMIT:  # checked")
+        said = self.save_during_fault(2, ONE_FAULT, ">=", edited)
+        self.assertIn("a.py:4:11: `<` was changed back to `>=`", said)
+        self.assertEqual(self.read("a.py"), edited.replace("<", ">="))
+        self.faultline(0, "list", stdout="a.py:4:11: `>=` to `<`\n")
+
     def test_line_kept_as_a_comment(self):
-        source = (
-            'def fee(age):\n    log("fee asked")\n    if age >= LIMIT:\n'
-            "        return full_price(age)\n    return child_price(age)\n"
-        )
         lines = "# if age < LIMIT:\n    if age < ADULT_AGE:"
-        self.stop_for_help(source, ">=", source.replace("if age >= LIMIT:", lines))
+        self.stop_for_help(ONE_FAULT, ">=", ONE_FAULT.replace("if age >= LIMIT:", lines))
 
     def test_twin_on_the_last_line(self):
         above = "import os\nname = os.getenv(HOME)\n"
@@ -45,6 +55,15 @@ class Recoveries(ProgramTest):
         said = self.stop_for_help(FEE, "return 5", "# mine\n" + FEE.replace(">=", "<"))
         self.assertIn("a.py:3:12", said)
         self.faultline(3, "resolved")
+        self.write("a.py", "# mine\n" + FEE)
+        self.faultline(0, "recover")
+
+    def test_earlier_fault_beside_the_latest(self):
+        stale = "# mine\n" + FEE.replace(">=", "<")
+        said = self.save_during_fault(3, FEE, "return 5", stale.replace("5", "4"))
+        self.assertIn("a.py:6:12: `4` was changed back to `5`", said)
+        self.assertEqual(self.read("a.py"), stale)
+        self.assertIn("a.py:3:12", self.faultline(3, "clean").stderr)
         self.write("a.py", "# mine\n" + FEE)
         self.faultline(0, "recover")
 

@@ -57,6 +57,13 @@ class Survivors(ProgramTest):
         self.write("faultline-accepted.txt", "<<<<<<< HEAD\n=======\n>>>>>>> other\n")
         self.assertIn("faultline-accepted.txt", self.faultline(2, "report").stderr)
 
+    def test_retry_needs_the_same_tests(self):
+        self.write("a.py", "X = 1\n")
+        report = "0 caught, 1 timed out, 0 survived, 0 not tried\n"
+        tests = "grep -q 1 a.py || sleep 30"
+        self.faultline(0, "run", "--test", tests, "--timeout", "1s", stdout=report)
+        self.assertIn("--fresh", self.faultline(2, "run", "--test", "true", "--retry").stderr)
+
     def test_file_that_is_not_utf8_in_name_or_contents(self):
         source = self.folder / os.fsdecode(b"caf\xe9.py")
         source.write_bytes(b"# caf\xe9\r\nx = 1\r\n")
