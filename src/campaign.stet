@@ -426,7 +426,7 @@ fn see_past_fault(top: io.Folder, edit found: List<Source>) -> (Undo?, List<Text
     }
 
     if record is some(undo) and source.file == undo.file {
-      if not undo.returned.is_empty() {
+      if undo.own_fault() is :out {
         in_doubt.push(source.file)
         continue
       }

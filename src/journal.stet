@@ -17,7 +17,7 @@ pub data Undo {
   // Faults are planted in order, so all those before this one have been. An earlier run may have
   // got further, as far as this offset.
   tried_end: Size = 0,
-  // If there are any, `fault` is out, and the record is only kept because these have come back.
+  // The earlier faults that the record is being kept for. See `OwnFault`.
   returned: List<Fault> = [],
 } where has_text_at(original, fault.at, fault.correct) and not fault.faulty.is_blank()
 
@@ -27,6 +27,24 @@ pub data Exchange { purpose: Purpose, outgoing: Text, incoming: Text }
 pub type Purpose = plant | remove
 
 pub Undo is Json { is_saved = true }
+
+// A record is made for its own fault. Once that's out, or if it never went in, the record is only
+// kept while earlier faults are back in the file.
+pub type OwnFault = may_be_planted | out
+
+pub fn Undo.own_fault(self) -> OwnFault {
+  // Other claims go by this answer.
+  claim (result is :out) == (@returned.size > 0)
+
+  if @returned.is_empty() { :may_be_planted } else { :out }
+}
+
+// The record to keep when its own fault is out, and these earlier ones are back.
+pub fn Undo.kept_for(self, returned: [Fault]) -> Undo {
+  require not returned.is_empty()
+
+  Undo { ..self, exchange: none, returned }
+}
 
 pub fn Undo.is_planting(self) -> Bool { @exchange is some(pending) and pending.purpose is :plant }
 
@@ -38,26 +56,35 @@ pub fn load(top: io.Folder) -> Undo? {
   state_folder.load<Undo>(top, undo_file) else backup.load<Undo>(top, undo_file)
 }
 
-// `is_new` is for a record that didn't begin with a planting.
-pub fn save(top: io.Folder, undo: Undo, is_new: Bool = false) {
-  claim if succeeds {
-    any io.Folder.save(_, path, saved, _, is_durable) returned _ {
-      path == undo_file and saved == json.encode(undo).bytes and is_durable
-    }
-  }
+// A record's first copy has all that recovery needs, and trouble with a later one would hold up the
+// fault's removal. So this only saves a copy while the fault is being planted.
+pub fn save(top: io.Folder, undo: Undo) {
+  claim if succeeds { was_saved(undo) }
+  claim if succeeds and undo.is_planting() { was_copied(undo) }
 
-  claim if succeeds and (is_new or undo.is_planting()) {
-    any backup.save(_, path, saved) returned _ {
-      path == undo_file and saved == json.encode(undo).bytes
-    }
-  }
+  if undo.is_planting() { return save_with_copy(top, undo) }
+  top.save(undo_file, json.encode(undo))
+}
+
+// Every record begins with this.
+pub fn save_with_copy(top: io.Folder, undo: Undo) {
+  claim if succeeds { was_saved(undo) and was_copied(undo) }
 
   encoded = json.encode(undo)
   top.save(undo_file, encoded)
+  backup.save(top, undo_file, encoded)
+}
 
-  // The first copy has all that recovery needs, and trouble with a later one would hold up the
-  // fault's removal.
-  if is_new or undo.is_planting() { backup.save(top, undo_file, encoded) }
+spec fn was_saved(undo: Undo) -> Bool {
+  any io.Folder.save(_, path, saved, _, is_durable) returned _ {
+    path == undo_file and saved == json.encode(undo).bytes and is_durable
+  }
+}
+
+spec fn was_copied(undo: Undo) -> Bool {
+  any backup.save(_, path, saved) returned _ {
+    path == undo_file and saved == json.encode(undo).bytes
+  }
 }
 
 // The copy goes first, since alone it couldn't tell that the fault had been removed.

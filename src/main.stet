@@ -56,6 +56,7 @@ claim never uses files except [
   backup.remove_unfinished,
   file_times.advance,
   journal.save,
+  journal.save_with_copy,
   journal.clear,
   overlap.reserve,
   overlap.release,

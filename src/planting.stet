@@ -4,7 +4,7 @@ import io
 import ./exchange { read_if_present }
 import ./faults { Fault }
 import ./file_times
-import ./journal { Undo }
+import ./journal { OwnFault, Undo }
 import ./lines { Lines, Position }
 import ./locate
 import ./stale { Sighting }
@@ -63,7 +63,7 @@ pub fn plant(top: io.Folder, file: Str, original: [u8], fault: Fault, tried_end:
       and saved.original == original
       and saved.fault == fault
       and saved.is_planting()
-      and saved.returned.is_empty()
+      and saved.own_fault() is :may_be_planted
   }
 
   claim journal.clear never called
@@ -76,9 +76,10 @@ pub fn plant(top: io.Folder, file: Str, original: [u8], fault: Fault, tried_end:
   latest_time = file_times.modified(top, file)
   var undo = Undo { file, original, fault, latest_time, exchange: none, tried_end }
   if current != original {
-    earlier = earlier_faults(undo, current, is_out: true)
+    earlier = earlier_faults(undo, current, own_fault: :out)
     if earlier.is_empty() { fail edited }
-    keep_record(top, undo, earlier, is_new: true)
+    prepare_to_save(top, file)
+    journal.save_with_copy(top, undo.kept_for(earlier.map(sighting => sighting.fault)))
     fail CameBack { file: top.name_of(file), earlier, removal: none }
   }
 
@@ -106,20 +107,22 @@ pub fn restore(top: io.Folder, take undo: Undo) -> Restored {
   // The record is only closed, or marked as having no fault of its own left, once that's out.
   claim before close_record(_, closed) { was_taken_out(undo, closed.file) }
   claim before journal.save(_, saved) {
-    saved.returned.is_empty() or was_taken_out(undo, saved.file)
+    saved.own_fault() is :may_be_planted or was_taken_out(undo, saved.file)
   }
+
+  claim never uses journal.save_with_copy except [journal.save]
 
   // Nor is it closed while an earlier fault can be seen in the file.
   claim before close_record(_, closed) { was_seen_without_earlier(closed) }
 
-  is_out = not undo.returned.is_empty()
-  restored = if is_out { Restored.already_mended } else { remove_fault(top, edit undo) }
-  if not is_out and restored is not :never_planted {
-    undo.tried_end = max(undo.tried_end, undo.fault.at + 1)
+  var restored = Restored.already_mended
+  if undo.own_fault() is :may_be_planted {
+    restored = remove_fault(top, edit undo)
+    if restored is not :never_planted { undo.tried_end = max(undo.tried_end, undo.fault.at + 1) }
   }
 
   if read_if_present(top, undo.file) is some(current) {
-    earlier = earlier_faults(undo, current, is_out: true)
+    earlier = earlier_faults(undo, current, own_fault: :out)
     if not earlier.is_empty() {
       keep_record(top, undo, earlier)
       removal = if restored is :among_edits(_, _) { restored.describe(undo.file) } else { none }
@@ -128,7 +131,9 @@ pub fn restore(top: io.Folder, take undo: Undo) -> Restored {
 
     // A version is dated before it's swapped in. If the swap came later than that date, the fault
     // may have been built in between.
-    if is_out or file_times.has_come(undo.latest_time) { mark_newer(top, edit undo) }
+    if undo.own_fault() is :out or file_times.has_come(undo.latest_time) {
+      mark_newer(top, edit undo)
+    }
   }
 
   close_record(top, undo)
@@ -137,7 +142,7 @@ pub fn restore(top: io.Folder, take undo: Undo) -> Restored {
 
 spec fn was_taken_out(undo: Undo, file: Str) -> Bool {
   (last remove_fault(_, record) returned _ and record.file == file)
-    or (not undo.returned.is_empty() and undo.file == file)
+    or (undo.own_fault() is :out and undo.file == file)
 }
 
 spec fn was_seen_without_earlier(undo: Undo) -> Bool {
@@ -151,20 +156,26 @@ spec fn was_seen_without_earlier(undo: Undo) -> Bool {
     }
 }
 
-// Returns the faults that have come back. Once the record's own is out, it may be one of them.
-fn earlier_faults(undo: Undo, current: [u8], is_out: Bool) -> List<Sighting> {
+// Returns the faults that have come back. Once the record's own is out, it may be one of them. The
+// caller may know that before the record says so.
+fn earlier_faults(undo: Undo, current: [u8], own_fault: OwnFault) -> List<Sighting> {
   language = syntax.language_of(undo.file) else return []
   stale.find(undo.original, current, language, max(undo.tried_end, undo.fault.at), undo.returned)
-    .filter(sighting => is_out or sighting.fault != undo.fault)
+    .filter(sighting => own_fault is :out or sighting.fault != undo.fault)
 }
 
-// The record's own fault is out, or was never planted.
-fn keep_record(top: io.Folder, undo: Undo, earlier: [Sighting], is_new: Bool = false) {
+// Keeps the record for the sake of earlier faults, now that its own is out.
+fn keep_record(top: io.Folder, undo: Undo, earlier: [Sighting]) {
   returned = earlier.map(sighting => sighting.fault)
   if returned == undo.returned { return }
-  sync_source(top, undo.file)
+  prepare_to_save(top, undo.file)
+  journal.save(top, undo.kept_for(returned))
+}
+
+// What a record says of its file mustn't be durable before that version of the file is.
+fn prepare_to_save(top: io.Folder, file: Str) {
+  sync_source(top, file)
   state_folder.prepare(top)
-  journal.save(top, Undo { ..undo, exchange: none, returned }, is_new)
 }
 
 // Closes the record on the developer's word that they took the fault out. Returns its file.
@@ -189,17 +200,11 @@ pub fn accept_as_mended(top: io.Folder, is_forced: Bool = false) -> Text? {
   claim before close_record(_, closed) { is_forced or was_seen_without_earlier(closed) }
 
   var undo = try journal.load(top)
-  var is_known_out = not undo.returned.is_empty()
-  if undo.exchange is some(pending) {
-    settled = exchange.examine(top, undo, pending)
-      else fail SaveDisplaced { file: top.name_of(undo.file) }
-    is_known_out = (pending.purpose, settled) is (:plant, :not_made) | (:remove, :made)
-  }
-
+  own_fault = examine_own_fault(top, undo)
   if read_if_present(top, undo.file) is some(current) {
     if locate.find_unmended(undo.fault, undo.language(), undo.original, current) is some(offset) {
       // Recovery changes nothing once it knows that its own fault is out.
-      is_removable = not is_known_out
+      is_removable = own_fault is :may_be_planted
         and locate.find(undo.fault, undo.language(), undo.original, current) is :planted(_)
       if is_removable or not is_forced {
         at = Lines.of(current).position(offset)
@@ -207,7 +212,7 @@ pub fn accept_as_mended(top: io.Folder, is_forced: Bool = false) -> Text? {
       }
     }
 
-    if not is_forced and earlier_faults(undo, current, is_known_out) is [first, ..] {
+    if not is_forced and earlier_faults(undo, current, own_fault) is [first, ..] {
       file = top.name_of(undo.file)
       fail NotMended { file, fault: first.fault, at: first.at, is_removable: false }
     }
@@ -219,9 +224,20 @@ pub fn accept_as_mended(top: io.Folder, is_forced: Bool = false) -> Text? {
   undo.file
 }
 
+// A kill may have come between a swap and the record of how it went. This changes nothing.
+fn examine_own_fault(top: io.Folder, undo: Undo) -> OwnFault {
+  pending = undo.exchange else return undo.own_fault()
+  settled = exchange.examine(top, undo, pending)
+    else fail SaveDisplaced { file: top.name_of(undo.file) }
+  match (pending.purpose, settled) {
+    (:plant, :not_made) | (:remove, :made) => :out
+    (:plant, :made) | (:remove, :not_made) | (_, :unknown) => :may_be_planted
+  }
+}
+
 // The fault was seen to be out or never swapped in, or else the search couldn't place it.
 spec fn was_found_unremovable(undo: Undo, current: [u8]) -> Bool {
-  not undo.returned.is_empty()
+  undo.own_fault() is :out
     or (last exchange.examine(_, _, pending) returned some(:made) and pending.purpose is :remove)
     or (last exchange.examine(_, _, pending) returned some(:not_made) and pending.purpose is :plant)
     or (last locate.find(fault, _, original, searched) returned :removed | :unclear(_)
@@ -285,9 +301,8 @@ fn finish_exchange(top: io.Folder, edit undo: Undo) -> Restored? {
       :among_edits(undo.fault, place_in_spare(top, undo))
     }
     (:plant, :made) | (:remove, :not_made) | (_, :unknown) => {
-      sync_source(top, undo.file)
+      prepare_to_save(top, undo.file)
       undo.exchange = none
-      state_folder.prepare(top)
       journal.save(top, undo)
       none
     }
@@ -363,6 +378,6 @@ fn unclear(top: io.Folder, undo: Undo, current: [u8], guesses: [Size]) -> Unclea
     fault: undo.fault,
     planted_at: Lines.of(undo.original).position(undo.fault.at),
     guesses: guesses.map(at => current_lines.position(at)),
-    earlier: earlier_faults(undo, current, is_out: false),
+    earlier: earlier_faults(undo, current, own_fault: :may_be_planted),
   }
 }
