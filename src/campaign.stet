@@ -15,6 +15,7 @@ import ./sources { Selection, Source }
 import ./stale
 import ./state_folder
 import ./test_command { Limit, TestCommand }
+import ./tried { Tried }
 import ./verdicts { Report, Trial, Verdict }
 
 pub data Plan {
@@ -150,7 +151,7 @@ pub fn LockedFolder.run(self, plan: Plan) -> Report {
   // hold however the tests end.
   if plan.is_fresh or not state.verdicts.is_empty() { state.save(@top) }
   if not due.is_empty() or not state.unconfirmed.is_empty() {
-    var tried = tried_ends(trials, found, state)
+    var tried = tried_so_far(trials, found, state)
     @try_all(due, found, edit tried, plan, edit state) catch e {
       // A fault that has come back may be why the tests broke. No other failure should hide `e`.
       tasks.uncanceled(forever, () => @warn_of_stale_saves(found, tried)) catch _ {}
@@ -181,21 +182,23 @@ table is_due(verdict: Verdict?, is_retry: Bool, is_accepted: Bool) -> Bool {
   _               | _    | _     => false
 }
 
-// For each source, the offset just past the last of its faults that has a verdict.
-fn tried_ends(trials: [Trial], found: [Source], state: Progress) -> List<Size> {
-  var ends = List.filled(found.size, Size(0))
+// How far each source has been tried, going by its verdicts.
+fn tried_so_far(trials: [Trial], found: [Source], state: Progress) -> List<Tried> {
+  var all = List.filled(found.size, Tried {})
   for trial in trials {
-    if state.verdicts.has(trial.key) { ends[trial.source_index] = trial.fault.at + 1 }
+    if state.verdicts.has(trial.key) {
+      all[trial.source_index] = all[trial.source_index].through(trial.fault)
+    }
   }
 
-  ends
+  all
 }
 
 // Names the tried faults that are back in their files. A stop for help has named its own file's.
-fn LockedFolder.warn_of_stale_saves(self, found: [Source], tried: [Size]) {
+fn LockedFolder.warn_of_stale_saves(self, found: [Source], tried: [Tried]) {
   on_record = journal.load(@top)?.file
   for index, source in found {
-    if tried[index] == 0 or on_record == source.file { continue }
+    if tried[index].is_nothing() or on_record == source.file { continue }
     current = exchange.read_if_present(@top, source.file) else continue
     for sighting in stale.find(source.contents, current, source.language, tried[index]) {
       io.print_error(sighting.describe(@top.name_of(source.file)))
@@ -218,7 +221,7 @@ fn LockedFolder.try_all(
   self,
   trials: [Trial],
   found: [Source],
-  edit tried: [Size],
+  edit tried: [Tried],
   plan: Plan,
   edit state: Progress,
 ) {
@@ -272,9 +275,9 @@ fn LockedFolder.try_all(
 
   for index, trial in trials {
     step = "[{index + 1}/{trials.size}] {trial.description}"
-    (source, tried_end) = (found[trial.source_index], tried[trial.source_index])
-    outcome = @try_fault(source, trial.fault, tried_end, plan.tests, limit)
-    tried[trial.source_index] = max(tried_end, trial.fault.at + 1)
+    (source, so_far) = (found[trial.source_index], tried[trial.source_index])
+    outcome = @try_fault(source, trial.fault, so_far, plan.tests, limit)
+    tried[trial.source_index] = so_far.through(trial.fault)
     verdict = outcome else {
       io.print_error(
         "{step} has no verdict: the tests ran past {limit.time}, which is a guess. Add --timeout"
@@ -321,7 +324,7 @@ fn LockedFolder.try_fault(
   self,
   source: Source,
   fault: Fault,
-  tried_end: Size,
+  tried: Tried,
   tests: TestCommand,
   limit: Limit,
 ) -> Verdict? {
@@ -344,7 +347,7 @@ fn LockedFolder.try_fault(
 
   claim if succeeds and limit.is_guess { result is not some(:timed_out) }
 
-  undo = planting.plant(@top, source.file, source.contents, fault, tried_end) catch e {
+  undo = planting.plant(@top, source.file, source.contents, fault, tried) catch e {
     _ = @recover()
     fail e
   }

@@ -6,6 +6,7 @@ import ./backup
 import ./faults { Fault, has_text_at }
 import ./state_folder { undo_file }
 import ./syntax { Language }
+import ./tried { Tried }
 
 pub data Undo {
   file: Text,
@@ -14,9 +15,7 @@ pub data Undo {
   // The latest time that the file is known to have had. An edit may since have set an earlier one.
   latest_time: FileTime,
   exchange: Exchange?,
-  // Faults are planted in order, so all those before this one have been. An earlier run may have
-  // got further, as far as this offset.
-  tried_end: Size = 0,
+  tried_end: Size = 0,  // See `Undo.tried`.
   // The earlier faults that the record is being kept for. See `OwnFault`.
   returned: List<Fault> = [],
 } where has_text_at(original, fault.at, fault.correct) and not fault.faulty.is_blank()
@@ -45,6 +44,12 @@ pub fn Undo.kept_for(self, returned: [Fault]) -> Undo {
 
   Undo { ..self, exchange: none, returned }
 }
+
+// The faults before the record's own have all been tried. An earlier run may have got further.
+pub fn Undo.tried(self) -> Tried { Tried { end: @tried_end }.up_to(@fault) }
+
+// For when the record's own fault is known to have been planted.
+pub fn Undo.count_as_tried(edit self) { @tried_end = @tried().through(@fault).end }
 
 pub fn Undo.is_planting(self) -> Bool { @exchange is some(pending) and pending.purpose is :plant }
 

@@ -10,6 +10,7 @@ import ./locate
 import ./stale { Sighting }
 import ./state_folder { digest, spare_file }
 import ./syntax
+import ./tried { Tried }
 
 pub type Restored =
   | exactly
@@ -53,9 +54,14 @@ pub data NotMended { file: Text, fault: Fault, at: Position, is_removable: Bool 
 // A swap displaced the developer's save, and only recovery puts that back.
 pub data SaveDisplaced { file: Text }
 
-// After a failure there may be an undo record, which `recover` deals with. `tried_end` is as in
-// that record.
-pub fn plant(top: io.Folder, file: Str, original: [u8], fault: Fault, tried_end: Size = 0) -> Undo {
+// After a failure there may be an undo record, which `recover` deals with.
+pub fn plant(
+  top: io.Folder,
+  file: Str,
+  original: [u8],
+  fault: Fault,
+  tried: Tried = Tried {},
+) -> Undo {
   // No fault is planted before its undo record is durable.
   claim before io.Folder.swap(_, _, target, _) {
     last journal.save(_, saved) returned _
@@ -74,7 +80,7 @@ pub fn plant(top: io.Folder, file: Str, original: [u8], fault: Fault, tried_end:
   edited = Edited { file: top.name_of(file) }
   current = read_if_present(top, file) else fail edited
   latest_time = file_times.modified(top, file)
-  var undo = Undo { file, original, fault, latest_time, exchange: none, tried_end }
+  var undo = Undo { file, original, fault, latest_time, exchange: none, tried_end: tried.end }
   if current != original {
     earlier = earlier_faults(undo, current, own_fault: :out)
     if earlier.is_empty() { fail edited }
@@ -118,7 +124,7 @@ pub fn restore(top: io.Folder, take undo: Undo) -> Restored {
   var restored = Restored.already_mended
   if undo.own_fault() is :may_be_planted {
     restored = remove_fault(top, edit undo)
-    if restored is not :never_planted { undo.tried_end = max(undo.tried_end, undo.fault.at + 1) }
+    if restored is not :never_planted { undo.count_as_tried() }
   }
 
   if read_if_present(top, undo.file) is some(current) {
@@ -160,7 +166,7 @@ spec fn was_seen_without_earlier(undo: Undo) -> Bool {
 // caller may know that before the record says so.
 fn earlier_faults(undo: Undo, current: [u8], own_fault: OwnFault) -> List<Sighting> {
   language = syntax.language_of(undo.file) else return []
-  stale.find(undo.original, current, language, max(undo.tried_end, undo.fault.at), undo.returned)
+  stale.find(undo.original, current, language, undo.tried(), undo.returned)
     .filter(sighting => own_fault is :out or sighting.fault != undo.fault)
 }
 

@@ -6,6 +6,7 @@ import ./faults { Fault }
 import ./lines { Lines, Position }
 import ./syntax { Language }
 import ./tokens
+import ./tried { Tried }
 
 // A fault that has come back, and where it is now.
 pub data Sighting { fault: Fault, at: Position }
@@ -14,21 +15,21 @@ pub fn Sighting.describe(self, file: Str) -> Text {
   "{@at.in_file(file)}: an earlier fault is back, with `{@fault.faulty}` in place of `{@fault.correct}`"
 }
 
-// Returns the faults whose lines have replaced the correct ones, among those that `original` has
-// before the offset `tried_end`. One that's `known` to have come back still counts once one side of
-// its line has been edited.
+// Returns the faults whose lines have replaced the correct ones, among those of `original` that
+// have been tried. One that's `known` to have come back still counts once one side of its line has
+// been edited.
 pub fn find(
   original: [u8],
   current: [u8],
   language: Language,
-  tried_end: Size,
+  tried: Tried,
   known: [Fault] = [],
 ) -> List<Sighting> {
   if current == original { return [] }
 
-  tried = faults.candidates(original, language).filter(fault => fault.at < tried_end)
+  earlier = faults.candidates(original, language).filter(fault => tried.covers(fault))
   (before, after) = (CodeLines.of(original, language), CodeLines.of(current, language))
-  by_row = tried.group_by(fault => before.row_at(fault.at))
+  by_row = earlier.group_by(fault => before.row_at(fault.at))
   counts = Counts.new(before.rows, after.rows)
   all_changes = changes(before.rows, after.rows, counts, Set.of(by_row.keys()))
   all_added = all_changes.flat_map(change => change.added)

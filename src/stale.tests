@@ -5,7 +5,8 @@ fn expect_seen(marked: Str, edited: Str, is_known: Bool = false) {
   known = if is_known { faults.candidates(original, :python) } else { [] }
   current = edited.replace(";", "\n").replace("@", "")
   var seen = copy current
-  for sighting in reverse find(original, current, :python, marked.find_or_end('|'), known) {
+  tried = Tried { end: marked.find_or_end('|') }
+  for sighting in reverse find(original, current, :python, tried, known) {
     above = current.lines()[..sighting.at.line - 1].sum(line => line.size + 1)
     seen.insert(above + sighting.at.column - 1, "@")
   }
