@@ -10,8 +10,20 @@ import server/scenarios {
 }
 
 const adult = "def is_adult(age):\n    return age >= 18\n"
-
 const first_faulty = "def is_adult(age):\n    return age < 18\n"
+const second_faulty = "def is_adult(age):\n    return age >= 19\n"
+
+const weak_report =
+  "age.py:2:19: `18` to `19` survived\n1 caught, 0 timed out, 1 survived, 0 not tried\n"
+
+const both_survived = """
+  age.py:2:16: `>=` to `<` survived
+  age.py:2:19: `18` to `19` survived
+  0 caught, 0 timed out, 2 survived, 0 not tried
+
+  """
+
+const none_tried = "0 caught, 0 timed out, 0 survived, 2 not tried\n"
 
 fn is_broken() -> Bool {
   io.exists("/here/broken") catch _ { true }
@@ -85,6 +97,89 @@ fn with_project(scene: fn()) {
   )
 }
 
+// Starts `run` with these arguments, and returns as soon as a fault has made `file` read `planted`.
+fn start_until(
+  arguments: Str,
+  planted: Str = first_faulty,
+  file: Str = "w/age.py",
+  limit: Duration = 1m,
+) -> HostProcess {
+  process = start_command("run {arguments}")
+  expect becomes_true(limit, () => read_file(file) == planted)
+  process
+}
+
+// Returns a little later than `start_until`, when the tests are busy with that fault.
+fn start_testing(
+  arguments: Str,
+  planted: Str = first_faulty,
+  file: Str = "w/age.py",
+  limit: Duration = 1m,
+) -> HostProcess {
+  process = start_until(arguments, planted, file, limit)
+  scenarios.wait(2s)
+  process
+}
+
+// A step, such as [1/2], is printed once its fault is out again.
+fn wait_for_step(process: HostProcess, step: Str, limit: Duration = 1m) {
+  expect becomes_true(limit, () => process.stderr().contains(step))
+}
+
+fn stop_with(process: HostProcess, signal: unix.SignalKind) {
+  process.signal(signal)
+  _ = process.wait_for_exit(10s)
+}
+
+fn kill(process: HostProcess) { stop_with(process, :kill) }
+
+// Returns while the tests hang on the first fault.
+fn start_hanging(tests: Str = "hanging") -> HostProcess {
+  start_testing("w --test '{tests}' --timeout 5m", limit: 20s)
+}
+
+fn kill_at_first_fault(tests: Str = "hanging") { kill(start_hanging(tests)) }
+
+fn kill_at_second_fault(tests: Str = "hanging") {
+  kill(start_until("w --test '{tests}' --timeout 5m", second_faulty, limit: 11m))
+}
+
+fn run_wanting(wanted: Str, options: Str = "") -> CommandResult {
+  write_file("wanted", wanted)
+  run_command("run w --test wanted {options}")
+}
+
+fn names_in(folder: Path) -> List<Text> {
+  scenarios.main_host().run_function(() => {
+    io.list_names(folder) catch io.Error { reason: :missing, .. } { [] }
+  })
+}
+
+fn copies() -> List<Text> { names_in("/here/home/.local/state/faultline") }
+
+fn remove_own_folder() {
+  scenarios.main_host().run_function(() => io.remove_tree("/here/w/.faultline"))
+}
+
+// Adds a line to whichever version the file holds, as an editor would.
+fn prepend(line: Str) {
+  write_file("w/age.py", line + (read_file("w/age.py") else panic("age.py is never missing")))
+}
+
+fn modified_second(file: Path) -> Int {
+  scenarios.main_host()
+    .run_function(() => (io.stat(file) else panic("it's there")).modified.seconds)
+}
+
+const accepted_path = "w/faultline-accepted.txt"
+
+fn accept_second_fault() {
+  expect run_command("run w --test weak").stdout == weak_report
+  expect run_command("accept w age.py:2:19 --reason 'near enough'") == CommandResult {}
+}
+
+const conflict = "<<<<<<< HEAD\n=======\n>>>>>>> other\n"
+
 fn listed_files(options: Str) -> Text {
   var files = run_command("list w {options}").stdout.lines().map(line => Text(line.cut(':').0))
   files.dedup()
@@ -138,18 +233,7 @@ test "a JavaScript file that holds JSX is left out whole, with one warning" with
   })
 }
 
-const weak_report =
-  "age.py:2:19: `18` to `19` survived\n1 caught, 0 timed out, 1 survived, 0 not tried\n"
-
 const past_the_guess = "has no verdict: the tests ran past 30s, which is a guess. Add --timeout"
-
-// Starts a run, and returns while its tests hang on the first fault.
-fn start_hanging(tests: Str = "hanging") -> HostProcess {
-  process = start_command("run w --test '{tests}' --timeout 5m")
-  expect becomes_true(20s, () => read_file("w/age.py") == first_faulty)
-  scenarios.wait(5s)
-  process
-}
 
 test "a run reports what the tests miss, and leaves the file as it was" with scenarios {
   with_project(() => {
@@ -175,7 +259,7 @@ test "tests that run past a limit that was set have noticed the fault" with scen
 test "tests that are only quick while they're cached don't hide a survivor" with scenarios {
   with_project(() => {
     result = run_command("run w --test 'cached 35'")
-    expect result.stdout == "0 caught, 0 timed out, 0 survived, 2 not tried\n"
+    expect result.stdout == none_tried
     expect result.exit_code == 1
     expect run_command("run w --test 'cached 35' --timeout 5m").stdout == weak_report
   })
@@ -188,12 +272,7 @@ test "however long the tests really take, no survivor is taken for caught" with 
     command = "run w --test 'cached {seconds} {usual}'"
     result = run_command(command)
     expect result.exit_code == 1
-    expect result.stdout
-      == if seconds < limit {
-        weak_report
-      } else {
-        "0 caught, 0 timed out, 0 survived, 2 not tried\n"
-      }
+    expect result.stdout == if seconds < limit { weak_report } else { none_tried }
 
     expect result.stderr.contains("--timeout") == (seconds > limit)
     expect run_command("{command} --timeout 2h").stdout == weak_report
@@ -205,7 +284,7 @@ test "a fault that runs past a guessed limit has no verdict, and is tried again"
     for _ in 0..2 {
       expect run_command("run w --test 'cached 3600'") == CommandResult {
         exit_code: 1,
-        stdout: "0 caught, 0 timed out, 0 survived, 2 not tried\n",
+        stdout: none_tried,
         stderr: """
           [1/2] age.py:2:16: `>=` to `<` {past_the_guess}
           [2/2] age.py:2:19: `18` to `19` {past_the_guess}
@@ -288,19 +367,11 @@ test "a second run doesn't disturb the first" with scenarios {
   })
 }
 
-// Kills a run while its tests hang on the second fault.
-fn kill_at_second_fault(tests: Str = "hanging") {
-  process = start_hanging(tests)
-  expect becomes_true(11m, () => read_file("w/age.py") == adult.replace("18", "19"))
-  process.signal(:kill)
-  _ = process.wait_for_exit(1s)
-}
-
 test "after a kill and an edit, a run removes the fault and tries that file again" with scenarios {
   with_project(() => {
     tests = each("hanging", "clean;hanging")
     kill_at_second_fault(tests)
-    write_file("w/age.py", "import os\n{adult.replace("18", "19")}")
+    write_file("w/age.py", "import os\n{second_faulty}")
     expect run_command("run w --test '{tests}' --timeout 5m") == CommandResult {
       stdout: "0 caught, 2 timed out, 0 survived, 0 not tried\n",
       stderr: """
@@ -448,7 +519,7 @@ test "whenever code changes, a run only passes once it has tried it as it stands
 test "a file that comes to be left out during a run keeps its survivors" with scenarios {
   with_project(() => {
     process = start_command("run w --test slow-fragile")
-    expect becomes_true(1m, () => process.stderr().contains("[2/2]"))
+    wait_for_step(process, "[2/2]")
     write_file("w/.gitignore", "age.py\n")
     expect process.wait_for_exit(1m) == 1 and process.stdout() == weak_report
   })
@@ -471,8 +542,7 @@ test "tests that remove the saved verdicts lose none of a finished campaign's" w
 test "a finished campaign leaves nothing outside its folder" with scenarios {
   with_project(() => {
     _ = run_command("run w --test weak")
-    copies: Path = "/here/home/.local/state/faultline"
-    expect scenarios.main_host().run_function(() => io.list_names(copies)).is_empty()
+    expect names_in("/here/home/.local/state") == ["faultline"] and copies().is_empty()
     scenarios.remove_file("w/.faultline/campaign.json")
     expect run_command("report w").stderr.contains("no campaign has been started")
     expect run_command("recover w") == CommandResult { stderr: "no fault is planted\n" }
@@ -481,23 +551,20 @@ test "a finished campaign leaves nothing outside its folder" with scenarios {
 
 test "tests that break during a run get no credit for failing" with scenarios {
   with_project(() => {
-    process = start_command("run w --test fragile")
-    expect becomes_true(10s, () => read_file("w/age.py") == first_faulty)
+    process = start_until("w --test fragile", limit: 10s)
     write_file("broken", "")
     expect process.wait_for_exit(1m) == 2
-    expect run_command("report w").stdout == "0 caught, 0 timed out, 0 survived, 2 not tried\n"
+    expect run_command("report w").stdout == none_tried
   })
 }
 
 // Breaks the tests at the first fault, and stops the run soon after it has printed `last_step`.
 fn break_tests_and_stop(last_step: Str, signal: unix.SignalKind) {
-  process = start_command("run w --test slow-fragile")
-  expect becomes_true(1m, () => read_file("w/age.py") == first_faulty)
+  process = start_until("w --test slow-fragile")
   write_file("broken", "")
-  expect becomes_true(1m, () => process.stderr().contains(last_step))
+  wait_for_step(process, last_step)
   scenarios.wait(3s)
-  process.signal(signal)
-  _ = process.wait_for_exit(10s)
+  stop_with(process, signal)
 }
 
 test "broken tests get no credit from a run that's stopped before its end" with scenarios {
@@ -508,7 +575,7 @@ test "broken tests get no credit from a run that's stopped before its end" with 
     resumed = run_command("run w --test slow-fragile")
     expect resumed.exit_code == 2 and resumed.stderr.contains("catches don't count")
     scenarios.power_loss()
-    expect run_command("report w").stdout == "0 caught, 0 timed out, 0 survived, 2 not tried\n"
+    expect run_command("report w").stdout == none_tried
 
     scenarios.remove_file("broken")
     expect run_command("run w --test slow-fragile").stdout == weak_report
@@ -518,9 +585,8 @@ test "broken tests get no credit from a run that's stopped before its end" with 
 test "a kill during the last run with no fault loses no verdict" with scenarios {
   with_project(() => {
     process = start_command("run w --test slow-fragile")
-    expect becomes_true(1m, () => process.stderr().contains("[2/2]"))
-    process.signal(:kill)
-    _ = process.wait_for_exit(1s)
+    wait_for_step(process, "[2/2]")
+    kill(process)
 
     resumed = run_command("run w --test slow-fragile")
     expect resumed.stdout == weak_report and resumed.stderr.starts_with("resuming with 0 of 2")
@@ -541,12 +607,6 @@ test "confirmed catches outlast tests that break later, unless the run is --fres
     expect run_command("run w --test fragile {option}").exit_code == 2
     expect run_command("report w").stdout == "{counts} not tried\n"
   })
-}
-
-fn kill_at_first_fault(tests: Str = "hanging") {
-  process = start_hanging(tests)
-  process.signal(:kill)
-  _ = process.wait_for_exit(1s)
 }
 
 test "recover removes the fault, and runs no tests" with scenarios {
@@ -663,8 +723,7 @@ test "--force takes the developer's word over a line of their own" with scenario
 fn kill_after_removal() {
   process = start_command("recover w")
   while read_file("w/age.py")?.contains(">=") != true { scenarios.wait(1ms) }
-  process.signal(:kill)
-  _ = process.wait_for_exit(1s)
+  kill(process)
   expect read_file("w/.faultline/undo.json") is not none
 }
 
@@ -682,8 +741,7 @@ test "whatever the developer has written, --force leads out unless `recover` doe
     kill_at_first_fault()
     stage = each("planted", "record cleaned", "removed", "save displaced")
     match stage {
-      "record cleaned" =>
-        scenarios.main_host().run_function(() => io.remove_tree("/here/w/.faultline"))
+      "record cleaned" => remove_own_folder()
       "removed" => kill_after_removal()
       "save displaced" => write_file("w/.faultline/spare", "import sys\n{adult}")
       else => {}
@@ -743,20 +801,10 @@ test "one folder's copy of its record isn't taken for another's" with scenarios 
   })
 }
 
-// Starts a run, and returns while its tests are busy with the first fault in `file`.
-fn start_slow(arguments: Str, file: Str) -> HostProcess {
-  process = start_command("run {arguments} --test slow")
-  expect becomes_true(1m, () => read_file(file) == first_faulty)
-  scenarios.wait(2s)
-  process
-}
-
 test "a run in a subfolder doesn't take a killed run's fault for the original" with scenarios {
   with_project(() => {
     write_file("w/lib/age.py", adult)
-    process = start_slow("w --only lib", "w/lib/age.py")
-    process.signal(:kill)
-    _ = process.wait_for_exit(1s)
+    kill(start_testing("w --only lib --test slow", file: "w/lib/age.py"))
 
     expect run_command(each("recover w/lib", "run w/lib --test slow")) == CommandResult {
       exit_code: 3,
@@ -782,12 +830,9 @@ test "no command takes another folder's fault for the developer's code" with sce
     for (_, file) in nested_folders { write_file(file, adult) }
     (first, first_file) = each(nested_folders)
     (second, second_file) = each(nested_folders)
-    process = start_slow("{first} --skip /age.py", first_file)
+    process = start_testing("{first} --skip /age.py --test slow", file: first_file)
     is_killed = each(true, false)
-    if is_killed {
-      process.signal(:kill)
-      _ = process.wait_for_exit(1s)
-    }
+    if is_killed { kill(process) }
 
     // Folders that are apart don't get in each other's way.
     are_apart = not "{first}/".starts_with("{second}/") and not "{second}/".starts_with("{first}/")
@@ -829,9 +874,7 @@ test "a run keeps out one in a subfolder, even while it has no fault planted" wi
 test "a killed run's folder holds nothing up once it has been deleted" with scenarios {
   with_project(() => {
     write_file("w/lib/age.py", adult)
-    process = start_slow("w/lib", "w/lib/age.py")
-    process.signal(:kill)
-    _ = process.wait_for_exit(1s)
+    kill(start_testing("w/lib --test slow", file: "w/lib/age.py"))
     scenarios.main_host().run_function(() => io.remove_tree("/here/w/lib"))
     expect run_command("run w --test weak").stdout == weak_report
   })
@@ -885,11 +928,6 @@ test "two recoveries at once remove the fault once" with scenarios {
   })
 }
 
-// Adds a line to whichever version the file holds, as an editor would.
-fn prepend(line: Str) {
-  write_file("w/age.py", line + (read_file("w/age.py") else panic("age.py is never missing")))
-}
-
 test "whatever stops a run, recovery removes its fault and keeps a later edit" with scenarios {
   set_time_limit(120s)
   with_project(() => {
@@ -937,11 +975,6 @@ test "an edit that lands between any two file operations is kept" with scenarios
     if operation == 900 { expect edited is none }  // So no operation was left out.
     expect read_file("w/age.py") == if edited is none { adult } else { "import os\n{adult}" }
   })
-}
-
-fn modified_second(file: Path) -> Int {
-  scenarios.main_host()
-    .run_function(() => (io.stat(file) else panic("it's there")).modified.seconds)
 }
 
 test "however late a swap comes, the restored file is newer than any build of the fault"
@@ -998,18 +1031,6 @@ test "a disk that can't swap is refused, with the reason" with scenarios {
   })
 }
 
-const both_survived = """
-  age.py:2:16: `>=` to `<` survived
-  age.py:2:19: `18` to `19` survived
-  0 caught, 0 timed out, 2 survived, 0 not tried
-
-  """
-
-fn run_wanting(wanted: Str, options: Str = "") -> CommandResult {
-  write_file("wanted", wanted)
-  run_command("run w --test wanted {options}")
-}
-
 test "--retry tries the survivors and the untried faults, and keeps the rest" with scenarios {
   with_project(() => {
     expect run_wanting(">=").stdout == weak_report
@@ -1046,10 +1067,7 @@ test "--retry is narrowed as usual, and takes neither --fresh nor other tests" w
 test "each --retry starts from the first survivor, even after a stop" with scenarios {
   with_project(() => {
     _ = run_wanting("")
-    process = start_command("run w --test wanted --retry")
-    expect becomes_true(1m, () => read_file("w/age.py") == adult.replace("18", "19"))
-    process.signal(each(:int, :kill))
-    _ = process.wait_for_exit(10s)
+    stop_with(start_until("w --test wanted --retry", second_faulty), each(:int, :kill))
     expect run_command("report w").stdout == both_survived
     expect run_wanting(">=", "--retry").stdout == weak_report
   })
@@ -1068,11 +1086,10 @@ test "a retried survivor whose catch is forgotten is a survivor again" with scen
     _ = run_wanting("")
     write_file("w/more.py", "x = 1")
     write_file("wanted", each(">=", ">=..."))
-    process = start_command("run w --test wanted --retry --timeout 1m")
-    expect becomes_true(1m, () => read_file("w/age.py") == first_faulty)
+    process = start_until("w --test wanted --retry --timeout 1m")
     write_file("broken", "")
     if each(false, true) {
-      expect becomes_true(5m, () => process.stderr().contains("[3/3]"))
+      wait_for_step(process, "[3/3]", limit: 5m)
       scenarios.power_loss()
       expect run_command("run w --test wanted {each("", "--retry")}").exit_code == 2
     } else {
@@ -1101,13 +1118,6 @@ test "whatever stops a retry, no survivor is lost" with scenarios {
     _ = simulate(() => run_command("run w --test weak --retry"))
     expect run_command("report w").stdout == weak_report
   })
-}
-
-const accepted_path = "w/faultline-accepted.txt"
-
-fn accept_second_fault() {
-  expect run_command("run w --test weak").stdout == weak_report
-  expect run_command("accept w age.py:2:19 --reason 'near enough'") == CommandResult {}
 }
 
 // The lines of the file of acceptances that are for people to read.
@@ -1189,7 +1199,7 @@ test "acceptances don't change during a run, or while it may have left a fault" 
   with_project(() => {
     (running, other) = each(("w", "w"), ("w", "w/lib"), ("w/lib", "w"))
     write_file("w/lib/age.py", adult)
-    process = start_slow(running, "{running}/age.py")
+    process = start_testing("{running} --test slow", file: "{running}/age.py")
     command = each(
       "accept {other} age.py:2:19 --reason fine",
       "unaccept {other} age.py:2:19",
@@ -1199,8 +1209,7 @@ test "acceptances don't change during a run, or while it may have left a fault" 
     during = run_command(command)
     expect during.exit_code == 2 and during.stderr.contains("another run")
 
-    process.signal(:kill)
-    _ = process.wait_for_exit(1s)
+    kill(process)
     after = run_command(command)
     expect after.exit_code == 3 and after.stderr.contains("Run `faultline recover`")
     expect read_file("{running}/age.py") == first_faulty
@@ -1265,8 +1274,7 @@ test "an acceptance outlasts an edit elsewhere, and its fault needs a new verdic
   with_project(() => {
     accept_second_fault()
     prepend("import os\n")
-    expect run_command("report w")
-      == CommandResult { exit_code: 1, stdout: "0 caught, 0 timed out, 0 survived, 2 not tried\n" }
+    expect run_command("report w") == CommandResult { exit_code: 1, stdout: none_tried }
     expect run_command("run w --test weak {each("", "--retry")}").stdout
       == accepted_report.replace(":2:", ":3:")
     expect run_command("run w --test strict --fresh").stdout
@@ -1289,7 +1297,7 @@ test "a run's report goes by the acceptances as they are at its end" with scenar
     _ = run_wanting(">=")
     _ = run_command("accept w age.py:2:19 --reason fine")
     process = start_command("run w --test wanted --fresh")
-    expect becomes_true(1m, () => process.stderr().contains("[2/2]"))
+    wait_for_step(process, "[2/2]")
     (contents, exit_code, printed) = each(("", 1, weak_report), ("=======\n", 2, ""))
     write_file(accepted_path, contents)
     expect process.wait_for_exit(1m) == exit_code and process.stdout() == printed
@@ -1310,8 +1318,6 @@ test "a run says so if the acceptances were removed while it lasted" with scenar
     expect process.stderr().contains("faultline-accepted.txt was removed during the run")
   })
 }
-
-const conflict = "<<<<<<< HEAD\n=======\n>>>>>>> other\n"
 
 test "a file of acceptances that can't be understood is named, and left alone" with scenarios {
   with_project(() => {
@@ -1396,13 +1402,11 @@ test "a planted fault doesn't make an acceptance lapse" with scenarios {
   with_project(() => {
     _ = run_wanting("")
     _ = run_command("accept w age.py:2:19 --reason fine")
-    process = start_command("run w --test wanted --retry")
-    expect becomes_true(1m, () => read_file("w/age.py") == first_faulty)
+    process = start_until("w --test wanted --retry")
     during = run_command("report w")
     expect during.stdout.ends_with("1 accepted\n") and not during.stderr.contains("lapsed")
 
-    process.signal(:kill)
-    _ = process.wait_for_exit(1s)
+    kill(process)
     prepend(each("", "import os\n", "def is_minor(age):\n    return age < 18\n"))
     expect not run_command("report w").stderr.contains("lapsed")
     expect not run_wanting("").stderr.contains("lapsed")
@@ -1414,7 +1418,7 @@ test "nor does a fault that a run in the folder above has planted" with scenario
     write_file("w/lib/age.py", adult)
     _ = run_command("run w/lib --test weak")
     expect run_command("accept w/lib age.py:2:19 --reason fine") == CommandResult {}
-    process = start_slow("w --only lib", "w/lib/age.py")
+    process = start_testing("w --only lib --test slow", file: "w/lib/age.py")
     if each(false, true) { process.signal(:kill) }
     expect not run_command("report w/lib").stderr.contains("lapsed")
   })
@@ -1426,26 +1430,20 @@ test "an acceptance holds whenever a fault comes or goes during a report" with s
     _ = run_wanting("")
     _ = run_command("accept w age.py:2:19 --reason fine")
     before = run_command("report w").stdout
+    retry = "w --test wanted --retry"
     is_coming = each(true, false)
-    if not is_coming { kill_a_retry() }
+    if not is_coming { kill(start_until(retry)) }
     operation = each(1..=80)
     (result, paused) = sim.pause_at_file_operation(
       operation,
       10m,
       () => run_command("report w"),
-      _ => if is_coming { kill_a_retry() } else { _ = run_command("recover w") },
+      _ => if is_coming { kill(start_until(retry)) } else { _ = run_command("recover w") },
     )
 
     if operation == 80 { expect paused is none }  // So no operation was left out.
     expect result.stdout == before and not result.stderr.contains("lapsed")
   })
-}
-
-fn kill_a_retry() {
-  process = start_command("run w --test wanted --retry")
-  expect becomes_true(1m, () => read_file("w/age.py") == first_faulty)
-  process.signal(:kill)
-  _ = process.wait_for_exit(1s)
 }
 
 test "unaccept takes an acceptance back at its present place, with no campaign" with scenarios {
@@ -1509,7 +1507,7 @@ test "--lapsed keeps an acceptance whenever a run starts in the folder above" wi
       operation,
       10m,
       () => run_command("unaccept w/lib --lapsed"),
-      _ => start_slow("w --only lib", "w/lib/age.py").signal(:kill),
+      _ => start_testing("w --only lib --test slow", file: "w/lib/age.py").signal(:kill),
     )
 
     if operation == 40 { expect paused is none }  // So no operation was left out.
@@ -1532,25 +1530,10 @@ const no_campaign = CommandResult {
   stderr: "faultline: no campaign has been started in this folder\n",
 }
 
-fn names_in(folder: Path) -> List<Text> {
-  scenarios.main_host().run_function(() => {
-    io.list_names(folder) catch io.Error { reason: :missing, .. } { [] }
-  })
-}
-
-fn copies() -> List<Text> { names_in("/here/home/.local/state/faultline") }
-
-fn remove_own_folder() {
-  scenarios.main_host().run_function(() => io.remove_tree("/here/w/.faultline"))
-}
-
-// Stops a run that has one verdict, so that its copies stay. After a kill, so does its fault.
-fn stop_at_second_fault(folder: Str, signal: unix.SignalKind) {
-  process = start_command("run {folder} --test slow --only /age.py")
-  expect becomes_true(1m, () => read_file("{folder}/age.py") == adult.replace("18", "19"))
-  scenarios.wait(2s)
-  process.signal(signal)
-  _ = process.wait_for_exit(10s)
+// A stopped run's copies stay. After a kill, so does its second fault.
+fn stop_with_a_verdict(signal: unix.SignalKind, folder: Str = "w") {
+  arguments = "{folder} --test slow --only /age.py"
+  stop_with(start_testing(arguments, second_faulty, "{folder}/age.py"), signal)
 }
 
 fn expect_no_trace() {
@@ -1561,7 +1544,7 @@ fn expect_no_trace() {
 test "clean removes the verdicts and their copies, however the folder is spelled" with scenarios {
   with_project(() => {
     scenarios.main_host().run_function(() => file_details.make_symlink("/here/w", "/here/link"))
-    stop_at_second_fault("w", :int)
+    stop_with_a_verdict(:int)
     if each(false, true) { remove_own_folder() }
     expect run_command("run w --test weak").stderr.contains("the saved verdicts are for `slow`")
 
@@ -1605,7 +1588,7 @@ test "clean removes nothing during a run" with scenarios {
   with_project(() => {
     process = start_command("run w --test slow")
     last_step = each("[1/2]", "[2/2]")
-    expect becomes_true(1m, () => process.stderr().contains(last_step))
+    wait_for_step(process, last_step)
     scenarios.wait(3s)
     before = (names_in("/here/w/.faultline"), copies())
     result = run_command("clean w")
@@ -1617,7 +1600,7 @@ test "clean removes nothing during a run" with scenarios {
 
 test "clean takes out a killed run's fault before it removes the record" with scenarios {
   with_project(() => {
-    stop_at_second_fault("w", :kill)
+    stop_with_a_verdict(:kill)
     if each(false, true) { remove_own_folder() }
     edit_line = each("", "import os\n")
     prepend(edit_line)
@@ -1632,9 +1615,9 @@ test "clean takes out a killed run's fault before it removes the record" with sc
 
 test "clean removes nothing if recovery stops for help" with scenarios {
   with_project(() => {
-    stop_at_second_fault("w", :kill)
+    stop_with_a_verdict(:kill)
     match each("copied", "damaged", "two versions") {
-      "copied" => prepend(adult.replace("18", "19"))
+      "copied" => prepend(second_faulty)
       "damaged" => write_file("w/.faultline/undo.json", "")
       else => {
         write_file("w/.faultline/spare", "import os\n{adult}")
@@ -1651,7 +1634,7 @@ test "clean removes nothing if recovery stops for help" with scenarios {
 
 test "clean says why if it can't reach the copies, and keeps the verdicts" with scenarios {
   with_project(() => {
-    stop_at_second_fault("w", :int)
+    stop_with_a_verdict(:int)
     result = run_command("HOME= clean w")
     expect result.exit_code == 2 and result.stderr.contains("Set HOME or XDG_STATE_HOME")
     expect read_file("w/.faultline/campaign.json") is not none
@@ -1663,10 +1646,10 @@ test "clean leaves what's kept for another folder, even with a run or a fault th
   with_project(() => {
     (cleaned, other) = each(("w", "w/lib"), ("w/lib", "w"), ("w", "w2"))
     for folder in [cleaned, other] { write_file("{folder}/age.py", adult) }
-    stop_at_second_fault(cleaned, :int)
+    stop_with_a_verdict(:int, cleaned)
     own = copies()
     process = start_command("run {other} --test slow --only /age.py")
-    expect becomes_true(1m, () => process.stderr().contains("[1/2]"))
+    wait_for_step(process, "[1/2]")
     scenarios.wait(3s)
     is_killed = each(false, true)
     if is_killed { process.signal(:kill) }
@@ -1688,7 +1671,7 @@ test "clean leaves what's kept for another folder, even with a run or a fault th
 test "whatever stops clean, it can be finished, and no verdict comes back" with scenarios {
   set_time_limit(120s)
   with_project(() => {
-    stop_at_second_fault("w", each(:int, :kill))
+    stop_with_a_verdict(each(:int, :kill))
     if each(false, true) { remove_own_folder() }
     first = simulate(() => run_command("clean w"))
     if first.exit_code != 0 { expect run_command("clean w").exit_code == 0 }
@@ -1701,7 +1684,7 @@ test "whatever stops clean, it can be finished, and no verdict comes back" with 
 test "clean takes turns with a run, an accept and another clean" with scenarios {
   set_time_limit(120s)
   with_project(() => {
-    stop_at_second_fault("w", :int)
+    stop_with_a_verdict(:int)
     scenarios.check_concurrent(
       "clean w",
       each("run w --test slow", "accept w age.py:2:16 --reason fine", "clean w"),
@@ -1739,21 +1722,6 @@ test "a copy that was never finished is only removed with its own folder's" with
   })
 }
 
-// Starts a run on `source`, and returns while its tests are busy with the fault that makes it
-// `planted`.
-fn start_until(source: Str, planted: Str, options: Str = "") -> HostProcess {
-  write_file("w/age.py", source)
-  process = start_command("run w --test slow {options}")
-  expect becomes_true(2m, () => read_file("w/age.py") == planted)
-  scenarios.wait(2s)
-  process
-}
-
-fn kill(process: HostProcess) {
-  process.signal(:kill)
-  _ = process.wait_for_exit(1s)
-}
-
 // Saves `edited` while the run has a fault planted, and expects each kind of recovery to stop for
 // help and leave that alone. Returns what it said.
 fn stop_for_help(process: HostProcess, edited: Str) -> Text {
@@ -1783,7 +1751,8 @@ const fee = """
 
 test "a faulty line that's kept as a comment isn't taken for the fault" with scenarios {
   with_project(() => {
-    process = start_until(fee, fee.replace(">=", "<"))
+    write_file("w/age.py", fee)
+    process = start_testing("w --test slow", fee.replace(">=", "<"))
     edited = fee.replace("if age >= LIMIT:", "# if age < LIMIT:\n    if age < ADULT_AGE:")
     expect not stop_for_help(process, edited).contains("age.py:3:14")
   })
@@ -1791,7 +1760,8 @@ test "a faulty line that's kept as a comment isn't taken for the fault" with sce
 
 test "resolved isn't refused over a faulty line in a comment or a string" with scenarios {
   with_project(() => {
-    kill(start_until(fee, fee.replace(">=", "<")))
+    write_file("w/age.py", fee)
+    kill(start_testing("w --test slow", fee.replace(">=", "<")))
     kept = each("# if age < LIMIT:", "'''\n    if age < LIMIT:\n    '''")
     write_file("w/age.py", fee.replace("if age >= LIMIT:", "{kept}\n    if is_adult(age):"))
     expect run_command("resolved w") == CommandResult { stderr: "age.py: taken as mended\n" }
@@ -1808,7 +1778,8 @@ test "a line that the developer has built on is left alone" with scenarios {
     )
 
     form = "def check(self, age):\n    @\n\ndef name(self):\n    return self.first\n"
-    process = start_until(form.replace("@", correct), form.replace("@", planted))
+    write_file("w/age.py", form.replace("@", correct))
+    process = start_testing("w --test slow", form.replace("@", planted))
     expect stop_for_help(process, form.replace("@", written)).contains("it may be here now")
   })
 }
@@ -1817,7 +1788,8 @@ test "a copy beside the fault stops recovery, on the first line and the last too
   with_project(() => {
     (first, second) = ("import os\n", "name = os.getenv(HOME)\n")
     form = each("{first}{second}@", "@{first}{second}", "{first}@{second}")
-    process = start_until(form.replace("@", "ready = True\n"), form.replace("@", "ready = False\n"))
+    write_file("w/age.py", form.replace("@", "ready = True\n"))
+    process = start_testing("w --test slow", form.replace("@", "ready = False\n"))
     said = stop_for_help(process, form.replace("@", "ready = False\nready = False\n"))
     expect said.count("it may be here now") == 2
   })
@@ -1835,7 +1807,10 @@ const two_faults = """
 // What an editor saves if it opened the file during the first fault, and a comment was added.
 const stale_save = "# mine\n" + two_faults.replace(">=", "<")
 
-fn start_second_fault() -> HostProcess { start_until(two_faults, two_faults.replace("5", "4")) }
+fn start_second_fault() -> HostProcess {
+  write_file("w/age.py", two_faults)
+  start_testing("w --test slow", two_faults.replace("5", "4"))
+}
 
 test "an earlier fault that an editor saves back is named, and stops for help" with scenarios {
   with_project(() => {
@@ -1892,7 +1867,7 @@ test "a fault is named exactly if it was planted before, whichever is being trie
     write_file("w/age.py", source)
     if is_retry { _ = run_command("run w --test slow") }
     planted = source.replace(versions[latest].0, versions[latest].1)
-    kill(start_until(source, planted, if is_retry { "--retry" } else { "" }))
+    kill(start_testing(if is_retry { "w --test slow --retry" } else { "w --test slow" }, planted))
 
     (correct, faulty, place) = versions[opened]
     write_file("w/age.py", "# mine\n{source.replace(correct, faulty)}")
@@ -1987,12 +1962,10 @@ test "a fault that's back in a finished file is only named, however the run ends
   with_project(() => {
     if each(false, true) { _ = run_command("run w --test slow-fragile") }
     write_file("w/more.py", "x = 1")
-    process = start_command("run w --test slow-fragile")
-    expect becomes_true(2m, () => read_file("w/more.py") == "x = 0")
+    process = start_until("w --test slow-fragile", "x = 0", "w/more.py")
 
     // The tests catch the first of these, and so they no longer pass at the end.
-    (faulty, place, exit_code) =
-      each((first_faulty, "3:16", 2), (adult.replace("18", "19"), "3:19", 1))
+    (faulty, place, exit_code) = each((first_faulty, "3:16", 2), (second_faulty, "3:19", 1))
     write_file("w/age.py", "# mine\n{faulty}")
     is_interrupted = each(false, true)
     if is_interrupted { process.signal(:term) }
@@ -2004,16 +1977,13 @@ test "a fault that's back in a finished file is only named, however the run ends
   })
 }
 
-const none_tried = "0 caught, 0 timed out, 0 survived, 2 not tried\n"
-
 test "a --fresh run that's stopped in its first tests has forgotten the verdicts" with scenarios {
   with_project(() => {
     expect run_wanting(">= 18").exit_code == 0
     write_file("wanted", "")
     process = start_command("run w --test wanted --fresh")
     scenarios.wait(5s)
-    process.signal(each(:int, :kill))
-    _ = process.wait_for_exit(10s)
+    stop_with(process, each(:int, :kill))
     expect run_command("report w") == CommandResult { exit_code: 1, stdout: none_tried }
     expect run_wanting("").stdout == both_survived
   })
@@ -2026,7 +1996,7 @@ test "however a --fresh run ends, no older verdict counts once its tests have st
     // This leaves a time-out and its copy. With no --timeout, the fresh run can't give that
     // verdict.
     process = start_command("run w --test hanging --timeout 5s")
-    expect becomes_true(1m, () => process.stderr().contains("[1/2]"))
+    wait_for_step(process, "[1/2]")
     kill(process)
     expect run_command("report w").stdout.contains("1 timed out")
 
@@ -2055,7 +2025,7 @@ test "a --fresh run that's refused before its tests forgets nothing" with scenar
         ("", "")
       }
       else => {
-        kill(start_slow("w/lib", "w/lib/age.py"))
+        kill(start_testing("w/lib --test slow", file: "w/lib/age.py"))
         ("", "")
       }
     }
