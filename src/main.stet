@@ -330,7 +330,8 @@ fn explain_two_versions(versions: exchange.TwoVersions) -> Text {
 // A signal stops the tests, and this is how long there is to remove the fault after that.
 const signal_grace = 1m
 
-fn main() -> u8 {
+// This is public for the tests in scenarios/.
+pub fn main() -> u8 {
   command = cli.read<Faultline>("faultline") catch e { return cli.report(e) }
   (exit_code, received) = sockets.until_signal([:int, :term, :hup, :quit], signal_grace, () => {
     execute_and_explain(command)

@@ -1,5 +1,4 @@
 // These tests run the real main on a simulated machine.
-import backoff
 import file_details
 import io
 import sim
@@ -8,177 +7,13 @@ import unix
 import server/scenarios {
   CommandResult, HostProcess, becomes_true, read_file, run_command, start_command, write_file,
 }
-
-const adult = "def is_adult(age):\n    return age >= 18\n"
-const first_faulty = "def is_adult(age):\n    return age < 18\n"
-const second_faulty = "def is_adult(age):\n    return age >= 19\n"
-
-const weak_report =
-  "age.py:2:19: `18` to `19` survived\n1 caught, 0 timed out, 1 survived, 0 not tried\n"
-
-const both_survived = """
-  age.py:2:16: `>=` to `<` survived
-  age.py:2:19: `18` to `19` survived
-  0 caught, 0 timed out, 2 survived, 0 not tried
-
-  """
-
-const none_tried = "0 caught, 0 timed out, 0 survived, 2 not tried\n"
-
-fn is_broken() -> Bool {
-  io.exists("/here/broken") catch _ { true }
+import ./scenarios/helpers {
+  accept_second_fault, accepted_path, accepted_report, adult, both_survived, conflict, copies,
+  first_faulty, kill, kill_after_removal, kill_at_first_fault, kill_at_second_fault,
+  modified_second, names_in, none_tried, prepend, remove_own_folder, removed_on_line_3, run_wanting,
+  second_faulty, start_hanging, start_testing, start_until, stop_for_help, stop_with, wait_for_step,
+  weak_report, with_project,
 }
-
-fn has_correct_limit() -> Bool {
-  io.read_text("/here/w/limit.py").contains("LIMIT = 3") catch _ { false }
-}
-
-// The suite that a test can improve: it looks for each line of the file `wanted`. If it misses one
-// that ends in "...", it hangs.
-fn has_what_is_wanted(source: Str) -> Bool {
-  wanted = backoff.retry_any_failure(() => io.read_text("/here/wanted")) catch _ { return false }
-  wanted.lines().all(line => {
-    source.contains(line.trim_suffix("...")) or (line.ends_with("...") and tasks.sleep(1h) is :woke)
-  })
-}
-
-// Plays `sh -c LINE`. Each line is the name of a kind of test suite for age.py.
-fn fake_shell() -> u8 {
-  // As `git clean -xfd` does. If the disk fails, the suite goes on all the same.
-  line = "{Env.args()[1]}"
-  if line.starts_with("clean;") {
-    io.remove_tree("/here/w/.faultline") catch _ {}
-  }
-
-  if line.ends_with("witness") {
-    io.save("/here/started", "") catch _ {}
-    return if is_broken() { 1 } else { 0 }
-  }
-
-  // A suite that failed at a passing read error would be flaky, and no tester could tell that from
-  // a catch.
-  source = backoff.retry_any_failure(() => io.read_text("/here/w/age.py")) catch _ { return 1 }
-  is_correct = source.contains("age >= 18")
-
-  // As with `make` or `go test`, the original's results are cached, and any other version takes
-  // time. The first number is that time in seconds, and a second one is the original's.
-  if line.starts_with("cached ") {
-    (changed, original) = line.trim_prefix("cached ").cut(' ')
-    seconds = if source == adult { original else "0" } else { changed }
-    _ = tasks.sleep(Duration.from_seconds(seconds.to_int() else panic("numbers follow")))
-    return if source.contains("age >=") { 0 } else { 1 }
-  }
-
-  passes = match line.trim_prefix("clean;") {
-    "strict" => is_correct
-    "weak" => source.contains("age >=")
-    "by-name" => tasks.sleep(10s) is :woke
-      and (is_correct or not source.contains("is_adult"))
-      and has_correct_limit()
-    "hanging" => is_correct or tasks.sleep(1h) is :woke
-    "slow" => tasks.sleep(10s) is :woke
-    "fragile" => is_correct and not is_broken()
-    "wanted" => tasks.sleep(10s) is :woke and has_what_is_wanted(source) and not is_broken()
-    "slow-fragile" => tasks.sleep(10s) is :woke and source.contains("age >=") and not is_broken()
-    else => false
-  }
-
-  if passes { 0 } else { 1 }
-}
-
-fn with_project(scene: fn()) {
-  scenarios.run(
-    main,
-    autostart: false,
-    settings: ["HOME=/here/home"],
-    files: [("w/age.py", adult)],
-    other_programs: _ => fake_shell(),
-    scene,
-  )
-}
-
-// Starts `run` with these arguments, and returns as soon as a fault has made `file` read `planted`.
-fn start_until(
-  arguments: Str,
-  planted: Str = first_faulty,
-  file: Str = "w/age.py",
-  limit: Duration = 1m,
-) -> HostProcess {
-  process = start_command("run {arguments}")
-  expect becomes_true(limit, () => read_file(file) == planted)
-  process
-}
-
-// Returns a little later than `start_until`, when the tests are busy with that fault.
-fn start_testing(
-  arguments: Str,
-  planted: Str = first_faulty,
-  file: Str = "w/age.py",
-  limit: Duration = 1m,
-) -> HostProcess {
-  process = start_until(arguments, planted, file, limit)
-  scenarios.wait(2s)
-  process
-}
-
-// A step, such as [1/2], is printed once its fault is out again.
-fn wait_for_step(process: HostProcess, step: Str, limit: Duration = 1m) {
-  expect becomes_true(limit, () => process.stderr().contains(step))
-}
-
-fn stop_with(process: HostProcess, signal: unix.SignalKind) {
-  process.signal(signal)
-  _ = process.wait_for_exit(10s)
-}
-
-fn kill(process: HostProcess) { stop_with(process, :kill) }
-
-// Returns while the tests hang on the first fault.
-fn start_hanging(tests: Str = "hanging") -> HostProcess {
-  start_testing("w --test '{tests}' --timeout 5m", limit: 20s)
-}
-
-fn kill_at_first_fault(tests: Str = "hanging") { kill(start_hanging(tests)) }
-
-fn kill_at_second_fault(tests: Str = "hanging") {
-  kill(start_until("w --test '{tests}' --timeout 5m", second_faulty, limit: 11m))
-}
-
-fn run_wanting(wanted: Str, options: Str = "") -> CommandResult {
-  write_file("wanted", wanted)
-  run_command("run w --test wanted {options}")
-}
-
-fn names_in(folder: Path) -> List<Text> {
-  scenarios.main_host().run_function(() => {
-    io.list_names(folder) catch io.Error { reason: :missing, .. } { [] }
-  })
-}
-
-fn copies() -> List<Text> { names_in("/here/home/.local/state/faultline") }
-
-fn remove_own_folder() {
-  scenarios.main_host().run_function(() => io.remove_tree("/here/w/.faultline"))
-}
-
-// Adds a line to whichever version the file holds, as an editor would.
-fn prepend(line: Str) {
-  write_file("w/age.py", line + (read_file("w/age.py") else panic("age.py is never missing")))
-}
-
-fn modified_second(file: Path) -> Int {
-  scenarios.main_host()
-    .run_function(() => (io.stat(file) else panic("it's there")).modified.seconds)
-}
-
-const accepted_path = "w/faultline-accepted.txt"
-
-fn accept_second_fault() {
-  expect run_command("run w --test weak").stdout == weak_report
-  expect run_command("accept w age.py:2:19 --reason 'near enough'") == CommandResult {}
-}
-
-const conflict = "<<<<<<< HEAD\n=======\n>>>>>>> other\n"
 
 fn listed_files(options: Str) -> Text {
   var files = run_command("list w {options}").stdout.lines().map(line => Text(line.cut(':').0))
@@ -328,11 +163,6 @@ test "a signal ends the run once the fault is out" with scenarios {
     expect read_file("w/age.py") == adult and read_file("w/.faultline/undo.json") is none
   })
 }
-
-const removed_on_line_3 = """
-  age.py: removed the fault, and kept the edits around it
-  age.py:3:16: `<` was changed back to `>=`
-  """
 
 test "a signal after an edit says where the fault was removed" with scenarios {
   with_project(() => {
@@ -717,14 +547,6 @@ test "--force takes the developer's word over a line of their own" with scenario
     expect run_command("list w")
       == CommandResult { stdout: "age.py:8:16: `<` to `>=`\nage.py:8:18: `18` to `19`\n" }
   })
-}
-
-// Leaves the folder as it is when a recovery is killed just after it has swapped the fault out.
-fn kill_after_removal() {
-  process = start_command("recover w")
-  while read_file("w/age.py")?.contains(">=") != true { scenarios.wait(1ms) }
-  kill(process)
-  expect read_file("w/.faultline/undo.json") is not none
 }
 
 test "recovery among edits says what it changed, even if a killed one did the work" with scenarios {
@@ -1236,12 +1058,6 @@ test "two accepts at once lose neither" with scenarios {
   })
 }
 
-const accepted_report = """
-  age.py:2:19: `18` to `19` accepted: near enough
-  1 caught, 0 timed out, 0 survived, 0 not tried, 1 accepted
-
-  """
-
 test "an accepted survivor is reported as that, and doesn't fail the run" with scenarios {
   with_project(() => {
     accept_second_fault()
@@ -1720,24 +1536,6 @@ test "a copy that was never finished is only removed with its own folder's" with
     expect run_command("clean w/lib") == CommandResult {} and copies() == before
     expect run_command("clean w").exit_code == 0 and copies().is_empty()
   })
-}
-
-// Saves `edited` while the run has a fault planted, and expects each kind of recovery to stop for
-// help and leave that alone. Returns what it said.
-fn stop_for_help(process: HostProcess, edited: Str) -> Text {
-  kind = each("the run's own", "recover w", "clean w", "run w --test slow")
-  if kind != "the run's own" { kill(process) }
-  write_file("w/age.py", edited)
-  result = if kind == "the run's own" {
-    exit_code = process.wait_for_exit(1m) else panic("an edit ends the run")
-    CommandResult { exit_code, stdout: process.stdout(), stderr: process.stderr() }
-  } else {
-    run_command(kind)
-  }
-
-  expect result.exit_code == 3 and result.stdout.is_empty() and result.stderr.contains("resolved")
-  expect read_file("w/age.py") == edited
-  result.stderr
 }
 
 const fee = """
