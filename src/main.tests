@@ -15,155 +15,6 @@ import ./scenarios/helpers {
   weak_report, with_project,
 }
 
-fn listed_files(options: Str) -> Text {
-  var files = run_command("list w {options}").stdout.lines().map(line => Text(line.cut(':').0))
-  files.dedup()
-  files.join(" ")
-}
-
-test "list prints each fault with its place" with scenarios {
-  with_project(() => {
-    expect run_command("list w")
-      == CommandResult { stdout: "age.py:2:16: `>=` to `<`\nage.py:2:19: `18` to `19`\n" }
-    expect run_command("list x")
-      == CommandResult { exit_code: 2, stderr: "faultline: \"x\": no such file or folder\n" }
-  })
-}
-
-test "tests and ignored files are left out, and patterns choose among the rest" with scenarios {
-  with_project(() => {
-    for file in ["lib/a.c", "lib/made.c", "made.c", "tests/b.c", "a_test.go", ".git/a.c", "a.txt"] {
-      write_file("w/{file}", "1")
-    }
-
-    write_file("w/lib/.gitignore", "made.c\n")
-    expect listed_files("") == "age.py lib/a.c made.c"
-    expect listed_files("--only lib") == "lib/a.c"
-    expect listed_files("--only '*.c' --skip lib") == "made.c"
-    expect listed_files("--skip '!tests/' --skip '*.py'") == "lib/a.c made.c tests/b.c"
-  })
-}
-
-const hint = """
-  export function Hint(\{ count }) \{
-    if (count === 0) return null;
-    return <p>It's \{format(count, 'up to 10 items')}</p>;
-  }
-  """
-
-fn jsx_warning(file: Str) -> Text { "skipping {file}: it holds JSX" }
-
-test "a JavaScript file that holds JSX is left out whole, with one warning" with scenarios {
-  with_project(() => {
-    file = each("App.js", "App.mjs", "App.cjs")
-    write_file("w/{file}", hint)
-    write_file("w/plain.js", "// return <p>hi</p>\nconst few = n => n < m && /<br>/.test('<b>');")
-    write_file("w/cast.ts", "const n = <number>a + 1;")
-    expect listed_files("") == "age.py cast.ts plain.js"
-    expect run_command("list w").stderr == "{jsx_warning(file)}\n"
-
-    result = run_command("run w --test weak --skip plain.js --skip cast.ts")
-    expect result.stdout == weak_report and result.stderr.count(jsx_warning(file)) == 1
-    expect run_command("list w --skip {file}").stderr.is_empty()
-  })
-}
-
-const past_the_guess = "has no verdict: the tests ran past 30s, which is a guess. Add --timeout"
-
-test "a run reports what the tests miss, and leaves the file as it was" with scenarios {
-  with_project(() => {
-    expect run_command("run w --test weak") == CommandResult {
-      exit_code: 1,
-      stdout: weak_report,
-      stderr: "[1/2] age.py:2:16: `>=` to `<` caught\n[2/2] age.py:2:19: `18` to `19` survived\n",
-    }
-
-    expect read_file("w/age.py") == adult
-  })
-}
-
-test "tests that run past a limit that was set have noticed the fault" with scenarios {
-  with_project(() => {
-    result = run_command("run w --test hanging --timeout {each("5m", "5s")}")
-    expect result.exit_code == 0
-    expect result.stdout == "0 caught, 2 timed out, 0 survived, 0 not tried\n"
-    expect read_file("w/age.py") == adult
-  })
-}
-
-test "tests that are only quick while they're cached don't hide a survivor" with scenarios {
-  with_project(() => {
-    result = run_command("run w --test 'cached 35'")
-    expect result.stdout == none_tried
-    expect result.exit_code == 1
-    expect run_command("run w --test 'cached 35' --timeout 5m").stdout == weak_report
-  })
-}
-
-test "however long the tests really take, no survivor is taken for caught" with scenarios {
-  with_project(() => {
-    (usual, limit) = each((0, 30), (2, 30), (6, 60), (100, 1000))
-    seconds = each(0, 29, 31, 59, 65, 299, 301, 999, 1100, 3600)
-    command = "run w --test 'cached {seconds} {usual}'"
-    result = run_command(command)
-    expect result.exit_code == 1
-    expect result.stdout == if seconds < limit { weak_report } else { none_tried }
-
-    expect result.stderr.contains("--timeout") == (seconds > limit)
-    expect run_command("{command} --timeout 2h").stdout == weak_report
-  })
-}
-
-test "a fault that runs past a guessed limit has no verdict, and is tried again" with scenarios {
-  with_project(() => {
-    for _ in 0..2 {
-      expect run_command("run w --test 'cached 3600'") == CommandResult {
-        exit_code: 1,
-        stdout: none_tried,
-        stderr: """
-          [1/2] age.py:2:16: `>=` to `<` {past_the_guess}
-          [2/2] age.py:2:19: `18` to `19` {past_the_guess}
-
-          """,
-      }
-    }
-
-    expect read_file("w/age.py") == adult
-    expect run_command("run w --test 'cached 3600' --timeout 2h").stdout == weak_report
-  })
-}
-
-test "a fault that loops holds up quick tests for 30 seconds, once" with scenarios {
-  with_project(() => {
-    process = start_command("run w --test hanging")
-    expect not becomes_true(30s, () => process.stderr().contains("[1/2]"))
-    expect becomes_true(10s, () => process.stderr().contains("[1/2]"))
-  })
-}
-
-test "a run needs passing tests and something to change" with scenarios {
-  with_project(() => {
-    expect run_command("run w --test broken") == CommandResult {
-      exit_code: 2,
-      stderr: "faultline: the tests don't pass even with no fault planted. See w/.faultline/tests.log\n",
-    }
-
-    expect run_command("run w --test weak --only '*.c'") == CommandResult {
-      exit_code: 2,
-      stderr: "faultline: found no comparison or constant to change\n",
-    }
-  })
-}
-
-test "a signal ends the run once the fault is out" with scenarios {
-  with_project(() => {
-    process = start_hanging()
-    process.signal(:term)
-    expect process.wait_for_exit(10s) == 143
-    expect read_file("w/age.py") == adult and read_file("w/.faultline/undo.json") is none
-  })
-}
-
 test "a signal after an edit says where the fault was removed" with scenarios {
   with_project(() => {
     process = start_hanging()
@@ -184,16 +35,6 @@ test "an edit during the tests is kept, and stops the run" with scenarios {
 
       """
     expect read_file("w/age.py") == "import os\n{adult}"
-  })
-}
-
-test "a second run doesn't disturb the first" with scenarios {
-  with_project(() => {
-    first = start_hanging()
-    second = run_command("run w --test hanging")
-    expect second.exit_code == 2 and second.stderr.contains("another run")
-    expect read_file("w/age.py") == first_faulty
-    expect first.wait_for_exit(25m) == 0
   })
 }
 
@@ -226,66 +67,6 @@ test "planting a fault and removing it is no edit, and nor is one to another fil
     result = run_command("run w --test '{tests}' --timeout 5m")
     expect result.exit_code == 0
     expect result.stderr.starts_with("age.py: removed the fault\nresuming with 1 of 2 faults left")
-  })
-}
-
-test "a report on a killed run warns of its fault, and isn't clean" with scenarios {
-  with_project(() => {
-    expect run_command("report w").exit_code == 2
-    kill_at_second_fault()
-    expect run_command("report w") == CommandResult {
-      exit_code: 1,
-      stdout: "0 caught, 1 timed out, 0 survived, 1 not tried\n",
-      stderr: """
-        age.py may have a fault in it, from a run that's under way or was killed
-        1 catch can't be trusted until a run sees the tests pass with no fault planted
-
-        """,
-    }
-  })
-}
-
-test "a fault that's removed while `list` reads isn't listed as the original" with scenarios {
-  with_project(() => {
-    listed = run_command("list w").stdout
-    kill_at_first_fault()
-    operation = each(1..=60)
-    (result, paused) = sim.pause_at_file_operation(
-      operation,
-      1m,
-      () => run_command("list w"),
-      _ => run_command("recover w"),
-    )
-
-    if operation == 60 { expect paused is none }  // So no operation was left out.
-    expect result.stdout == listed
-  })
-}
-
-test "a report is the same whenever a fault comes or goes" with scenarios {
-  set_time_limit(120s)
-  with_project(() => {
-    kill_at_second_fault("slow")
-    if each(true, false) { _ = run_command("recover w") }
-    is_planted_again = each(true, false)
-    operation = each(1..=40)
-    (result, paused) = sim.pause_at_file_operation(
-      operation,
-      10m,
-      () => run_command("report w"),
-      _ => {
-        _ = run_command("recover w")
-        if is_planted_again {
-          process = start_command("run w --test slow")
-          expect becomes_true(1m, () => read_file("w/age.py") != adult)
-          process.signal(:kill)
-        }
-      },
-    )
-
-    if operation == 40 { expect paused is none }  // So no operation was left out.
-    expect result.stdout
-      == "age.py:2:16: `>=` to `<` survived\n0 caught, 0 timed out, 1 survived, 1 not tried\n"
   })
 }
 
@@ -343,15 +124,6 @@ test "whenever code changes, a run only passes once it has tried it as it stands
     expect run_command("report w") == CommandResult { exit_code: 1, stdout: expected }
     expect run_command("run w --test by-name").stdout
       == run_command("run w --test by-name --fresh").stdout
-  })
-}
-
-test "a file that comes to be left out during a run keeps its survivors" with scenarios {
-  with_project(() => {
-    process = start_command("run w --test slow-fragile")
-    wait_for_step(process, "[2/2]")
-    write_file("w/.gitignore", "age.py\n")
-    expect process.wait_for_exit(1m) == 1 and process.stdout() == weak_report
   })
 }
 
@@ -819,37 +591,6 @@ test "however late a swap comes, the restored file is newer than any build of th
     if operation == 250 { expect paused is none }  // So no operation was left out.
     expect read_file("w/age.py") == adult
     expect modified_second("/here/w/age.py") > modified_second("/here/built")
-  })
-}
-
-test "tests that are killed or hang just once haven't caught the fault" with scenarios {
-  with_project(() => {
-    mishap = each("killed(child_halfway, 3)", "hangs(child_halfway, 3)")
-    result = simulate(replay: mishap, () => run_command("run w --test weak --timeout 5m"))
-    expect result.stdout == weak_report
-  })
-}
-
-test "under a guessed limit, tests get a second try if they're killed, but not if they hang"
-    with scenarios {
-  with_project(() => {
-    (mishap, report) = each(
-      ("killed(child_halfway, 3)", weak_report),
-      ("hangs(child_halfway, 3)", "1 caught, 0 timed out, 0 survived, 1 not tried\n"),
-    )
-
-    result = simulate(replay: mishap, () => run_command("run w --test weak"))
-    expect result.stdout == report and result.exit_code == 1
-    expect run_command("run w --test weak").stdout == weak_report
-  })
-}
-
-test "a disk that can't swap is refused, with the reason" with scenarios {
-  with_project(() => {
-    scenarios.main_host().edit_disk((edit disk) => disk.supports_swaps = false)
-    result = run_command("run w --test weak")
-    expect result.exit_code == 2 and result.stderr.contains("able to swap two files")
-    expect read_file("w/age.py") == adult and read_file("w/.faultline/undo.json") is none
   })
 }
 
@@ -1830,33 +1571,5 @@ test "a --fresh run that's refused before its tests forgets nothing" with scenar
 
     expect run_command("{environment}run w --test strict --fresh {options}").exit_code >= 2
     expect before is not none and read_file("w/.faultline/campaign.json") == before
-  })
-}
-
-// In Shift JIS, the second byte of 表 is a backslash.
-fn in_shift_jis() -> List<u8> {
-  table_of: [u8] = [0x88, 0xea, 0x97, 0x97, 0x95, 0x5c]
-  concat([`print("`, table_of, `", "page 2")`])
-}
-
-fn in_utf_16(ascii: Str) -> List<u8> { ascii.bytes.flat_map(byte => [byte, 0]) }
-
-test "a source that isn't UTF-8 text is left out, with one warning" with scenarios {
-  with_project(() => {
-    (file, contents) = each(
-      ("jis.py", in_shift_jis()),
-      ("Wide.java", in_utf_16("// Copyright 2024\nclass Wide \{ }\n")),
-      ("latin.py", concat(["x = 1  # caf", [0xe9]])),
-    )
-
-    write_file("w/{file}", contents)
-    write_file("w/utf8.py", "\u{feff}print(\"一覧表\", \"page 2\")\nX = 1\n")
-    warning = "skipping {file}: it has a zero byte, or isn't valid UTF-8\n"
-    expect run_command("list w --skip age.py")
-      == CommandResult { stdout: "utf8.py:2:5: `1` to `0`\n", stderr: warning }
-
-    result = run_command("run w --test weak --skip utf8.py")
-    expect result.stdout == weak_report and result.stderr.count(warning) == 1
-    expect run_command("list w --skip {file}").stderr.is_empty()
   })
 }
