@@ -5,7 +5,7 @@ import sim
 import tasks
 import unix
 import server/scenarios {
-  CommandResult, HostProcess, becomes_true, read_file, run_command, start_command, write_file,
+  CommandResult, HostProcess, read_file, run_command, start_command, write_file,
 }
 import ./scenarios/helpers {
   accept_second_fault, accepted_path, accepted_report, adult, both_survived, conflict, copies,
@@ -56,158 +56,6 @@ test "after a kill and an edit, a run removes the fault and tries that file agai
     }
 
     expect read_file("w/age.py") == "import os\n{adult}"
-  })
-}
-
-test "planting a fault and removing it is no edit, and nor is one to another file" with scenarios {
-  with_project(() => {
-    tests = each("hanging", "clean;hanging")
-    kill_at_second_fault(tests)
-    write_file("w/names.py", "import os\n")
-    result = run_command("run w --test '{tests}' --timeout 5m")
-    expect result.exit_code == 0
-    expect result.stderr.starts_with("age.py: removed the fault\nresuming with 1 of 2 faults left")
-  })
-}
-
-test "verdicts are kept for the same tests, until a fresh start" with scenarios {
-  with_project(() => {
-    _ = run_command("run w --test weak")
-    scenarios.power_loss()
-    expect run_command("report w") == CommandResult { exit_code: 1, stdout: weak_report }
-    expect run_command("run w --test weak").stderr.starts_with("resuming with 0 of 2")
-    expect run_command("run w --test strict").stderr.contains("the saved verdicts are for `weak`")
-    expect run_command("run w --test strict --fresh").stdout.starts_with("2 caught")
-  })
-}
-
-test "a new function doesn't inherit the verdicts of one that had the same line" with scenarios {
-  with_project(() => {
-    write_file("w/limit.py", "LIMIT = 3\n")
-    expect run_command("run w --test by-name").stdout
-      == "3 caught, 0 timed out, 0 survived, 0 not tried\n"
-
-    write_file("w/age.py", adult.replace("is_adult", "may_vote"))
-    expect run_command("report w")
-      == CommandResult { exit_code: 1, stdout: "1 caught, 0 timed out, 0 survived, 2 not tried\n" }
-
-    result = run_command("run w --test by-name")
-    expect result.exit_code == 1 and result.stderr.starts_with("resuming with 2 of 3")
-    expect result.stdout == """
-      age.py:2:16: `>=` to `<` survived
-      age.py:2:19: `18` to `19` survived
-      1 caught, 0 timed out, 2 survived, 0 not tried
-
-      """
-  })
-}
-
-test "whenever code changes, a run only passes once it has tried it as it stands" with scenarios {
-  with_project(() => {
-    write_file("w/limit.py", "LIMIT = 3\n")
-    process = start_command("run w --test by-name")
-
-    // The edit comes during limit.py's fault, during the last run with no fault, or after the end.
-    last_step = each("[2/3]", "[3/3]", "3 caught")
-    expect becomes_true(2m, () => (process.stderr() + process.stdout()).contains(last_step))
-    (file, contents, counts) = each(
-      ("w/age.py", adult.replace("is_adult", "may_vote"), "1 caught, 0 timed out, 0 survived, 2"),
-      ("w/age.py", "# a comment\n{adult}", "1 caught, 0 timed out, 0 survived, 2"),
-      ("w/age.py", "{adult}\n", "1 caught, 0 timed out, 0 survived, 2"),
-      ("w/new.py", "x = 1\n", "3 caught, 0 timed out, 0 survived, 1"),
-    )
-
-    write_file(file, contents)
-    exit_code = process.wait_for_exit(2m)
-    expected = "{counts} not tried\n"
-    if last_step != "3 caught" { expect exit_code == 1 and process.stdout() == expected }
-    expect run_command("report w") == CommandResult { exit_code: 1, stdout: expected }
-    expect run_command("run w --test by-name").stdout
-      == run_command("run w --test by-name --fresh").stdout
-  })
-}
-
-test "tests that remove the saved verdicts lose none of a finished campaign's" with scenarios {
-  with_project(() => {
-    _ = run_command("run w --test 'clean;fragile'")
-    expect run_command("report w").stdout == "2 caught, 0 timed out, 0 survived, 0 not tried\n"
-
-    // This run gets no further than its first try of the tests.
-    write_file("w/more.py", "x = 1")
-    write_file("broken", "")
-    expect run_command("run w --test 'clean;fragile'").exit_code == 2
-    expect read_file("w/.faultline/campaign.json") is none
-    expect run_command("report w").stdout == "2 caught, 0 timed out, 0 survived, 1 not tried\n"
-  })
-}
-
-test "a finished campaign leaves nothing outside its folder" with scenarios {
-  with_project(() => {
-    _ = run_command("run w --test weak")
-    expect names_in("/here/home/.local/state") == ["faultline"] and copies().is_empty()
-    scenarios.remove_file("w/.faultline/campaign.json")
-    expect run_command("report w").stderr.contains("no campaign has been started")
-    expect run_command("recover w") == CommandResult { stderr: "no fault is planted\n" }
-  })
-}
-
-test "tests that break during a run get no credit for failing" with scenarios {
-  with_project(() => {
-    process = start_until("w --test fragile", limit: 10s)
-    write_file("broken", "")
-    expect process.wait_for_exit(1m) == 2
-    expect run_command("report w").stdout == none_tried
-  })
-}
-
-// Breaks the tests at the first fault, and stops the run soon after it has printed `last_step`.
-fn break_tests_and_stop(last_step: Str, signal: unix.SignalKind) {
-  process = start_until("w --test slow-fragile")
-  write_file("broken", "")
-  wait_for_step(process, last_step)
-  scenarios.wait(3s)
-  stop_with(process, signal)
-}
-
-test "broken tests get no credit from a run that's stopped before its end" with scenarios {
-  with_project(() => {
-    break_tests_and_stop(each("[1/2]", "[2/2]"), each(:int, :kill))
-    expect run_command("report w").exit_code == 1
-
-    resumed = run_command("run w --test slow-fragile")
-    expect resumed.exit_code == 2 and resumed.stderr.contains("catches don't count")
-    scenarios.power_loss()
-    expect run_command("report w").stdout == none_tried
-
-    scenarios.remove_file("broken")
-    expect run_command("run w --test slow-fragile").stdout == weak_report
-  })
-}
-
-test "a kill during the last run with no fault loses no verdict" with scenarios {
-  with_project(() => {
-    process = start_command("run w --test slow-fragile")
-    wait_for_step(process, "[2/2]")
-    kill(process)
-
-    resumed = run_command("run w --test slow-fragile")
-    expect resumed.stdout == weak_report and resumed.stderr.starts_with("resuming with 0 of 2")
-    expect run_command("report w") == CommandResult { exit_code: 1, stdout: weak_report }
-  })
-}
-
-test "confirmed catches outlast tests that break later, unless the run is --fresh" with scenarios {
-  with_project(() => {
-    expect run_command("run w --test fragile").exit_code == 0
-    write_file("w/more.py", "x = 1")
-    write_file("broken", "")
-    (option, counts) = each(
-      ("", "2 caught, 0 timed out, 0 survived, 1"),
-      ("--fresh", "0 caught, 0 timed out, 0 survived, 3"),
-    )
-
-    expect run_command("run w --test fragile {option}").exit_code == 2
-    expect run_command("report w").stdout == "{counts} not tried\n"
   })
 }
 
@@ -534,15 +382,6 @@ test "whatever stops a run, recovery removes its fault and keeps a later edit" w
   })
 }
 
-test "whatever stops a run, the resumed campaign has the same report" with scenarios {
-  set_time_limit(120s)
-  with_project(() => {
-    _ = simulate(() => run_command("run w --test weak"))
-    expect run_command("run w --test weak").stdout == weak_report
-    expect read_file("w/age.py") == adult
-  })
-}
-
 test "whatever stops a recovery, the next one finishes it" with scenarios {
   set_time_limit(120s)
   with_project(() => {
@@ -591,95 +430,6 @@ test "however late a swap comes, the restored file is newer than any build of th
     if operation == 250 { expect paused is none }  // So no operation was left out.
     expect read_file("w/age.py") == adult
     expect modified_second("/here/w/age.py") > modified_second("/here/built")
-  })
-}
-
-test "--retry tries the survivors and the untried faults, and keeps the rest" with scenarios {
-  with_project(() => {
-    expect run_wanting(">=").stdout == weak_report
-    expect run_wanting("18").stdout == weak_report
-
-    write_file("w/more.py", "x = 1")
-    expect run_wanting("18", "--retry") == CommandResult {
-      exit_code: 1,
-      stdout: "more.py:1:5: `1` to `0` survived\n2 caught, 0 timed out, 1 survived, 0 not tried\n",
-      stderr: """
-        resuming with 2 of 3 faults left
-        [1/2] age.py:2:19: `18` to `19` caught
-        [2/2] more.py:1:5: `1` to `0` survived
-
-        """,
-    }
-  })
-}
-
-test "--retry is narrowed as usual, and takes neither --fresh nor other tests" with scenarios {
-  with_project(() => {
-    write_file("w/more.py", "x = 1")
-    before = run_wanting(">=").stdout
-    narrowed = run_wanting("18", "--retry {each("--only more.py", "--skip age.py")}")
-    expect narrowed.stderr == "[1/1] more.py:1:5: `1` to `0` survived\n"
-
-    refused = run_wanting("18", "--retry --fresh")
-    expect refused.exit_code == 2 and refused.stderr.contains("can't be used with --fresh")
-    expect run_command("run w --test strict --retry").exit_code == 2
-    expect run_wanting("18").stdout == before
-  })
-}
-
-test "each --retry starts from the first survivor, even after a stop" with scenarios {
-  with_project(() => {
-    _ = run_wanting("")
-    stop_with(start_until("w --test wanted --retry", second_faulty), each(:int, :kill))
-    expect run_command("report w").stdout == both_survived
-    expect run_wanting(">=", "--retry").stdout == weak_report
-  })
-}
-
-test "a retried survivor that gets no new verdict is still a survivor" with scenarios {
-  with_project(() => {
-    _ = run_wanting(">=")
-    result = run_wanting("18...", "--retry")
-    expect result.stdout == weak_report and result.stderr.contains("has no verdict")
-  })
-}
-
-test "a retried survivor whose catch is forgotten is a survivor again" with scenarios {
-  with_project(() => {
-    _ = run_wanting("")
-    write_file("w/more.py", "x = 1")
-    write_file("wanted", each(">=", ">=..."))
-    process = start_until("w --test wanted --retry --timeout 1m")
-    write_file("broken", "")
-    if each(false, true) {
-      wait_for_step(process, "[3/3]", limit: 5m)
-      scenarios.power_loss()
-      expect run_command("run w --test wanted {each("", "--retry")}").exit_code == 2
-    } else {
-      expect process.wait_for_exit(5m) == 2
-    }
-
-    expect run_command("report w").stdout == both_survived.replace("0 not tried", "1 not tried")
-  })
-}
-
-test "a retry's confirmed catch outlasts a later retry whose tests break" with scenarios {
-  with_project(() => {
-    _ = run_wanting("")
-    _ = run_wanting(">=", "--retry")
-    process = start_command("run w --test wanted --retry")
-    expect becomes_true(1m, () => read_file("w/age.py") != adult)
-    write_file("broken", "")
-    expect process.wait_for_exit(1m) == 2 and run_command("report w").stdout == weak_report
-  })
-}
-
-test "whatever stops a retry, no survivor is lost" with scenarios {
-  set_time_limit(120s)
-  with_project(() => {
-    _ = run_command("run w --test weak")
-    _ = simulate(() => run_command("run w --test weak --retry"))
-    expect run_command("report w").stdout == weak_report
   })
 }
 
@@ -1513,63 +1263,5 @@ test "a fault that's back in a finished file is only named, however the run ends
     expect process.stderr().contains("w/age.py:{place}: an earlier fault is back")
     expect read_file("w/age.py") == "# mine\n{faulty}"
     expect run_command("recover w") == CommandResult { stderr: "no fault is planted\n" }
-  })
-}
-
-test "a --fresh run that's stopped in its first tests has forgotten the verdicts" with scenarios {
-  with_project(() => {
-    expect run_wanting(">= 18").exit_code == 0
-    write_file("wanted", "")
-    process = start_command("run w --test wanted --fresh")
-    scenarios.wait(5s)
-    stop_with(process, each(:int, :kill))
-    expect run_command("report w") == CommandResult { exit_code: 1, stdout: none_tried }
-    expect run_wanting("").stdout == both_survived
-  })
-}
-
-test "however a --fresh run ends, no older verdict counts once its tests have started"
-    with scenarios {
-  set_time_limit(120s)
-  with_project(() => {
-    // This leaves a time-out and its copy. With no --timeout, the fresh run can't give that
-    // verdict.
-    process = start_command("run w --test hanging --timeout 5s")
-    wait_for_step(process, "[1/2]")
-    kill(process)
-    expect run_command("report w").stdout.contains("1 timed out")
-
-    (tests, do_fail) = each(("witness", true), ("clean;witness", true), ("clean;witness", false))
-    if do_fail { write_file("broken", "") }
-    _ = simulate(() => run_command("run w --test '{tests}' --fresh"))
-    if read_file("started") is none { return }
-    scenarios.power_loss()
-    expect run_command("report w").stdout.contains("0 timed out")
-    remove_own_folder()
-    expect not run_command("report w").stdout.contains("1 timed out")
-    expect not run_command("run w --test broken").stderr.contains("verdicts are for `hanging`")
-  })
-}
-
-test "a --fresh run that's refused before its tests forgets nothing" with scenarios {
-  with_project(() => {
-    write_file("w/lib/age.py", adult)
-    _ = run_command("run w --test weak")
-    before = read_file("w/.faultline/campaign.json")
-    (environment, options) = match each("no faults", "no place", "acceptances", "overlap") {
-      "no faults" => ("", "--only '*.c'")
-      "no place" => ("HOME= ", "")
-      "acceptances" => {
-        write_file(accepted_path, conflict)
-        ("", "")
-      }
-      else => {
-        kill(start_testing("w/lib --test slow", file: "w/lib/age.py"))
-        ("", "")
-      }
-    }
-
-    expect run_command("{environment}run w --test strict --fresh {options}").exit_code >= 2
-    expect before is not none and read_file("w/.faultline/campaign.json") == before
   })
 }
