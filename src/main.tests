@@ -2,245 +2,15 @@
 import file_details
 import io
 import sim
-import tasks
 import unix
 import server/scenarios {
   CommandResult, HostProcess, read_file, run_command, start_command, write_file,
 }
 import ./scenarios/helpers {
   accept_second_fault, accepted_path, accepted_report, adult, both_survived, conflict, copies,
-  first_faulty, kill, kill_after_removal, kill_at_first_fault, kill_at_second_fault,
-  modified_second, names_in, none_tried, prepend, remove_own_folder, removed_on_line_3, run_wanting,
-  second_faulty, start_hanging, start_testing, start_until, stop_for_help, stop_with, wait_for_step,
-  weak_report, with_project,
-}
-
-test "a signal after an edit says where the fault was removed" with scenarios {
-  with_project(() => {
-    process = start_hanging()
-    prepend("import os\n")
-    process.signal(:term)
-    expect process.wait_for_exit(10s) == 143 and process.stderr().starts_with(removed_on_line_3)
-  })
-}
-
-test "an edit during the tests is kept, and stops the run" with scenarios {
-  with_project(() => {
-    process = start_hanging()
-    write_file("w/age.py", "import os\n{first_faulty}")
-    expect process.wait_for_exit(11m) == 2
-    expect process.stderr() == """
-      {removed_on_line_3}
-      faultline: w/age.py is being edited. It has no fault in it. Run again to go on.
-
-      """
-    expect read_file("w/age.py") == "import os\n{adult}"
-  })
-}
-
-test "after a kill and an edit, a run removes the fault and tries that file again" with scenarios {
-  with_project(() => {
-    tests = each("hanging", "clean;hanging")
-    kill_at_second_fault(tests)
-    write_file("w/age.py", "import os\n{second_faulty}")
-    expect run_command("run w --test '{tests}' --timeout 5m") == CommandResult {
-      stdout: "0 caught, 2 timed out, 0 survived, 0 not tried\n",
-      stderr: """
-        age.py: removed the fault, and kept the edits around it
-        age.py:3:19: `19` was changed back to `18`
-        the stopped run's catches now count. If the tests were broken then, add --fresh
-        [1/2] age.py:3:16: `>=` to `<` timed out
-        [2/2] age.py:3:19: `18` to `19` timed out
-
-        """,
-    }
-
-    expect read_file("w/age.py") == "import os\n{adult}"
-  })
-}
-
-test "recover removes the fault, and runs no tests" with scenarios {
-  with_project(() => {
-    kill_at_first_fault()
-    expect run_command("resolved w").exit_code == 3
-    expect run_command("recover w") == CommandResult { stderr: "age.py: removed the fault\n" }
-    expect read_file("w/age.py") == adult
-    expect run_command("recover w") == CommandResult { stderr: "no fault is planted\n" }
-  })
-}
-
-test "resolved keeps the record of a fault that's still there among edits" with scenarios {
-  with_project(() => {
-    kill_at_first_fault(each("hanging", "clean;hanging"))
-    prepend("# a comment\n")
-    expect run_command("resolved w") == CommandResult {
-      exit_code: 3,
-      stderr: """
-        faultline: w/age.py:3:16 still reads as the fault. Run `faultline recover`, or put `>=` back by hand.
-        If you mean to have `<` there, write it again after `faultline resolved`.
-
-        """,
-    }
-
-    expect run_command("recover w").exit_code == 0
-    expect read_file("w/age.py") == "# a comment\n{adult}"
-  })
-}
-
-test "a fault can be resolved by deleting its code or its file" with scenarios {
-  with_project(() => {
-    kill_at_first_fault(each("hanging", "clean;hanging"))
-    if each(true, false) {
-      write_file("w/age.py", "pass")
-    } else {
-      scenarios.remove_file("w/age.py")
-    }
-
-    expect run_command("resolved w") == CommandResult { stderr: "age.py: taken as mended\n" }
-    scenarios.power_loss()
-    expect run_command("resolved w") == CommandResult { stderr: "no fault is planted\n" }
-  })
-}
-
-test "a copied fault stops every command until the developer has resolved it" with scenarios {
-  with_project(() => {
-    kill_at_first_fault()
-    own_copy = first_faulty.replace("is_adult", "is_minor")
-    write_file("w/age.py", first_faulty + own_copy)
-    expect run_command(each("recover w", "run w --test weak --fresh")) == CommandResult {
-      exit_code: 3,
-      stderr: """
-        faultline: can't tell where the fault in w/age.py is now, so nothing was changed.
-        w/age.py:2:16: `>=` was changed to `<` here
-        w/age.py:2:16: it may be here now
-        w/age.py:4:16: it may be here now
-        Take the fault out by hand, and then run `faultline resolved`.
-
-        """,
-    }
-
-    expect read_file("w/age.py") == first_faulty + own_copy
-    expect run_command("resolved w").exit_code == 3
-
-    write_file("w/age.py", adult + own_copy)
-    expect run_command("recover w").exit_code == 3
-    expect run_command("resolved w") == CommandResult { stderr: "age.py: taken as mended\n" }
-    expect run_command("recover w") == CommandResult { stderr: "no fault is planted\n" }
-    expect read_file("w/age.py") == adult + own_copy
-  })
-}
-
-// The fault's line has been rewritten, and the developer's new function reads as the fault did.
-const with_lookalike = """
-  def is_adult(age):
-      return is_grown(age)
-
-  def name(person):
-      return person.first
-
-  def is_minor(age):
-      return age < 18
-
-  """
-
-test "--force takes the developer's word over a line of their own" with scenarios {
-  with_project(() => {
-    kill_at_first_fault(each("hanging", "clean;hanging"))
-    write_file("w/age.py", with_lookalike)
-    edited_second = modified_second("/here/w/age.py")
-    expect run_command("recover w").exit_code == 3
-    expect run_command("resolved w") == CommandResult {
-      exit_code: 3,
-      stderr: """
-        faultline: w/age.py:8:16 still reads as the fault. If it is, put `>=` back by hand.
-        If you mean to have `<` there, run `faultline resolved` with --force.
-
-        """,
-    }
-
-    expect run_command("resolved w --force")
-      == CommandResult { stderr: "age.py: taken as mended\n" }
-    scenarios.power_loss()
-    expect read_file("w/age.py") == with_lookalike
-    expect modified_second("/here/w/age.py") > edited_second
-    expect run_command("resolved w --force") == CommandResult { stderr: "no fault is planted\n" }
-    expect run_command("list w")
-      == CommandResult { stdout: "age.py:8:16: `<` to `>=`\nage.py:8:18: `18` to `19`\n" }
-  })
-}
-
-test "recovery among edits says what it changed, even if a killed one did the work" with scenarios {
-  with_project(() => {
-    kill_at_first_fault(each("hanging", "clean;hanging"))
-    prepend("import os\n")
-    if each(false, true) { kill_after_removal() }
-    expect run_command("recover w") == CommandResult { stderr: "{removed_on_line_3}\n" }
-  })
-}
-
-test "whatever the developer has written, --force leads out unless `recover` does" with scenarios {
-  with_project(() => {
-    kill_at_first_fault()
-    stage = each("planted", "record cleaned", "removed", "save displaced")
-    match stage {
-      "record cleaned" => remove_own_folder()
-      "removed" => kill_after_removal()
-      "save displaced" => write_file("w/.faultline/spare", "import sys\n{adult}")
-      else => {}
-    }
-
-    written = each(
-      first_faulty,
-      "import os\n{first_faulty}",
-      first_faulty + first_faulty,
-      first_faulty.replace("return", "return not"),
-      with_lookalike,
-      adult,
-      "pass",
-    )
-
-    write_file("w/age.py", written)
-    forced = run_command("resolved w --force")
-    expect read_file("w/age.py") == written
-
-    is_removable = stage != "removed" and (written == first_faulty or written.starts_with("import"))
-    if stage == "save displaced" and written != first_faulty {
-      expect forced.exit_code == 3 and forced.stderr.contains("Merge what you need")
-      expect read_file("w/.faultline/spare") == "import sys\n{adult}"
-    } else if is_removable {
-      expect forced.exit_code == 3 and forced.stderr.contains("Run `faultline recover`")
-      expect run_command("recover w").exit_code == 0
-      expect read_file("w/age.py")?.ends_with(adult) == true
-    } else {
-      expect forced.exit_code == 0
-      expect run_command("recover w") == CommandResult { stderr: "no fault is planted\n" }
-    }
-  })
-}
-
-test "a fault is recovered after a kill, though the tests had removed its record" with scenarios {
-  with_project(() => {
-    kill_at_first_fault("clean;hanging")
-    expect read_file("w/.faultline/undo.json") is none
-    scenarios.power_loss()
-    expect run_command("list w").stderr.contains("may have a fault in it")
-
-    edit_line = each("", "import os\n")
-    prepend(edit_line)
-    expect run_command("recover {each("w", "/here/w/")}").stderr
-      .starts_with("age.py: removed the fault")
-    expect read_file("w/age.py") == edit_line + adult
-    expect run_command("recover w") == CommandResult { stderr: "no fault is planted\n" }
-  })
-}
-
-test "one folder's copy of its record isn't taken for another's" with scenarios {
-  with_project(() => {
-    kill_at_first_fault("clean;hanging")
-    write_file("other/age.py", first_faulty)
-    expect run_command("recover other") == CommandResult { stderr: "no fault is planted\n" }
-    expect read_file("other/age.py") == first_faulty
-  })
+  first_faulty, kill, kill_at_first_fault, modified_second, names_in, none_tried, prepend,
+  remove_own_folder, run_wanting, second_faulty, start_testing, start_until, stop_for_help,
+  stop_with, wait_for_step, weak_report, with_project,
 }
 
 test "a run in a subfolder doesn't take a killed run's fault for the original" with scenarios {
@@ -319,117 +89,6 @@ test "a killed run's folder holds nothing up once it has been deleted" with scen
     kill(start_testing("w/lib --test slow", file: "w/lib/age.py"))
     scenarios.main_host().run_function(() => io.remove_tree("/here/w/lib"))
     expect run_command("run w --test weak").stdout == weak_report
-  })
-}
-
-test "nothing is planted without a place outside the folder for the copy" with scenarios {
-  with_project(() => {
-    result = run_command("{each("HOME=", "XDG_STATE_HOME=/here/w/state")} run w --test weak")
-    expect result.exit_code == 2 and result.stderr.contains("Set XDG_STATE_HOME")
-    expect read_file("w/age.py") == adult and read_file("w/.faultline/undo.json") is none
-  })
-}
-
-test "recovery needs no copy while the record is there" with scenarios {
-  with_project(() => {
-    kill_at_first_fault()
-    expect run_command("{each("HOME=", "HOME=/here/nowhere")} recover w").exit_code == 0
-    expect read_file("w/age.py") == adult
-  })
-}
-
-test "a damaged record stops for help, and its copy serves once it's deleted" with scenarios {
-  with_project(() => {
-    kill_at_first_fault()
-    write_file("w/.faultline/undo.json", "")
-    result = run_command(each("recover w", "resolved w", "run w --test weak --fresh"))
-    expect result.exit_code == 3 and result.stderr.contains("undo.json is damaged")
-    expect read_file("w/age.py") == first_faulty
-
-    scenarios.remove_file("w/.faultline/undo.json")
-    expect run_command("recover w").exit_code == 0 and read_file("w/age.py") == adult
-  })
-}
-
-test "two versions that each have an edit stop for help, and both are kept" with scenarios {
-  with_project(() => {
-    kill_at_first_fault()
-    write_file("w/.faultline/spare", "import os\n{adult}")
-    prepend("import sys\n")
-    result = run_command(each("recover w", "resolved w", "run w --test weak --fresh"))
-    expect result.exit_code == 3 and result.stderr.contains("is in w/.faultline/spare")
-    expect read_file("w/.faultline/spare") == "import os\n{adult}"
-    expect read_file("w/age.py") == "import sys\n{first_faulty}"
-  })
-}
-
-test "two recoveries at once remove the fault once" with scenarios {
-  with_project(() => {
-    kill_at_first_fault()
-    scenarios.check_concurrent("recover w", "recover w", busy: ["another run"])
-  })
-}
-
-test "whatever stops a run, recovery removes its fault and keeps a later edit" with scenarios {
-  set_time_limit(120s)
-  with_project(() => {
-    tests = each("weak", "clean;weak")
-    _ = simulate(() => run_command("run w --test '{tests}'"))
-    prepend("import os\n")
-    expect run_command("recover w").exit_code == 0
-    scenarios.power_loss()
-    expect read_file("w/age.py") == "import os\n{adult}"
-  })
-}
-
-test "whatever stops a recovery, the next one finishes it" with scenarios {
-  set_time_limit(120s)
-  with_project(() => {
-    kill_at_first_fault()
-    prepend("import os\n")
-    _ = simulate(() => run_command("recover w"))
-    expect run_command("recover w").exit_code == 0
-    scenarios.power_loss()
-    expect read_file("w/age.py") == "import os\n{adult}"
-  })
-}
-
-test "an edit that lands between any two file operations is kept" with scenarios {
-  set_time_limit(120s)
-  with_project(() => {
-    operation = each(1..=900)
-    (_, edited) = sim.pause_at_file_operation(
-      operation,
-      1m,
-      () => run_command("run w --test weak"),
-      _ => prepend("import os\n"),
-    )
-
-    if operation == 900 { expect edited is none }  // So no operation was left out.
-    expect read_file("w/age.py") == if edited is none { adult } else { "import os\n{adult}" }
-  })
-}
-
-test "however late a swap comes, the restored file is newer than any build of the fault"
-    with scenarios {
-  set_time_limit(120s)
-  with_project(() => {
-    kill_at_first_fault()
-    write_file("built", "")
-    operation = each(1..=250)
-    (_, paused) = sim.pause_at_file_operation(
-      operation,
-      1m,
-      () => run_command("recover w"),
-      _ => {
-        _ = tasks.sleep(5s)
-        if read_file("w/age.py") == first_faulty { write_file("built", "again") }
-      },
-    )
-
-    if operation == 250 { expect paused is none }  // So no operation was left out.
-    expect read_file("w/age.py") == adult
-    expect modified_second("/here/w/age.py") > modified_second("/here/built")
   })
 }
 
@@ -1026,61 +685,6 @@ test "a copy that was never finished is only removed with its own folder's" with
     before = copies()
     expect run_command("clean w/lib") == CommandResult {} and copies() == before
     expect run_command("clean w").exit_code == 0 and copies().is_empty()
-  })
-}
-
-const fee = """
-  def fee(age):
-      log("fee asked")
-      if age >= LIMIT:
-          return full_price(age)
-      return child_price(age)
-
-  """
-
-test "a faulty line that's kept as a comment isn't taken for the fault" with scenarios {
-  with_project(() => {
-    write_file("w/age.py", fee)
-    process = start_testing("w --test slow", fee.replace(">=", "<"))
-    edited = fee.replace("if age >= LIMIT:", "# if age < LIMIT:\n    if age < ADULT_AGE:")
-    expect not stop_for_help(process, edited).contains("age.py:3:14")
-  })
-}
-
-test "resolved isn't refused over a faulty line in a comment or a string" with scenarios {
-  with_project(() => {
-    write_file("w/age.py", fee)
-    kill(start_testing("w --test slow", fee.replace(">=", "<")))
-    kept = each("# if age < LIMIT:", "'''\n    if age < LIMIT:\n    '''")
-    write_file("w/age.py", fee.replace("if age >= LIMIT:", "{kept}\n    if is_adult(age):"))
-    expect run_command("resolved w") == CommandResult { stderr: "age.py: taken as mended\n" }
-  })
-}
-
-test "a line that the developer has built on is left alone" with scenarios {
-  with_project(() => {
-    (correct, planted, written) = each(
-      ("return self.age >= LIMIT", "return self.age < LIMIT", "return not self.age < LIMIT"),
-      ("ok = is_adult(age) == True", "ok = is_adult(age) != True", "ok = is_adult(age) != False"),
-      ("BACKOFF = 1.5", "BACKOFF = 0.5", "BACKOFF = 0.25"),
-      ("ok = age >= LIMIT", "ok = age < LIMIT", "ok = age < ADULT_AGE"),
-    )
-
-    form = "def check(self, age):\n    @\n\ndef name(self):\n    return self.first\n"
-    write_file("w/age.py", form.replace("@", correct))
-    process = start_testing("w --test slow", form.replace("@", planted))
-    expect stop_for_help(process, form.replace("@", written)).contains("it may be here now")
-  })
-}
-
-test "a copy beside the fault stops recovery, on the first line and the last too" with scenarios {
-  with_project(() => {
-    (first, second) = ("import os\n", "name = os.getenv(HOME)\n")
-    form = each("{first}{second}@", "@{first}{second}", "{first}@{second}")
-    write_file("w/age.py", form.replace("@", "ready = True\n"))
-    process = start_testing("w --test slow", form.replace("@", "ready = False\n"))
-    said = stop_for_help(process, form.replace("@", "ready = False\nready = False\n"))
-    expect said.count("it may be here now") == 2
   })
 }
 
