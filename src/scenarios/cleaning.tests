@@ -1,9 +1,9 @@
-// These tests run the real main on a simulated machine.
+// What `clean` removes, and what it leaves.
 import file_details
 import sim
 import unix
 import server/scenarios { CommandResult, read_file, run_command, start_command, write_file }
-import ./scenarios/helpers {
+import ./helpers {
   accept_second_fault, accepted_path, adult, both_survived, conflict, copies, names_in, prepend,
   remove_own_folder, second_faulty, start_testing, stop_with, wait_for_step, weak_report,
   with_project,
