@@ -1,6 +1,6 @@
 // A source's lines, less their spacing and comments, so that two versions can be compared by their
 // code. Strings are kept as they are.
-import ./syntax { Language, Role }
+import ./syntax { Language, Role, Scanned }
 import ./tokens { is_word_byte }
 
 // `text` only has a space where it parts two words, or in a string. `offsets` says where each of
@@ -16,7 +16,11 @@ pub data Reading { text: List<u8>, index: Int }
 const byte_order_mark = "\u{feff}"
 
 pub fn CodeLines.of(source: [u8], language: Language) -> CodeLines {
-  roles = syntax.roles(source, language)
+  CodeLines.new(Scanned.of(source, language))
+}
+
+pub fn CodeLines.new(take scanned: Scanned) -> CodeLines {
+  Scanned { bytes: source, roles } = take scanned
   var rows = List<CodeLine>()
   var start = if source.starts_with(byte_order_mark) { byte_order_mark.size } else { 0 }
   for line in source[start..].split('\n') {

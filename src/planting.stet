@@ -326,7 +326,7 @@ fn place_in_spare(top: io.Folder, undo: Undo) -> Position? {
 fn check_still_removed(top: io.Folder, undo: Undo, restored_digest: Str) {
   current = read_if_present(top, undo.file) else return
   if digest(current) == restored_digest { return }
-  if locate.find_likeliest(undo.fault, undo.language(), undo.original, current) is :planted(at) {
+  if locate.find_returned(undo.fault, undo.language(), undo.original, current) is some(at) {
     fail unclear(top, undo, current, [at])
   }
 }

@@ -56,6 +56,13 @@ pub fn roles(source: [u8], language: Language) -> List<Role> {
   found
 }
 
+// A source and its roles, for when several steps need those.
+pub data Scanned { bytes: [u8], roles: List<Role> }
+
+pub fn Scanned.of(source: [u8], language: Language) -> Scanned {
+  Scanned { bytes: source, roles: roles(source, language) }
+}
+
 // Whether this is a JavaScript file with a JSX tag or fragment, after which its code can't be told
 // from its text. That goes for a tag in a template's hole too. TypeScript's `<T>a` is a cast.
 pub fn holds_jsx(file: Str, source: [u8]) -> Bool {
