@@ -78,33 +78,46 @@ fn Search.conclude(self) -> Lead {
   suspects = @suspects()
   faulty = suspects.filter(place => place.is_faulty)
   correct = suspects.filter(place => not place.is_faulty)
-  mended = correct.filter(place => @is_in_position(place))
-
-  // Correct code that fits better on either side may be the fault's place, mended by hand.
-  if faulty is [only]
-      and mended.is_empty()
-      and correct.all(place => only.reach.covers(place.reach))
-      and @is_credible(only)
-      and @explains_faulty_lines(only) {
-    // A line out of position may be new code, so it counts only if nothing else comes close.
-    is_alone = @is_faulty_line(only) and correct.is_empty() and @extra_faulty_lines() == 1
-    at = @offset(only)
-    is_the_fault = match @neighbors.standing(at) {
-      :at_home => @is_in_position(only) or is_alone
-      :unknown => @is_in_position(only) and @has_all_its_context(only)
-      :elsewhere => false
-    }
-
-    if is_the_fault { return :singled_out(at) }
-  }
-
-  is_mended = mended.any(place => @is_credible(place))
-  if is_mended and faulty.is_empty() and @extra_faulty_lines() <= 0 and @extra_lookalikes() <= 0 {
-    return :mended
-  }
+  if faulty is [only] and @is_singled_out(only, correct) { return :singled_out(@offset(only)) }
+  if faulty.is_empty() and @is_mended(correct) { return :mended }
 
   guesses = if faulty.is_empty() { @faulty_lines() } else { faulty }
   :lost(guesses.map(place => @offset(place)))
+}
+
+// `place` is the only suspect that reads as the fault, and `correct` has the others.
+fn Search.is_singled_out(self, place: Place, correct: [Place]) -> Bool {
+  not correct.any(other => @may_be_the_mending(other, place))
+    and @is_credible(place)
+    and @explains_faulty_lines(place)
+    and @is_where_the_fault_was(place, correct)
+}
+
+// Correct code may be the fault's place, mended by hand. That's so if it's in position, or fits
+// better on either side than the faulty place does.
+fn Search.may_be_the_mending(self, correct: Place, faulty: Place) -> Bool {
+  @is_in_position(correct) or not faulty.reach.covers(correct.reach)
+}
+
+// The less that the neighboring lines can tell, the more the nearest tokens have to agree.
+fn Search.is_where_the_fault_was(self, place: Place, correct: [Place]) -> Bool {
+  match @neighbors.standing(@offset(place)) {
+    :at_home => @is_in_position(place) or @is_alone(place, correct)
+    :unknown => @is_in_position(place) and @has_all_its_context(place)
+    :elsewhere => false
+  }
+}
+
+// A line out of position may be new code, so it counts only if nothing else comes close.
+fn Search.is_alone(self, place: Place, correct: [Place]) -> Bool {
+  @is_faulty_line(place) and correct.is_empty() and @extra_faulty_lines() == 1
+}
+
+// The correct code is back in position, and nothing new could be the fault, moved or renamed.
+fn Search.is_mended(self, correct: [Place]) -> Bool {
+  correct.any(place => @is_in_position(place) and @is_credible(place))
+    and @extra_faulty_lines() <= 0
+    and @extra_lookalikes() <= 0
 }
 
 fn Search.offset(self, place: Place) -> Size { @current.tokens[place.index].at }
