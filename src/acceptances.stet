@@ -2,7 +2,7 @@
 import io
 import json { Json }
 import ./lines { Position }
-import ./passages { Passage, Rows }
+import ./passages { Passage, ExactLines }
 import ./sources { Source }
 import ./state_folder { digest }
 import ./verdicts { Trial }
@@ -31,14 +31,14 @@ pub fn Anchor.describe(self) -> Text { @position.describe(@file, @correct, @faul
 pub data Acceptance { anchor: Anchor, reason: Reason }
 
 // One source as it now stands, with no fault planted.
-pub type Version { pub readonly trials: List<Trial>, file: Text, digest: Text, rows: Rows }
+pub type Version { pub readonly trials: List<Trial>, file: Text, digest: Text, rows: ExactLines }
 
 pub fn Version.of(source: Source) -> Version {
   Version {
     trials: verdicts.trials([source]),
     file: source.file,
     digest: digest(source.contents),
-    rows: Rows.of(source.contents),
+    rows: ExactLines.of(source.contents),
   }
 }
 

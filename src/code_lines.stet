@@ -1,5 +1,5 @@
 // A source's lines, less their spacing and comments, so that two versions can be compared by their
-// code. Strings are kept as they are.
+// code. Strings are kept as they are (see lines.stet).
 import ./syntax { Language, Role, Scanned }
 import ./tokens { is_word_byte }
 

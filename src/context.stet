@@ -4,7 +4,7 @@
 import ./faults { Fault, has_text_at }
 import ./neighbors { Neighbors }
 import ./syntax { Role, Scanned }
-import ./tokens { Token }
+import ./tokens { Token, count_words, words_in_a_long_line }
 
 pub type Lead =
   | singled_out(at: Size)  // One faulty token has the fault's context, but for a rename.
@@ -34,9 +34,7 @@ pub fn unmended_line(fault: Fault, planted: Scanned, current: Scanned) -> Size? 
 // quadratic time.
 const max_reach = 100
 
-// How many matching words make a place look like the fault's, if they do or don't make up its line.
-// Punctuation doesn't count, since it matches by chance.
-const words_on_a_whole_line = 3
+// How many matching words make a place look like the fault's, if they don't make up its line.
 const words_on_any_lines = 6
 
 const expression_reach = 3  // tokens on each side
@@ -132,7 +130,7 @@ fn Search.suspects(self) -> List<Place> {
       is_faulty == place.is_faulty and reach.covers(place.reach)
     })
 
-    needed = if place.reach.covers(@line) { words_on_a_whole_line } else { words_on_any_lines }
+    needed = if place.reach.covers(@line) { words_in_a_long_line } else { words_on_any_lines }
     not is_old
       and (count_words(@planted.within(@fault_index, place.reach)) >= needed
         or @is_in_position(place))
@@ -208,7 +206,7 @@ fn Search.extra_faulty_lines(self) -> Int {
 fn Search.explains_faulty_lines(self, place: Place) -> Bool {
   if not @is_faulty_line(place) { return @extra_faulty_lines() <= 0 }
   @extra_faulty_lines() == 1
-    or count_words(@planted.within(@fault_index, @line)) < words_on_a_whole_line
+    or count_words(@planted.within(@fault_index, @line)) < words_in_a_long_line
 }
 
 // How many more expressions read like the fault's but for their names. One may be it, renamed.
@@ -270,8 +268,6 @@ fn Version.line_around(self, index: Size) -> Reach {
 fn Version.within(self, index: Size, reach: Reach) -> List<Token> {
   @tokens[index - reach.left..index] + @tokens[index + 1..index + 1 + reach.right]
 }
-
-fn count_words(among: [Token]) -> Int { among.count(token => token.is_word()) }
 
 // The nearest tokens on each side of one, as far as the end of its statement or a comment.
 fn Version.expression(self, index: Size) -> List<Token> {

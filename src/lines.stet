@@ -1,4 +1,13 @@
 // Turns offsets into the lines and columns that people read.
+//
+// Three other modules compare two versions of a file line by line. Each drops the blank lines, and
+// calls an index among the rest a row. Their rows aren't interchangeable, since each has its own
+// reason to ignore more or less:
+// - code_lines asks whether a line does the same, so it drops comments and spacing, but not
+//   strings.
+// - neighbors asks where a line is, so it only drops spacing. A comment is a landmark like any
+//   other.
+// - passages asks whether a judgment still holds, so it drops nothing. Any change may matter.
 import json { Json }
 import printf
 

@@ -13,23 +13,23 @@ const max_distance = 4
 // A shorter line, such as `else:`, may be new code as well.
 const min_words = 2
 
-// A line that isn't blank. `text` has no spaces.
-data Row { at: Size, indent: Int, text: List<u8>, words: Int }
+// A line that isn't blank. `text` has no spaces, but keeps its comments (see lines.stet).
+data SqueezedLine { at: Size, indent: Int, text: List<u8>, words: Int }
 
 // A line near the fault's that each version has just once. It was `distance` rows from the fault's,
 // and is now at `row`.
 data Neighbor { distance: Int, row: Int }
 
 pub type Neighbors {
-  old_rows: List<Row>,
-  rows: List<Row>,
+  old_rows: List<SqueezedLine>,
+  rows: List<SqueezedLine>,
   fault_row: Int,
   above: Neighbor?,
   below: Neighbor?,
 }
 
 pub fn Neighbors.of(planted: [u8], fault_at: Size, current: [u8]) -> Neighbors {
-  (old_rows, rows) = (rows_of(planted), rows_of(current))
+  (old_rows, rows) = (squeezed_lines(planted), squeezed_lines(current))
   fault_row = row_at(old_rows, fault_at)
   above = nearest(old_rows, fault_row, -1, rows)
   below = nearest(old_rows, fault_row, 1, rows)
@@ -67,12 +67,12 @@ fn Neighbors.leads_into_below(self, row: Int) -> Bool {
 
 // Goes by indentation. It's 1 if the rows down to `last` are all in a block that `first` opens, and
 // 0 if they stay in the block that `first` is in. The further out they go, the lower it is.
-fn depth(rows: [Row], first: Int, last: Int) -> Int {
+fn depth(rows: [SqueezedLine], first: Int, last: Int) -> Int {
   shallowest = rows[first + 1..=last].map(row => row.indent).min() else panic("last is after first")
   min(shallowest - rows[first].indent, 1)
 }
 
-fn nearest(old_rows: [Row], fault_row: Int, step: Int, rows: [Row]) -> Neighbor? {
+fn nearest(old_rows: [SqueezedLine], fault_row: Int, step: Int, rows: [SqueezedLine]) -> Neighbor? {
   for distance in 1..=max_distance {
     neighbor = try old_rows.get(fault_row + distance * step)
     if neighbor.words >= min_words
@@ -85,20 +85,20 @@ fn nearest(old_rows: [Row], fault_row: Int, step: Int, rows: [Row]) -> Neighbor?
   none
 }
 
-fn only_row(rows: [Row], text: [u8]) -> Int? {
+fn only_row(rows: [SqueezedLine], text: [u8]) -> Int? {
   if rows.count(row => row.text == text) != 1 { return none }
   rows.find_where(row => row.text == text)
 }
 
-fn row_at(rows: [Row], at: Size) -> Int { rows.partition_point(row => row.at <= at) - 1 }
+fn row_at(rows: [SqueezedLine], at: Size) -> Int { rows.partition_point(row => row.at <= at) - 1 }
 
-fn rows_of(source: [u8]) -> List<Row> {
-  var rows = List<Row>(), at = 0
+fn squeezed_lines(source: [u8]) -> List<SqueezedLine> {
+  var rows = List<SqueezedLine>(), at = 0
   for line in source.split('\n') {
     text = line.filter(byte => not tokens.spaces.has(byte))
     if not text.is_empty() {
-      words = tokens.split(line).count(token => token.is_word())
-      rows.push(Row { at, indent: line.skip(0, tokens.spaces), text, words })
+      words = tokens.count_words(tokens.split(line))
+      rows.push(SqueezedLine { at, indent: line.skip(0, tokens.spaces), text, words })
     }
 
     at += line.size + 1

@@ -12,10 +12,12 @@ type LineDigest = [u8; 32]
 // `own` is the index of the line that the others are around.
 pub data Passage is Json { lines: List<LineDigest>, own: Size } where own < lines.size
 
-// The nonblank lines of one version of a file. Their numbers count blank lines too, from 1.
-pub type Rows { digests: List<LineDigest>, numbers: List<Int> } where digests.size == numbers.size
+// The nonblank lines of one version of a file, byte for byte (see lines.stet). Their numbers count
+// blank lines too, from 1.
+pub type ExactLines { digests: List<LineDigest>, numbers: List<Int> }
+  where digests.size == numbers.size
 
-pub fn Rows.of(source: [u8]) -> Rows {
+pub fn ExactLines.of(source: [u8]) -> ExactLines {
   var digests = List<LineDigest>(), numbers = List<Int>(), number = 0
   for line in source.split('\n') {
     number += 1
@@ -24,11 +26,11 @@ pub fn Rows.of(source: [u8]) -> Rows {
     numbers.push(number)
   }
 
-  Rows { digests, numbers }
+  ExactLines { digests, numbers }
 }
 
 // Returns none if the passage occurs elsewhere too, since it then can't tell which line is meant.
-pub fn Rows.unique_passage(self, line: Int) -> Passage? {
+pub fn ExactLines.unique_passage(self, line: Int) -> Passage? {
   claim if result is some(passage) { @has_only_at(passage, line) }
 
   // It has all the lines that the file has within two of its own.
@@ -47,7 +49,7 @@ pub fn Rows.unique_passage(self, line: Int) -> Passage? {
 }
 
 // Returns the number of the passage's own line, if the passage occurs just once.
-pub fn Rows.find(self, passage: Passage) -> Int? {
+pub fn ExactLines.find(self, passage: Passage) -> Int? {
   claim every line: Int { (result == line) == @has_only_at(passage, line) }
 
   var found: Size? = none
@@ -64,7 +66,7 @@ pub fn Rows.find(self, passage: Passage) -> Int? {
 }
 
 // The passage occurs once, and `line` is the number of its own line there.
-pub spec fn Rows.has_only_at(self, passage: Passage, line: Int) -> Bool {
+pub spec fn ExactLines.has_only_at(self, passage: Passage, line: Int) -> Bool {
   any start in 0..@digests.size {
     @has_at(passage, start)
       and @numbers.get(start + passage.own) == line
@@ -72,7 +74,7 @@ pub spec fn Rows.has_only_at(self, passage: Passage, line: Int) -> Bool {
   }
 }
 
-spec fn Rows.has_at(self, passage: Passage, start: Int) -> Bool {
+spec fn ExactLines.has_at(self, passage: Passage, start: Int) -> Bool {
   end = start + passage.lines.size
   0 <= start and end <= @digests.size and @digests[start..end] == passage.lines
 }

@@ -3,7 +3,7 @@ fn follow(before: Str, line: Int, after: Str) -> Int? {
   rows_in(after).find(try rows_in(before).unique_passage(line))
 }
 
-fn rows_in(words: Str) -> Rows { Rows.of(words.replace(" ", "\n").replace("_", " ")) }
+fn rows_in(words: Str) -> ExactLines { ExactLines.of(words.replace(" ", "\n").replace("_", " ")) }
 
 test "a line is followed through edits outside its passage, and blank lines inside it" {
   expect follow("a b c d e f g", 4, "x y b c d e f") == 5
@@ -45,8 +45,8 @@ test "a passage with a twin, then or now, isn't followed, even if the two overla
 }
 
 test "lines that aren't UTF-8 are compared as they are" {
-  passage = Rows.of([0xff, '1']).unique_passage(1) else panic("it's the only line")
-  expect Rows.of([0xfe, '1', '\n', 0xff, '1']).find(passage) == 2
+  passage = ExactLines.of([0xff, '1']).unique_passage(1) else panic("it's the only line")
+  expect ExactLines.of([0xfe, '1', '\n', 0xff, '1']).find(passage) == 2
 }
 
 type Line = a | b | blank

@@ -80,7 +80,7 @@ fn half_match(line: CodeLine, fault: Fault, reading: Reading) -> Int? {
 
 // A line as short as `return False` is just new code, if the line above it is too.
 fn may_have_moved(rows: [CodeLine], row: Int, counts: Counts) -> Bool {
-  is_short = tokens.split(rows[row].text).count(token => token.is_word()) < 3
+  is_short = tokens.count_words(tokens.split(rows[row].text)) < tokens.words_in_a_long_line
   counts.growth(rows[row]) > 0 and (not is_short or row == 0 or counts.is_unique(rows[row - 1]))
 }
 

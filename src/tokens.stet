@@ -13,6 +13,12 @@ pub fn Token.is_word(self) -> Bool { is_word_byte(@text[0]) }
 
 pub fn Token.is_among(self, texts: [Str]) -> Bool { texts.any(text => text.bytes == @text) }
 
+pub fn count_words(among: [Token]) -> Int { among.count(token => token.is_word()) }
+
+// A line with fewer words, such as `return False`, is written anew all the time, so a match with it
+// says little. Punctuation doesn't count, since it matches by chance.
+pub const words_in_a_long_line = 3
+
 pub fn is_word_byte(byte: u8) -> Bool {
   byte.is_letter() or byte.is_digit() or byte is '_' | '$' or byte >= 0x80
 }
