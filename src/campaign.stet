@@ -6,10 +6,11 @@ import ./accepted_file
 import ./backup
 import ./exchange
 import ./faults { Fault }
-import ./journal { Undo }
+import ./journal
 import ./locate
+import ./locked_folder { LockedFolder }
 import ./overlap
-import ./planting { Edited, Restored }
+import ./planting { Edited }
 import ./progress { Progress }
 import ./sources { Selection, Source }
 import ./stale
@@ -27,72 +28,16 @@ pub data Plan {
 }
 
 pub type Refusal =
-  | in_use
   | no_faults
   | no_campaign
-  | no_state_folder
   | other_tests(saved_line: Text)
   | tests_broke(log: Text)
   | tests_fail_first(log: Text)
 
-pub data NotRestored { cause: io.Error }
-
-// The tests of a run that was just killed take a moment to die, and hold the lock until then.
-const lock_wait = 2s
-
 const min_guessed_limit = 30s
 
-// The system releases the lock however the program ends, so it's never left stale.
-pub type LockedFolder { pub readonly top: io.Folder, lock: io.Lock }
-
-pub fn LockedFolder.open(path: Path) -> LockedFolder {
-  top = io.Folder.open_to_edit(path)
-  lock = top.lock(lock_wait) catch io.Error { reason: :busy, .. } { fail Refusal.in_use }
-  LockedFolder { top, lock }
-}
-
-// Removes the fault that an earlier run left, and says so. Returns false if there was none.
-pub fn LockedFolder.recover(self) -> Bool {
-  (file, restored) = removing_fault(() => planting.recover(@top)) else return false
-  io.print_error(restored.describe(file))
-  true
-}
-
-// Removes all that's kept for this folder.
-pub fn LockedFolder.clean(self) {
-  // While a fault may be planted, its record stays. So does the spare, which may be the only copy
-  // of an edit, and the marker, which warns the folders above and inside. No verdict goes either.
-  claim before io.Folder.remove_tree { was_record_closed() }
-  claim before overlap.release { was_record_closed() }
-  claim before progress.drop_backup { was_record_closed() }
-  claim before backup.remove_unfinished { was_record_closed() }
-
-  // The verdicts outlast their copy, which may be older, and would be read in their place.
-  claim before io.Folder.remove_tree { backup.remove(_, state_folder.progress_file) returned _ }
-
-  // Its own folder is removed for good, and no other tree is.
-  claim if succeeds { io.Folder.remove_tree returned _ }
-  claim before io.Folder.remove_tree(_, path, is_durable) { path == ".faultline" and is_durable }
-
-  _ = @recover()
-  if backup.folder() is none { fail Refusal.no_state_folder }
-
-  real_path = backup.real_path(@top)
-  backup.remove_unfinished([
-    backup.name_of(real_path, state_folder.undo_file),
-    backup.name_of(real_path, state_folder.progress_file),
-    overlap.marker_name(real_path),
-  ])
-
-  progress.drop_backup(@top)
-  overlap.release(@top)
-  state_folder.remove(@top)
-}
-
-spec fn was_record_closed() -> Bool { last journal.load returned none or journal.clear returned _ }
-
 // Starts a campaign, or goes on with the saved one.
-pub fn LockedFolder.run(self, plan: Plan) -> Report {
+pub fn run(folder: LockedFolder, plan: Plan) -> Report {
   // A new fault's record never overwrites that of a fault that's still planted.
   claim before planting.plant {
     planting.recover returned _ and after planting.plant returned _ { planting.restore returned _ }
@@ -103,7 +48,7 @@ pub fn LockedFolder.run(self, plan: Plan) -> Report {
 
   // Catches are only confirmed when the latest run of the tests passed with no fault planted.
   claim before Progress.confirm {
-    last TestCommand.run returned :passed and last LockedFolder.time_clean_run returned some(_)
+    last TestCommand.run returned :passed and last time_clean_run returned some(_)
   }
 
   // The sources are read again between the last of the tests and the report.
@@ -125,18 +70,18 @@ pub fn LockedFolder.run(self, plan: Plan) -> Report {
   // A run that reaches its report has no catch left in doubt.
   claim before Report.of(_, _, unconfirmed, _) { unconfirmed.is_empty() }
 
-  _ = @recover()
+  _ = folder.recover()
   backup.check_place(plan.tests.folder)
-  _reservation = overlap.reserve(@top)
-  var standings = accepted_file.load_standings(@top)
-  found = sources.find(@top, plan.selection)
+  _reservation = overlap.reserve(folder.top)
+  var standings = accepted_file.load_standings(folder.top)
+  found = sources.find(folder.top, plan.selection)
   var trials = verdicts.trials(found)
   if trials.is_empty() {
     acceptances.warn_of_lapses(standings)
     fail Refusal.no_faults
   }
 
-  var state = @starting_progress(plan)
+  var state = starting_progress(folder, plan)
   accepted = acceptances.reasons(standings)
   due = trials.filter(trial => {
     is_due(state.verdicts.get(trial.key), plan.is_retry, accepted.has(trial.key))
@@ -149,29 +94,29 @@ pub fn LockedFolder.run(self, plan: Plan) -> Report {
 
   // The tests may remove the saved verdicts, so those need their backup first. A fresh start has to
   // hold however the tests end.
-  if plan.is_fresh or not state.verdicts.is_empty() { state.save(@top) }
+  if plan.is_fresh or not state.verdicts.is_empty() { state.save(folder.top) }
   if not due.is_empty() or not state.unconfirmed.is_empty() {
     var tried = tried_so_far(trials, found, state)
-    @try_all(due, found, edit tried, plan, edit state) catch e {
+    try_all(folder, due, found, edit tried, plan, edit state) catch e {
       // A fault that has come back may be why the tests broke. No other failure should hide `e`.
-      tasks.uncanceled(forever, () => @warn_of_stale_saves(found, tried)) catch _ {}
+      tasks.uncanceled(forever, () => warn_of_stale_saves(folder, found, tried)) catch _ {}
       fail e
     }
 
     // A file may have been edited since its faults were tried.
-    trials = verdicts.trials(sources.find_again(@top, plan.selection, found))
-    @warn_of_stale_saves(found, tried)
-    if not standings.is_empty() and not @top.exists(accepted_file.name) {
+    trials = verdicts.trials(sources.find_again(folder.top, plan.selection, found))
+    warn_of_stale_saves(folder, found, tried)
+    if not standings.is_empty() and not folder.top.exists(accepted_file.name) {
       io.print_error(
         "{accepted_file.name} was removed during the run. If the tests clean the folder, commit it first"
       )
     }
 
-    standings = accepted_file.load_standings(@top)
+    standings = accepted_file.load_standings(folder.top)
   }
 
-  progress.drop_backup(@top)
-  overlap.release(@top)
+  progress.drop_backup(folder.top)
+  overlap.release(folder.top)
   acceptances.warn_of_lapses(standings)
   Report.of(trials, state.verdicts, state.unconfirmed, acceptances.reasons(standings))
 }
@@ -195,21 +140,21 @@ fn tried_so_far(trials: [Trial], found: [Source], state: Progress) -> List<Tried
 }
 
 // Names the tried faults that are back in their files. A stop for help has named its own file's.
-fn LockedFolder.warn_of_stale_saves(self, found: [Source], tried: [Tried]) {
-  on_record = journal.load(@top)?.file
+fn warn_of_stale_saves(folder: LockedFolder, found: [Source], tried: [Tried]) {
+  on_record = journal.load(folder.top)?.file
   for index, source in found {
     if tried[index].is_nothing() or on_record == source.file { continue }
-    current = exchange.read_if_present(@top, source.file) else continue
+    current = exchange.read_if_present(folder.top, source.file) else continue
     for sighting in stale.find(source.contents, current, source.language, tried[index]) {
-      io.print_error(sighting.describe(@top.name_of(source.file)))
+      io.print_error(sighting.describe(folder.top.name_of(source.file)))
     }
   }
 }
 
-fn LockedFolder.starting_progress(self, plan: Plan) -> Progress {
+fn starting_progress(folder: LockedFolder, plan: Plan) -> Progress {
   empty = Progress { test_line: plan.tests.line, selection: plan.selection, verdicts: Map() }
   if plan.is_fresh { return empty }
-  saved = progress.load(@top) else return empty
+  saved = progress.load(folder.top) else return empty
   if saved.test_line != plan.tests.line and not saved.verdicts.is_empty() {
     fail Refusal.other_tests(saved.test_line)
   }
@@ -217,8 +162,8 @@ fn LockedFolder.starting_progress(self, plan: Plan) -> Progress {
   Progress { ..saved, test_line: plan.tests.line, selection: plan.selection }
 }
 
-fn LockedFolder.try_all(
-  self,
+fn try_all(
+  folder: LockedFolder,
   trials: [Trial],
   found: [Source],
   edit tried: [Tried],
@@ -227,7 +172,7 @@ fn LockedFolder.try_all(
 ) {
   // Each verdict is saved before the next fault is planted, so a stop loses none.
   claim before planting.plant {
-    after LockedFolder.try_fault returned some(verdict) {
+    after try_fault returned some(verdict) {
       any Progress.record(_, _, recorded) returned _ { recorded == verdict }
     }
   }
@@ -238,13 +183,12 @@ fn LockedFolder.try_all(
 
   // No fault gets another's verdict, or one that its trial didn't give.
   claim before Progress.record(_, key, recorded) {
-    last LockedFolder.try_fault(_, source, fault, _, _, _) returned verdict
-      and any trial in trials {
-        verdict == recorded
-          and trial.key == key
-          and trial.fault == fault
-          and found.get(trial.source_index)?.file == source.file
-      }
+    last try_fault(_, source, fault, _, _, _) returned verdict and any trial in trials {
+      verdict == recorded
+        and trial.key == key
+        and trial.fault == fault
+        and found.get(trial.source_index)?.file == source.file
+    }
   }
 
   // Only a limit that the developer set can make a time-out a verdict.
@@ -255,8 +199,8 @@ fn LockedFolder.try_all(
   claim if succeeds { state.unconfirmed.is_empty() }
 
   is_after_a_stop = not state.unconfirmed.is_empty()
-  usual_time = @check_tests(plan, edit state) else {
-    log = @log_name()
+  usual_time = check_tests(folder, plan, edit state) else {
+    log = log_name(folder)
     fail if is_after_a_stop { Refusal.tests_broke(log) } else { Refusal.tests_fail_first(log) }
   }
 
@@ -276,7 +220,7 @@ fn LockedFolder.try_all(
   for index, trial in trials {
     step = "[{index + 1}/{trials.size}] {trial.description}"
     (source, so_far) = (found[trial.source_index], tried[trial.source_index])
-    outcome = @try_fault(source, trial.fault, so_far, plan.tests, limit)
+    outcome = try_fault(folder, source, trial.fault, so_far, plan.tests, limit)
     tried[trial.source_index] = so_far.through(trial.fault)
     verdict = outcome else {
       io.print_error(
@@ -286,42 +230,43 @@ fn LockedFolder.try_all(
     }
 
     state.record(trial.key, verdict)
-    state.save(@top)
+    state.save(folder.top)
     io.print_error("{step} {verdict.label}")
   }
 
   // This also rebuilds whatever was built from the last fault.
-  if @check_tests(plan, edit state) is none { fail Refusal.tests_broke(@log_name()) }
+  if check_tests(folder, plan, edit state) is none { fail Refusal.tests_broke(log_name(folder)) }
 }
 
 // Runs the tests with no fault planted, which confirms the latest catches or discredits them.
 // Returns how long they took, or none if they didn't pass.
-fn LockedFolder.check_tests(self, plan: Plan, edit state: Progress) -> Duration? {
-  time = @time_clean_run(plan)
+fn check_tests(folder: LockedFolder, plan: Plan, edit state: Progress) -> Duration? {
+  time = time_clean_run(folder, plan)
   if time is not none {
     state.confirm()
-    state.save(@top)
+    state.save(folder.top)
   } else if not state.unconfirmed.is_empty() {
     state.forget_unconfirmed()
-    state.save(@top)
+    state.save(folder.top)
   }
 
   time
 }
 
-fn LockedFolder.log_name(self) -> Text { @top.name_of(state_folder.log_file) }
+fn log_name(folder: LockedFolder) -> Text { folder.top.name_of(state_folder.log_file) }
 
-fn LockedFolder.time_clean_run(self, plan: Plan) -> Duration? {
-  state_folder.prepare(@top)
+fn time_clean_run(folder: LockedFolder, plan: Plan) -> Duration? {
+  state_folder.prepare(folder.top)
   log = plan.tests.folder.inside(state_folder.log_file) else panic("the log's name is valid")
   started = Clock.monotonic()
-  outcome = plan.tests.run(@lock, Limit { time: plan.timeout else forever }, :file(log, :truncate))
+  outcome =
+    plan.tests.run(folder.lock, Limit { time: plan.timeout else forever }, :file(log, :truncate))
   if outcome is :passed { Clock.monotonic() - started } else { none }
 }
 
 // Returns none if the tests ran past a guessed limit.
-fn LockedFolder.try_fault(
-  self,
+fn try_fault(
+  folder: LockedFolder,
   source: Source,
   fault: Fault,
   tried: Tried,
@@ -347,37 +292,26 @@ fn LockedFolder.try_fault(
 
   claim if succeeds and limit.is_guess { result is not some(:timed_out) }
 
-  undo = planting.plant(@top, source.file, source.contents, fault, tried) catch e {
-    _ = @recover()
+  undo = planting.plant(folder.top, source.file, source.contents, fault, tried) catch e {
+    _ = folder.recover()
     fail e
   }
 
   // The output is dropped, since a fault that prints forever would leave no room to restore the
   // file.
-  outcome = tests.run(@lock, limit, :discard) catch e {
-    _ = @restore(undo)
+  outcome = tests.run(folder.lock, limit, :discard) catch e {
+    _ = folder.restore(undo)
     fail e
   }
 
   // After an edit, there's no telling whether the tests judged the fault or the edit.
-  if @restore(undo) is not :exactly { fail Edited { file: @top.name_of(source.file) } }
+  if folder.restore(undo) is not :exactly { fail Edited { file: folder.top.name_of(source.file) } }
   match outcome {
     :passed => :survived
     :failed => :caught
     :timed_out => :timed_out
     :past_the_guess => none
   }
-}
-
-fn LockedFolder.restore(self, undo: Undo) -> Restored {
-  restored = removing_fault(() => planting.restore(@top, undo))
-  if restored is :among_edits(_, _) { io.print_error(restored.describe(undo.file)) }
-  restored
-}
-
-// A signal doesn't cut this work short, and if the disk does, the user hears what that means.
-fn removing_fault<T: Owned, E>(work: fn() -> T fails E | io.Error) -> T {
-  tasks.uncanceled(forever, () => work()) catch io.Error(cause) { fail NotRestored { cause } }
 }
 
 // This changes nothing and takes no lock, so it can be used during a run.
@@ -418,7 +352,7 @@ pub fn list(top: io.Folder, selection: Selection) -> List<Trial> {
 
 // Takes any planted fault out of these copies of the sources. Returns the undo record, and any file
 // whose fault couldn't be placed.
-fn see_past_fault(top: io.Folder, edit found: List<Source>) -> (Undo?, List<Text>) {
+fn see_past_fault(top: io.Folder, edit found: List<Source>) -> (journal.Undo?, List<Text>) {
   var record = journal.load(top), in_doubt = List<Text>()
   for edit source in found {
     // A run may be under way. The record only speaks for a version that was there both before it

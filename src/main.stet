@@ -8,9 +8,11 @@ import ./acceptances { Reason }
 import ./accepted_file
 import ./accepting
 import ./backup
-import ./campaign { LockedFolder, Plan, Refusal }
+import ./campaign { Plan, Refusal }
+import ./cleaning
 import ./exchange
 import ./journal
+import ./locked_folder { LockedFolder }
 import ./overlap
 import ./planting
 import ./progress
@@ -32,7 +34,7 @@ claim never uses journal.clear except [planting.close_record]
 claim never uses planting.close_record except [planting.restore, planting.accept_as_mended]
 
 // Only `clean` removes the folder that the record is in, and it recovers first.
-claim never uses io.Folder.remove_tree except [LockedFolder.clean]
+claim never uses io.Folder.remove_tree except [cleaning.clean]
 
 claim never uses backup.remove except [journal.clear, progress.drop_backup]
 
@@ -139,7 +141,7 @@ fn run(folder: Path, options: RunOptions) -> u8 {
     is_retry: options.retry,
   }
 
-  conclude(LockedFolder.open(folder).run(plan))
+  conclude(campaign.run(LockedFolder.open(folder), plan))
 }
 
 fn accept(folder: Path, places: [Text], options: AcceptOptions) -> u8 {
@@ -184,7 +186,7 @@ fn mark_resolved(folder: Path, options: ResolvedOptions) -> u8 {
 }
 
 fn clean(folder: Path) -> u8 {
-  LockedFolder.open(folder).clean()
+  cleaning.clean(LockedFolder.open(folder))
   0
 }
 
@@ -219,7 +221,7 @@ fn execute_and_explain(command: Faultline) -> u8 {
         exit_needs_help,
         "{e.file} is damaged: {e.cause}. Delete it once you have checked your sources for a fault.",
       )
-      campaign.NotRestored(e) => stop(
+      locked_folder.NotRestored(e) => stop(
         exit_needs_help,
         "a fault may still be planted: {e.cause}. Put that right, and run `faultline recover`.",
       )
@@ -232,6 +234,8 @@ fn execute_and_explain(command: Faultline) -> u8 {
         exit_needs_help,
         "a run in {e.folder} may have a fault planted. Run `faultline recover` on that folder.",
       )
+      locked_folder.InUse(_) =>
+        stop(exit_failed, "another run, or a test that it started, is using this folder")
       overlap.Running(e) => stop(exit_failed, "another run is using {e.folder}")
       planting.Edited(e) =>
         stop(exit_failed, "{e.file} is being edited. It has no fault in it. Run again to go on.")
@@ -244,6 +248,10 @@ fn execute_and_explain(command: Faultline) -> u8 {
       backup.NoPlace(_) => stop(
         exit_failed,
         "a copy of the undo record has to be kept outside the folder. Set XDG_STATE_HOME to a place for it.",
+      )
+      cleaning.NoStateFolder(_) => stop(
+        exit_failed,
+        "can't look for this folder's copies. Set HOME or XDG_STATE_HOME as it was for the runs",
       )
       settings.Invalid(e) => stop(exit_failed, "{e}")
       test_command.Interrupted(_) => stop(exit_failed, "interrupted, with no fault left behind")
@@ -264,11 +272,8 @@ fn stop(exit_code: u8, message: Str) -> u8 {
 
 fn explain_refusal(refusal: Refusal) -> Text {
   match refusal {
-    :in_use => "another run, or a test that it started, is using this folder"
     :no_faults => "found no comparison or constant to change"
     :no_campaign => "no campaign has been started in this folder"
-    :no_state_folder =>
-      "can't look for this folder's copies. Set HOME or XDG_STATE_HOME as it was for the runs"
     :other_tests(saved_line) =>
       "the saved verdicts are for `{saved_line}`. Use that command, or add --fresh"
     :tests_broke(log) => "the tests have stopped passing with no fault planted, so the latest run's catches don't count. See {log}"
