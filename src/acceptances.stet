@@ -93,7 +93,12 @@ pub fn Standing.place(self) -> Text? { @trial?.position.in_file(@acceptance.anch
 
 // An acceptance whose file isn't in `found` has lapsed.
 pub fn standings(all: [Acceptance], found: [Source]) -> List<Standing> {
-  versions = Map.of(found, source => (source.file, Version.of(source)))
+  wanted = Set.of(files(all))
+  var versions = Map<Text, Version>()
+  for source in found {
+    if wanted.has(source.file) { versions[source.file] = Version.of(source) }
+  }
+
   all.map(acceptance => Standing {
     acceptance,
     trial: versions.get(acceptance.anchor.file)?.follow(acceptance.anchor),

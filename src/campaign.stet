@@ -7,7 +7,6 @@ import ./backup
 import ./exchange
 import ./faults { Fault }
 import ./journal
-import ./locate
 import ./locked_folder { LockedFolder }
 import ./overlap
 import ./planting { Edited }
@@ -29,7 +28,6 @@ pub data Plan {
 
 pub type Refusal =
   | no_faults
-  | no_campaign
   | other_tests(saved_line: Text)
   | tests_broke(log: Text)
   | tests_fail_first(log: Text)
@@ -312,69 +310,4 @@ fn try_fault(
     :timed_out => :timed_out
     :past_the_guess => none
   }
-}
-
-// This changes nothing and takes no lock, so it can be used during a run.
-pub fn report(top: io.Folder) -> Report {
-  accepted = accepted_file.load(top)
-  saved = progress.load(top) else fail Refusal.no_campaign
-  trials = list(top, saved.selection)
-  var found = sources.named(top, acceptances.files(accepted))
-  (_, in_doubt) = see_past_fault(top, edit found)
-  standings = acceptances.standings(accepted, found)
-
-  // A fault that can't be placed, or that's another folder's, may be all that has changed a
-  // passage.
-  lapsed = standings.filter(standing => {
-    standing.trial is none and not in_doubt.has(standing.acceptance.anchor.file)
-  })
-
-  if not lapsed.is_empty() and overlap.running(top) is none and overlap.unrecovered(top) is none {
-    acceptances.warn_of_lapses(lapsed)
-  }
-
-  Report.of(trials, saved.verdicts, saved.unconfirmed, acceptances.reasons(standings))
-}
-
-// Returns the trials that a run would have, once it had removed any fault that's planted now.
-pub fn list(top: io.Folder, selection: Selection) -> List<Trial> {
-  var found = sources.find(top, selection)
-  if see_past_fault(top, edit found) is (some(undo), _) {
-    io.print_error("{undo.file} may have a fault in it, from a run that's under way or was killed")
-  }
-
-  if overlap.unrecovered(top) is some(folder) {
-    io.print_error("a run in {folder} may have a fault planted")
-  }
-
-  verdicts.trials(found)
-}
-
-// Takes any planted fault out of these copies of the sources. Returns the undo record, and any file
-// whose fault couldn't be placed.
-fn see_past_fault(top: io.Folder, edit found: List<Source>) -> (journal.Undo?, List<Text>) {
-  var record = journal.load(top), in_doubt = List<Text>()
-  for edit source in found {
-    // A run may be under way. The record only speaks for a version that was there both before it
-    // was loaded and after.
-    while exchange.read_if_present(top, source.file) is some(again) and again != source.contents {
-      source.contents = again
-      record = journal.load(top)
-    }
-
-    if record is some(undo) and source.file == undo.file {
-      if undo.own_fault() is :out {
-        in_doubt.push(source.file)
-        continue
-      }
-
-      match locate.find(undo.fault, undo.language(), undo.original, source.contents) {
-        :planted(at) => source.contents = undo.fault.removed_from(source.contents, at)
-        :unclear(_) => in_doubt.push(source.file)
-        :removed => {}
-      }
-    }
-  }
-
-  (record, in_doubt)
 }

@@ -16,6 +16,7 @@ import ./locked_folder { LockedFolder }
 import ./overlap
 import ./planting
 import ./progress
+import ./reporting
 import ./sources { Selection }
 import ./state_folder
 import ./test_command { TestCommand }
@@ -128,7 +129,7 @@ const exit_needs_help = 3
 fn list(folder: Path, options: ListOptions) -> u8 {
   top = io.Folder.open_to_read(folder)
   selection = Selection { only: options.only, skip: options.skip }
-  for trial in campaign.list(top, selection) { Console.print(trial.description) }
+  for trial in reporting.list(top, selection) { Console.print(trial.description) }
   0
 }
 
@@ -204,7 +205,7 @@ fn execute(command: Faultline) -> u8 {
     :recover(folder) => recover(folder.path())
     :resolved(folder, options) => mark_resolved(folder.path(), options)
     :clean(folder) => clean(folder.path())
-    :report(folder) => conclude(campaign.report(io.Folder.open_to_read(folder.path())))
+    :report(folder) => conclude(reporting.report(io.Folder.open_to_read(folder.path())))
   }
 }
 
@@ -240,6 +241,7 @@ fn execute_and_explain(command: Faultline) -> u8 {
       planting.Edited(e) =>
         stop(exit_failed, "{e.file} is being edited. It has no fault in it. Run again to go on.")
       Refusal(refusal) => stop(exit_failed, explain_refusal(refusal))
+      reporting.NoCampaign(_) => stop(exit_failed, "no campaign has been started in this folder")
       accepting.Refusal(refusal) => refuse_change(refusal)
       accepted_file.Unreadable(e) => stop(
         exit_failed,
@@ -273,7 +275,6 @@ fn stop(exit_code: u8, message: Str) -> u8 {
 fn explain_refusal(refusal: Refusal) -> Text {
   match refusal {
     :no_faults => "found no comparison or constant to change"
-    :no_campaign => "no campaign has been started in this folder"
     :other_tests(saved_line) =>
       "the saved verdicts are for `{saved_line}`. Use that command, or add --fresh"
     :tests_broke(log) => "the tests have stopped passing with no fault planted, so the latest run's catches don't count. See {log}"

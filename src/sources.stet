@@ -87,9 +87,10 @@ pub fn find_again(top: io.Folder, selection: Selection, earlier: [Source]) -> Li
 }
 
 // Reads those of the files that are still there, whether or not a run would select them.
-pub fn named(top: io.Folder, files: [Text]) -> List<Source> {
-  var found = List<Source>()
-  for file in Set.of(files) {
+pub fn named(top: io.Folder, files: [Text], besides: [Source] = []) -> List<Source> {
+  var found = List<Source>(), seen = Set.of(besides.map(source => source.file))
+  for file in files {
+    if not seen.add(file) { continue }
     language = syntax.language_of(file) else continue
     contents = read_if_present(top, file) else continue
     found.push(Source { file, language, contents })
