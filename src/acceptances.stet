@@ -35,7 +35,7 @@ pub type Version { pub readonly trials: List<Trial>, file: Text, digest: Text, r
 
 pub fn Version.of(source: Source) -> Version {
   Version {
-    trials: verdicts.trials([source]),
+    trials: verdicts.trials_in(source),
     file: source.file,
     digest: digest(source.contents),
     rows: ExactLines.of(source.contents),

@@ -1,22 +1,19 @@
 // Tries each fault in turn against the tests.
 import io
 import tasks
-import ./acceptances
+import ./acceptances { Standing }
 import ./accepted_file
 import ./backup
-import ./exchange
 import ./faults { Fault }
-import ./journal
 import ./locked_folder { LockedFolder }
 import ./overlap
 import ./planting { Edited }
 import ./progress { Progress }
-import ./sources { Selection, Source }
-import ./stale
+import ./sources { Selection }
 import ./state_folder
 import ./test_command { Limit, TestCommand }
-import ./tried { Tried }
 import ./verdicts { Report, Trial, Verdict }
+import ./work { FileWork, Work }
 
 pub data Plan {
   tests: TestCommand,
@@ -68,91 +65,75 @@ pub fn run(folder: LockedFolder, plan: Plan) -> Report {
   // A run that reaches its report has no catch left in doubt.
   claim before Report.of(_, _, unconfirmed, _) { unconfirmed.is_empty() }
 
+  top = folder.top
   _ = folder.recover()
   backup.check_place(plan.tests.folder)
-  _reservation = overlap.reserve(folder.top)
-  var standings = accepted_file.load_standings(folder.top)
-  found = sources.find(folder.top, plan.selection)
-  var trials = verdicts.trials(found)
-  if trials.is_empty() {
+  _reservation = overlap.reserve(top)
+  var standings = accepted_file.load_standings(top)
+  var work = Work.of(sources.find(top, plan.selection))
+  if work.trial_count() == 0 {
     acceptances.warn_of_lapses(standings)
     fail Refusal.no_faults
   }
 
-  var state = starting_progress(folder, plan)
-  accepted = acceptances.reasons(standings)
-  due = trials.filter(trial => {
-    is_due(state.verdicts.get(trial.key), plan.is_retry, accepted.has(trial.key))
-  })
-
-  if due.size < trials.size {
-    hint = if plan.is_retry { "" } else { ". To try them all again, add --fresh" }
-    io.print_error("resuming with {due.size} of {trials.size} faults left{hint}")
-  }
+  var state = starting_progress(top, plan)
+  work.choose(state.verdicts, acceptances.reasons(standings), plan.is_retry)
+  say_if_resuming(work, plan)
 
   // The tests may remove the saved verdicts, so those need their backup first. A fresh start has to
   // hold however the tests end.
-  if plan.is_fresh or not state.verdicts.is_empty() { state.save(folder.top) }
-  if not due.is_empty() or not state.unconfirmed.is_empty() {
-    var tried = tried_so_far(trials, found, state)
-    try_all(folder, due, found, edit tried, plan, edit state) catch e {
-      // A fault that has come back may be why the tests broke. No other failure should hide `e`.
-      tasks.uncanceled(forever, () => warn_of_stale_saves(folder, found, tried)) catch _ {}
-      fail e
-    }
+  if plan.is_fresh or not state.verdicts.is_empty() { state.save(top) }
 
-    // A file may have been edited since its faults were tried.
-    trials = verdicts.trials(sources.find_again(folder.top, plan.selection, found))
-    warn_of_stale_saves(folder, found, tried)
-    if not standings.is_empty() and not folder.top.exists(accepted_file.name) {
-      io.print_error(
-        "{accepted_file.name} was removed during the run. If the tests clean the folder, commit it first"
-      )
-    }
+  needs_tests = work.due_count() > 0 or not state.unconfirmed.is_empty()
+  trials = if needs_tests { carry_out(folder, plan, work, edit state) } else { work.into_trials() }
+  if needs_tests { standings = reload_standings(top, standings) }
 
-    standings = accepted_file.load_standings(folder.top)
-  }
-
-  progress.drop_backup(folder.top)
-  overlap.release(folder.top)
+  progress.drop_backup(top)
+  overlap.release(top)
   acceptances.warn_of_lapses(standings)
   Report.of(trials, state.verdicts, state.unconfirmed, acceptances.reasons(standings))
 }
 
-table is_due(verdict: Verdict?, is_retry: Bool, is_accepted: Bool) -> Bool {
-  none            | _    | _     => true
-  some(:survived) | true | false => true
-  _               | _    | _     => false
+fn say_if_resuming(work: Work, plan: Plan) {
+  (due, all) = (work.due_count(), work.trial_count())
+  if due == all { return }
+  hint = if plan.is_retry { "" } else { ". To try them all again, add --fresh" }
+  io.print_error("resuming with {due} of {all} faults left{hint}")
 }
 
-// How far each source has been tried, going by its verdicts.
-fn tried_so_far(trials: [Trial], found: [Source], state: Progress) -> List<Tried> {
-  var all = List.filled(found.size, Tried {})
-  for trial in trials {
-    if state.verdicts.has(trial.key) {
-      all[trial.source_index] = all[trial.source_index].through(trial.fault)
-    }
+// Tries what's due. Returns the trials of the sources as they stand after that, since a file may
+// have been edited once its faults were done.
+fn carry_out(
+  folder: LockedFolder,
+  plan: Plan,
+  take work: Work,
+  edit state: Progress,
+) -> List<Trial> {
+  try_all(folder, plan, edit work, edit state) catch e {
+    // A fault that has come back may be why the tests broke. No other failure should hide `e`.
+    tasks.uncanceled(forever, () => work.warn_of_stale_saves(folder.top)) catch _ {}
+    fail e
   }
 
-  all
+  trials = verdicts.trials(sources.find_again(folder.top, plan.selection, work.file_names()))
+  work.warn_of_stale_saves(folder.top)
+  trials
 }
 
-// Names the tried faults that are back in their files. A stop for help has named its own file's.
-fn warn_of_stale_saves(folder: LockedFolder, found: [Source], tried: [Tried]) {
-  on_record = journal.load(folder.top)?.file
-  for index, source in found {
-    if tried[index].is_nothing() or on_record == source.file { continue }
-    current = exchange.read_if_present(folder.top, source.file) else continue
-    for sighting in stale.find(source.contents, current, source.language, tried[index]) {
-      io.print_error(sighting.describe(folder.top.name_of(source.file)))
-    }
+fn reload_standings(top: io.Folder, earlier: [Standing]) -> List<Standing> {
+  if not earlier.is_empty() and not top.exists(accepted_file.name) {
+    io.print_error(
+      "{accepted_file.name} was removed during the run. If the tests clean the folder, commit it first"
+    )
   }
+
+  accepted_file.load_standings(top)
 }
 
-fn starting_progress(folder: LockedFolder, plan: Plan) -> Progress {
+fn starting_progress(top: io.Folder, plan: Plan) -> Progress {
   empty = Progress { test_line: plan.tests.line, selection: plan.selection, verdicts: Map() }
   if plan.is_fresh { return empty }
-  saved = progress.load(folder.top) else return empty
+  saved = progress.load(top) else return empty
   if saved.test_line != plan.tests.line and not saved.verdicts.is_empty() {
     fail Refusal.other_tests(saved.test_line)
   }
@@ -160,14 +141,7 @@ fn starting_progress(folder: LockedFolder, plan: Plan) -> Progress {
   Progress { ..saved, test_line: plan.tests.line, selection: plan.selection }
 }
 
-fn try_all(
-  folder: LockedFolder,
-  trials: [Trial],
-  found: [Source],
-  edit tried: [Tried],
-  plan: Plan,
-  edit state: Progress,
-) {
+fn try_all(folder: LockedFolder, plan: Plan, edit work: Work, edit state: Progress) {
   // Each verdict is saved before the next fault is planted, so a stop loses none.
   claim before planting.plant {
     after try_fault returned some(verdict) {
@@ -181,12 +155,12 @@ fn try_all(
 
   // No fault gets another's verdict, or one that its trial didn't give.
   claim before Progress.record(_, key, recorded) {
-    last try_fault(_, source, fault, _, _, _) returned verdict and any trial in trials {
-      verdict == recorded
-        and trial.key == key
-        and trial.fault == fault
-        and found.get(trial.source_index)?.file == source.file
-    }
+    last try_fault(_, tried_in, fault, _, _) returned verdict
+      and verdict == recorded
+      and any file in (old work).files {
+        file.source.file == tried_in.source.file
+          and any trial in file.due { trial.key == key and trial.fault == fault }
+      }
   }
 
   // Only a limit that the developer set can make a time-out a verdict.
@@ -208,28 +182,32 @@ fn try_all(
     )
   }
 
-  if trials.is_empty() { return }
+  total = work.due_count()
+  if total == 0 { return }
 
   limit = Limit {
     time: plan.timeout else max(usual_time * 10, min_guessed_limit),
     is_guess: plan.timeout is none,
   }
 
-  for index, trial in trials {
-    step = "[{index + 1}/{trials.size}] {trial.description}"
-    (source, so_far) = (found[trial.source_index], tried[trial.source_index])
-    outcome = try_fault(folder, source, trial.fault, so_far, plan.tests, limit)
-    tried[trial.source_index] = so_far.through(trial.fault)
-    verdict = outcome else {
-      io.print_error(
-        "{step} has no verdict: the tests ran past {limit.time}, which is a guess. Add --timeout"
-      )
-      continue
-    }
+  var number = 0
+  for edit file in work.files {
+    for trial in file.due {
+      number += 1
+      step = "[{number}/{total}] {trial.description}"
+      outcome = try_fault(folder, file, trial.fault, plan.tests, limit)
+      file.tried = file.tried.through(trial.fault)
+      verdict = outcome else {
+        io.print_error(
+          "{step} has no verdict: the tests ran past {limit.time}, which is a guess. Add --timeout"
+        )
+        continue
+      }
 
-    state.record(trial.key, verdict)
-    state.save(folder.top)
-    io.print_error("{step} {verdict.label}")
+      state.record(trial.key, verdict)
+      state.save(folder.top)
+      io.print_error("{step} {verdict.label}")
+    }
   }
 
   // This also rebuilds whatever was built from the last fault.
@@ -265,16 +243,15 @@ fn time_clean_run(folder: LockedFolder, plan: Plan) -> Duration? {
 // Returns none if the tests ran past a guessed limit.
 fn try_fault(
   folder: LockedFolder,
-  source: Source,
+  file: FileWork,
   fault: Fault,
-  tried: Tried,
   tests: TestCommand,
   limit: Limit,
 ) -> Verdict? {
   // The tests run with this fault planted, and their outcome counts only if nobody edited its file.
   claim before TestCommand.run {
-    last planting.plant(_, file, _, planted, _) returned _
-      and file == source.file
+    last planting.plant(_, target, _, planted, _) returned _
+      and target == file.source.file
       and planted == fault
       and planting.restore never called
   }
@@ -290,7 +267,8 @@ fn try_fault(
 
   claim if succeeds and limit.is_guess { result is not some(:timed_out) }
 
-  undo = planting.plant(folder.top, source.file, source.contents, fault, tried) catch e {
+  source = file.source
+  undo = planting.plant(folder.top, source.file, source.contents, fault, file.tried) catch e {
     _ = folder.recover()
     fail e
   }

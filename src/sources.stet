@@ -71,17 +71,11 @@ pub fn find(top: io.Folder, selection: Selection, is_quiet: Bool = false) -> Lis
   found
 }
 
-// Reads the sources as they now stand. Each of the `earlier` ones that's still there is kept, even
+// Reads the sources as they now stand. Each of the `earlier` files that's still there is kept, even
 // if it would now be left out, so that its survivors are too.
-pub fn find_again(top: io.Folder, selection: Selection, earlier: [Source]) -> List<Source> {
+pub fn find_again(top: io.Folder, selection: Selection, earlier: [Text]) -> List<Source> {
   var found = find(top, selection, is_quiet: true)
-  files = Set.of(found.map(source => source.file))
-  for source in earlier {
-    if not files.has(source.file) and read_if_present(top, source.file) is some(contents) {
-      found.push(Source { ..source, contents })
-    }
-  }
-
+  found.append(named(top, earlier, besides: found))
   found.sort_by(source => source.file[..])
   found
 }

@@ -14,33 +14,23 @@ pub table Verdict | label: Str {
 
 // One fault of the campaign. `key` names it from one run to the next, for as long as its file has
 // the same contents.
-pub data Trial {
-  source_index: Size,
-  fault: Fault,
-  position: Position,
-  key: Text,
-  description: Text,
-}
+pub data Trial { fault: Fault, position: Position, key: Text, description: Text }
 
-pub fn trials(found: [Source]) -> List<Trial> {
-  var all = List<Trial>()
-  for source_index, source in found {
-    source_lines = Lines.of(source.contents)
-    version = digest(source.contents)
-    for fault in faults.candidates(source.contents, source.language) {
-      position = source_lines.position(fault.at)
-      all.push(Trial {
-        source_index,
-        fault,
-        position,
-        // Saved keys with a space in place of the @ went by a line's text, and mustn't match.
-        key: "{source.file} {version}@{fault.at}",
-        description: position.describe(source.file, fault.correct, fault.faulty),
-      })
+pub fn trials(found: [Source]) -> List<Trial> { found.flat_map(source => trials_in(source)) }
+
+pub fn trials_in(source: Source) -> List<Trial> {
+  source_lines = Lines.of(source.contents)
+  version = digest(source.contents)
+  faults.candidates(source.contents, source.language).map(fault => {
+    position = source_lines.position(fault.at)
+    Trial {
+      fault,
+      position,
+      // Saved keys with a space in place of the @ went by a line's text, and mustn't match.
+      key: "{source.file} {version}@{fault.at}",
+      description: position.describe(source.file, fault.correct, fault.faulty),
     }
-  }
-
-  all
+  })
 }
 
 // In any of their versions. A file is there once for each survivor.
