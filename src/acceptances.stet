@@ -4,7 +4,7 @@ import json { Json }
 import ./lines { Position }
 import ./passages { Passage, ExactLines }
 import ./sources { Source }
-import ./state_folder { digest }
+import ./own_folder { digest }
 import ./verdicts { Trial }
 
 pub type Reason = Text where is_one_line(it), "has to be one line, and not blank"

@@ -4,11 +4,12 @@ import file_trees
 import io
 import json { Json }
 import settings
-import ./state_folder { digest }
+import ./own_folder { digest }
 
 pub data NoPlace {}
 
-pub fn folder() -> Path? {
+// The user's state folder, which has the copies for all of their working folders.
+pub fn state_folder() -> Path? {
   settings.path("XDG_STATE_HOME/faultline") else settings.path("HOME/.local/state/faultline")
 }
 
@@ -25,13 +26,13 @@ pub fn name_of(working_folder: Str, file: Str) -> Text {
 }
 
 fn path_of(working_folder: Str, file: Str) -> Path? {
-  copies = try folder()
+  copies = try state_folder()
   "{copies}/{name_of(working_folder, file)}"
 }
 
 // Fails unless the copies would outlast anything that's done to the working folder.
 pub fn check_place(working_folder: Path) {
-  copies = folder() else fail NoPlace {}
+  copies = state_folder() else fail NoPlace {}
   if io.is_within(copies, working_folder) { fail NoPlace {} }
 }
 
@@ -40,14 +41,14 @@ pub fn save(top: io.Folder, file: Str, contents: [u8]) {
     any io.save_private(_, saved) returned _ { saved == contents }
   }
 
-  io.make_private_folders(folder() else fail NoPlace {})
+  io.make_private_folders(state_folder() else fail NoPlace {})
   io.save_private(path_of(real_path(top), file) else fail NoPlace {}, contents)
 }
 
 pub fn load<T: Json + Owned>(top: io.Folder, file: Str) -> T? {
   path = try path_of(real_path(top), file)
   saved = io.read(path) catch io.Error { reason: :missing | :not_folder, .. } { return none }
-  state_folder.decode<T>(path.display(), saved)
+  own_folder.decode<T>(path.display(), saved)
 }
 
 // `working_folder` is a real path.
@@ -62,7 +63,7 @@ pub fn remove(top: io.Folder, file: Str) {
 
 // A save that's killed leaves a hidden file, whose name includes the one that it was to have.
 pub fn remove_unfinished(names: [Text]) {
-  copies = folder() else return
+  copies = state_folder() else return
   found = io.list_names(copies) catch io.Error { reason: :missing | :not_folder, .. } { return }
   for left in found {
     if file_trees.is_unfinished(left) and names.any(name => left.contains(name)) {

@@ -10,7 +10,7 @@ import ./overlap
 import ./planting { Edited }
 import ./progress { Progress }
 import ./sources { Selection }
-import ./state_folder
+import ./own_folder
 import ./test_command { Limit, TestCommand }
 import ./verdicts { Report, Trial, Verdict }
 import ./work { FileWork, Work }
@@ -229,11 +229,11 @@ fn check_tests(folder: LockedFolder, plan: Plan, edit state: Progress) -> Durati
   time
 }
 
-fn log_name(folder: LockedFolder) -> Text { folder.top.name_of(state_folder.log_file) }
+fn log_name(folder: LockedFolder) -> Text { folder.top.name_of(own_folder.log_file) }
 
 fn time_clean_run(folder: LockedFolder, plan: Plan) -> Duration? {
-  state_folder.prepare(folder.top)
-  log = plan.tests.folder.inside(state_folder.log_file) else panic("the log's name is valid")
+  own_folder.prepare(folder.top)
+  log = plan.tests.folder.inside(own_folder.log_file) else panic("the log's name is valid")
   started = Clock.monotonic()
   outcome =
     plan.tests.run(folder.lock, Limit { time: plan.timeout else forever }, :file(log, :truncate))

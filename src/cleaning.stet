@@ -5,7 +5,7 @@ import ./journal
 import ./locked_folder { LockedFolder }
 import ./overlap
 import ./progress
-import ./state_folder
+import ./own_folder
 
 pub data NoStateFolder {}
 
@@ -19,25 +19,25 @@ pub fn clean(folder: LockedFolder) {
   claim before backup.remove_unfinished { was_record_closed() }
 
   // The verdicts outlast their copy, which may be older, and would be read in their place.
-  claim before io.Folder.remove_tree { backup.remove(_, state_folder.progress_file) returned _ }
+  claim before io.Folder.remove_tree { backup.remove(_, own_folder.progress_file) returned _ }
 
   // Its own folder is removed for good, and no other tree is.
   claim if succeeds { io.Folder.remove_tree returned _ }
   claim before io.Folder.remove_tree(_, path, is_durable) { path == ".faultline" and is_durable }
 
   _ = folder.recover()
-  if backup.folder() is none { fail NoStateFolder {} }
+  if backup.state_folder() is none { fail NoStateFolder {} }
 
   real_path = backup.real_path(folder.top)
   backup.remove_unfinished([
-    backup.name_of(real_path, state_folder.undo_file),
-    backup.name_of(real_path, state_folder.progress_file),
+    backup.name_of(real_path, own_folder.undo_file),
+    backup.name_of(real_path, own_folder.progress_file),
     overlap.marker_name(real_path),
   ])
 
   progress.drop_backup(folder.top)
   overlap.release(folder.top)
-  state_folder.remove(folder.top)
+  own_folder.remove(folder.top)
 }
 
 spec fn was_record_closed() -> Bool { last journal.load returned none or journal.clear returned _ }

@@ -50,8 +50,8 @@ fn Reach.covers(self, other: Reach) -> Bool { @left >= other.left and @right >= 
 data Place { index: Size, is_faulty: Bool, is_code: Bool, reach: Reach }
 
 type Search {
-  planted: Version,
-  current: Version,
+  planted: Tokenized,
+  current: Tokenized,
   fault_index: Size,
   line: Reach,  // the fault's line
   // In the planted version, apart from the fault. Those in comments may have become code since.
@@ -61,7 +61,7 @@ type Search {
 }
 
 fn Search.new(fault: Fault, was: Scanned, now: Scanned) -> Search {
-  (planted, current) = (Version.of(was), Version.of(now))
+  (planted, current) = (Tokenized.of(was), Tokenized.of(now))
   fault_index =
     planted.tokens.find_where(token => token.end() > fault.at) else panic("a fault is a token")
   line = planted.line_around(fault_index)
@@ -99,7 +99,7 @@ fn Search.may_be_the_mending(self, correct: Place, faulty: Place) -> Bool {
 
 // The less that the neighboring lines can tell, the more the nearest tokens have to agree.
 fn Search.is_where_the_fault_was(self, place: Place, correct: [Place]) -> Bool {
-  match @neighbors.standing(@offset(place)) {
+  match @neighbors.placement(@offset(place)) {
     :at_home => @is_in_position(place) or @is_alone(place, correct)
     :unknown => @is_in_position(place) and @has_all_its_context(place)
     :elsewhere => false
@@ -225,13 +225,13 @@ fn Search.extra_correct_lines(self) -> Int {
 }
 
 // One version of the file.
-type Version { bytes: [u8], tokens: List<Token>, roles: [Role] }
+type Tokenized { bytes: [u8], tokens: List<Token>, roles: [Role] }
 
-fn Version.of(source: Scanned) -> Version {
-  Version { bytes: source.bytes, tokens: tokens.split(source.bytes), roles: source.roles }
+fn Tokenized.of(source: Scanned) -> Tokenized {
+  Tokenized { bytes: source.bytes, tokens: tokens.split(source.bytes), roles: source.roles }
 }
 
-fn Version.places(self, fault: Fault, planted: Version, fault_index: Size) -> List<Place> {
+fn Tokenized.places(self, fault: Fault, planted: Tokenized, fault_index: Size) -> List<Place> {
   var found = List<Place>()
   for index, token in @tokens {
     if not token.is_among([fault.faulty, fault.correct]) { continue }
@@ -244,33 +244,33 @@ fn Version.places(self, fault: Fault, planted: Version, fault_index: Size) -> Li
 }
 
 // Goes outward from a token for as long as `accepts` the distance, which is negative on the left.
-fn Version.reach(self, index: Size, accepts: fn(Int) -> Bool) -> Reach {
+fn Tokenized.reach(self, index: Size, accepts: fn(Int) -> Bool) -> Reach {
   var left = 0, right = 0
   while left < min(index, max_reach) and accepts(-left - 1) { left += 1 }
   while right < min(@tokens.size - index - 1, max_reach) and accepts(right + 1) { right += 1 }
   Reach { left, right }
 }
 
-fn Version.agreement(self, index: Size, other: Version, other_index: Size) -> Reach {
+fn Tokenized.agreement(self, index: Size, other: Tokenized, other_index: Size) -> Reach {
   @reach(index, distance => {
     other.tokens.get(other_index + distance) is some(token)
       and token.text == @tokens[index + distance].text
   })
 }
 
-fn Version.line_around(self, index: Size) -> Reach {
+fn Tokenized.line_around(self, index: Size) -> Reach {
   @reach(index, distance => {
     earlier = index + distance - if distance > 0 { 1 } else { 0 }
     not @bytes[@tokens[earlier].end()..@tokens[earlier + 1].at].has('\n')
   })
 }
 
-fn Version.within(self, index: Size, reach: Reach) -> List<Token> {
+fn Tokenized.within(self, index: Size, reach: Reach) -> List<Token> {
   @tokens[index - reach.left..index] + @tokens[index + 1..index + 1 + reach.right]
 }
 
 // The nearest tokens on each side of one, as far as the end of its statement or a comment.
-fn Version.expression(self, index: Size) -> List<Token> {
+fn Tokenized.expression(self, index: Size) -> List<Token> {
   line = @line_around(index)
   near = @reach(index, distance => {
     rest = @bytes[@tokens[index + distance].at..]
@@ -281,14 +281,14 @@ fn Version.expression(self, index: Size) -> List<Token> {
   @within(index, near)
 }
 
-fn Version.count_lookalikes(self, places: [Place], shape: [Token]) -> Int {
+fn Tokenized.count_lookalikes(self, places: [Place], shape: [Token]) -> Int {
   places.count(place => {
     place.is_code and place.is_faulty and have_same_shape(shape, @expression(place.index))
   })
 }
 
 // How many tokens above a token's line, and below it, it takes to have a few words.
-fn Version.margin(self, index: Size) -> Reach {
+fn Tokenized.margin(self, index: Size) -> Reach {
   line = @line_around(index)
   (start, end) = (index - line.left, index + line.right + 1)
   above = @reach(start, distance => {
@@ -303,7 +303,7 @@ fn Version.margin(self, index: Size) -> Reach {
 }
 
 // A token's expression, with the margin around its line. Returns none if the file ends too soon.
-fn Version.landmarks(self, index: Size, margin: Reach) -> List<Token>? {
+fn Tokenized.landmarks(self, index: Size, margin: Reach) -> List<Token>? {
   line = @line_around(index)
   (start, end) = (index - line.left, index + line.right + 1)
   if start < margin.left or end + margin.right > @tokens.size { return none }

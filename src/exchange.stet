@@ -7,7 +7,7 @@ import io
 import tasks
 import ./file_times
 import ./journal { Exchange, Purpose, Undo }
-import ./state_folder { digest, spare_file }
+import ./own_folder { digest, spare_file }
 
 // How long to put up with a file that keeps changing, or that another program has open to write.
 pub const max_attempts = 20
@@ -30,8 +30,8 @@ pub fn attempt(top: io.Folder, edit undo: Undo, purpose: Purpose, outgoing: [u8]
       and pending.incoming == digest(incoming)
   }
 
-  state_folder.prepare(top)
-  state_folder.remove_spare(top)
+  own_folder.prepare(top)
+  own_folder.remove_spare(top)
   top.stage(undo.file, incoming, at: spare_file)
   undo.exchange = Exchange { purpose, outgoing: digest(outgoing), incoming: digest(incoming) }
   swap_with_spare(top, edit undo)

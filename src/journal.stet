@@ -4,7 +4,7 @@ import json { Json }
 import system { FileTime }
 import ./backup
 import ./faults { Fault, has_text_at }
-import ./state_folder { undo_file }
+import ./own_folder { undo_file }
 import ./syntax { Language }
 import ./tried { Tried }
 
@@ -58,7 +58,7 @@ pub fn Undo.language(self) -> Language {
 }
 
 pub fn load(top: io.Folder) -> Undo? {
-  state_folder.load<Undo>(top, undo_file) else backup.load<Undo>(top, undo_file)
+  own_folder.load<Undo>(top, undo_file) else backup.load<Undo>(top, undo_file)
 }
 
 // A record's first copy has all that recovery needs, and trouble with a later one would hold up the

@@ -18,7 +18,7 @@ import ./planting
 import ./progress
 import ./reporting
 import ./sources { Selection }
-import ./state_folder
+import ./own_folder
 import ./test_command { TestCommand }
 import ./verdicts { Report }
 import ./file_times
@@ -32,7 +32,7 @@ claim never uses io.Folder.stage except [exchange.attempt]
 
 // The record is only cleared by the functions that first see to it that the fault is durably gone.
 claim never uses journal.clear except [planting.close_record]
-claim never uses planting.close_record except [planting.restore, planting.accept_as_mended]
+claim never uses planting.close_record except [planting.restore, planting.resolve]
 
 // Only `clean` removes the folder that the record is in, and it recovers first.
 claim never uses io.Folder.remove_tree except [cleaning.clean]
@@ -65,9 +65,9 @@ claim never uses files except [
   overlap.release,
   progress.Progress.save,
   progress.drop_backup,
-  state_folder.prepare,
-  state_folder.remove,
-  state_folder.remove_spare,
+  own_folder.prepare,
+  own_folder.remove,
+  own_folder.remove_spare,
 ]
 
 // Plants small faults in the source files of FOLDER, to see whether the tests catch them.
@@ -176,7 +176,7 @@ fn recover(folder: Path) -> u8 {
 
 fn mark_resolved(folder: Path, options: ResolvedOptions) -> u8 {
   locked = LockedFolder.open(folder)
-  mended = planting.accept_as_mended(locked.top, options.force)
+  mended = planting.resolve(locked.top, options.force)
   overlap.check_recovered(locked.top)
   io.print_error(match mended {
     some(file) => "{file}: taken as mended"
@@ -218,7 +218,7 @@ fn execute_and_explain(command: Faultline) -> u8 {
         stop(exit_needs_help, explain_came_back(e))
       }
       exchange.TwoVersions(versions) => stop(exit_needs_help, explain_two_versions(versions))
-      state_folder.Damaged(e) => stop(
+      own_folder.Damaged(e) => stop(
         exit_needs_help,
         "{e.file} is damaged: {e.cause}. Delete it once you have checked your sources for a fault.",
       )

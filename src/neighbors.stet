@@ -2,7 +2,7 @@
 // the fault's line doesn't make one the fault's. This asks the lines that were near it.
 import ./tokens
 
-pub type Standing =
+pub type Placement =
   | at_home    // The fault's neighbors say that this is its line.
   | elsewhere  // They say that it isn't.
   | unknown    // Too few of them are left.
@@ -37,7 +37,7 @@ pub fn Neighbors.of(planted: [u8], fault_at: Size, current: [u8]) -> Neighbors {
 }
 
 // `at` is an offset in the current version.
-pub fn Neighbors.standing(self, at: Size) -> Standing {
+pub fn Neighbors.placement(self, at: Size) -> Placement {
   row = row_at(@rows, at)
   if row == 0 and @fault_row == 0 { return :at_home }
 

@@ -3,7 +3,7 @@
 // locked while the run lasts, and stays if the run is stopped.
 import io
 import ./backup { NoPlace }
-import ./state_folder { digest, undo_file }
+import ./own_folder { digest, undo_file }
 
 // Each names a folder that's above this one or inside it.
 pub data Running { folder: Text }
@@ -21,7 +21,7 @@ pub fn reserve(top: io.Folder) -> io.Lock {
   claim before markers_near { io.lock returned _ }
   claim if succeeds { check_recovered returned _ }
 
-  io.make_private_folders(backup.folder() else fail NoPlace {})
+  io.make_private_folders(backup.state_folder() else fail NoPlace {})
   io.save_private(own_marker(top), backup.real_path(top))
   lock = io.lock(own_marker(top), lock_wait)
   if running(top) is some(folder) { fail Running { folder } }
@@ -61,12 +61,12 @@ data Marker { path: Path, folder: Text }
 pub fn marker_name(working_folder: Str) -> Text { "{digest(working_folder)}{marker_suffix}" }
 
 fn own_marker(top: io.Folder) -> Path {
-  copies = backup.folder() else fail NoPlace {}
+  copies = backup.state_folder() else fail NoPlace {}
   "{copies}/{marker_name(backup.real_path(top))}"
 }
 
 fn markers_near(top: io.Folder) -> List<Marker> {
-  copies = backup.folder() else return []
+  copies = backup.state_folder() else return []
   names = io.list_names(copies) catch io.Error { reason: :missing | :not_folder, .. } { return [] }
   var found = List<Marker>()
   for name in names.filter(name => name.ends_with(marker_suffix)) {

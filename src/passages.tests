@@ -55,7 +55,7 @@ fn Line.letter(self) -> Str {
   if self is :blank { "" } else { @name }
 }
 
-// The ticket's rule, on strings that have a letter for each nonblank line.
+// The passage rule in README.md, on strings that have a letter for each nonblank line.
 fn model(before: [Line], index: Size, after: [Line]) -> Int? {
   above = letters(before[..index]).last_bytes(2)
   passage = above + letters(before[index..]).first_bytes(3)

@@ -8,7 +8,7 @@ import ./journal { OwnFault, Undo }
 import ./lines { Lines, Position }
 import ./locate
 import ./stale { Sighting }
-import ./state_folder { digest, spare_file }
+import ./own_folder { digest, spare_file }
 import ./syntax
 import ./tried { Tried }
 
@@ -181,11 +181,12 @@ fn keep_record(top: io.Folder, undo: Undo, earlier: [Sighting]) {
 // What a record says of its file mustn't be durable before that version of the file is.
 fn prepare_to_save(top: io.Folder, file: Str) {
   sync_source(top, file)
-  state_folder.prepare(top)
+  own_folder.prepare(top)
 }
 
-// Closes the record on the developer's word that they took the fault out. Returns its file.
-pub fn accept_as_mended(top: io.Folder, is_forced: Bool = false) -> Text? {
+// For `resolved`. Closes the record on the developer's word that they took the fault out, and
+// returns its file.
+pub fn resolve(top: io.Folder, is_forced: Bool = false) -> Text? {
   // No source's contents change, so nothing that they wrote does.
   claim io.Folder.swap never called
 
@@ -349,7 +350,7 @@ fn close_record(top: io.Folder, undo: Undo) {
 
   sync_source(top, undo.file)
   journal.clear(top)
-  state_folder.remove_spare(top)
+  own_folder.remove_spare(top)
   file_times.wait_for(undo.latest_time)
 }
 

@@ -100,7 +100,7 @@ test "a damaged record isn't taken for no record" {
     ".faultline/undo.json",
     io.read_text(".faultline/undo.json").replace(each(">=", "}"), "?"),
   )
-  expect recovered() fails state_folder.Damaged { .. }
+  expect recovered() fails own_folder.Damaged { .. }
 }
 
 test "the power can fail at any change" {
@@ -136,7 +136,7 @@ test "a save that a swap displaced is put back, with a newer time" {
 
 test "only recovery puts that save back" {
   displace_a_save()
-  expect accept_as_mended(top(), each(false, true)) fails SaveDisplaced { .. }
+  expect resolve(top(), each(false, true)) fails SaveDisplaced { .. }
   expect source() == faulty and top().read_text(spare_file) == "import os\n{correct}"
 }
 
@@ -144,7 +144,7 @@ test "if the file was edited after that, both versions are kept for the develope
   displace_a_save()
   io.save("src/age.py", "import sys\n{faulty}")
   expect recovered() fails exchange.TwoVersions { .. }
-  expect accept_as_mended(top()) fails exchange.TwoVersions { .. }
+  expect resolve(top()) fails exchange.TwoVersions { .. }
   expect source() == "import sys\n{faulty}"
     and top().read_text(spare_file) == "import os\n{correct}"
 
@@ -173,7 +173,7 @@ test "a power cut after the record is closed can't undo the developer's mending"
     }
   }
 
-  expect accept_as_mended(top()) == "src/age.py"
+  expect resolve(top()) == "src/age.py"
   Disk.restart(each(0..10))
   expect read_if_present(top(), "src/age.py") != faulty.bytes and recovered() is none
 }

@@ -3,7 +3,7 @@ import io
 import json { Json }
 import ./backup
 import ./sources { Selection }
-import ./state_folder { progress_file }
+import ./own_folder { progress_file }
 import ./verdicts { Verdict }
 
 pub data Progress {
@@ -63,7 +63,7 @@ pub fn Progress.forget_unconfirmed(edit self) {
 }
 
 pub fn load(top: io.Folder) -> Progress? {
-  state_folder.load<Progress>(top, progress_file) else backup.load<Progress>(top, progress_file)
+  own_folder.load<Progress>(top, progress_file) else backup.load<Progress>(top, progress_file)
 }
 
 pub fn Progress.save(self, top: io.Folder) {
@@ -80,7 +80,7 @@ pub fn Progress.save(self, top: io.Folder) {
     }
   }
 
-  state_folder.prepare(top)
+  own_folder.prepare(top)
   encoded = json.encode(self)
   top.save(progress_file, encoded)
   backup.save(top, progress_file, encoded)

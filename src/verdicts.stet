@@ -4,7 +4,7 @@ import printf
 import ./faults { Fault }
 import ./lines { Lines, Position }
 import ./sources { Source }
-import ./state_folder { digest }
+import ./own_folder { digest }
 
 pub table Verdict | label: Str {
   caught          | "caught"

@@ -1,5 +1,5 @@
-// The tester's own folder. It's inside the working folder, so that it's on the same disk as the
-// sources and moves with them.
+// The tester's own folder, .faultline. It's inside the working folder, so that it's on the same
+// disk as the sources and moves with them. backup.stet has the state folder, which is outside.
 import codec
 import io
 import json { Json }
