@@ -4,6 +4,7 @@ import glob
 import io
 import json { Json }
 import ./exchange { read_if_present }
+import ./jsx
 import ./syntax { Language }
 
 // Both lists hold patterns in the syntax of .gitignore.
@@ -60,7 +61,7 @@ pub fn find(top: io.Folder, selection: Selection, is_quiet: Bool = false) -> Lis
       continue
     }
 
-    if syntax.holds_jsx(file, contents) {
+    if jsx.holds_jsx(file, contents) {
       if not is_quiet { Log.line("skipping {file}: it holds JSX") }
       continue
     }

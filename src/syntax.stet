@@ -24,10 +24,9 @@ pub fn language_of(file: Str) -> Language? {
 // Returns the tokens outside comments and strings. Code that's interpolated into a string counts as
 // part of the string.
 pub fn code_tokens(source: [u8], language: Language) -> List<Token> {
-  var scanner = Scanner { language }, found = List<Token>()
-  while scanner.find_code(source) is some(token) {
-    if scanner.open.is_empty() { found.push(token) }
-    scanner.pass_code(source, token)
+  var scanner = Scanner.new(language), found = List<Token>()
+  while scanner.next(source) is some(step) {
+    if step is :code(token) { found.push(token) }
   }
 
   found
@@ -38,19 +37,9 @@ pub type Role = code | literal | gap
 
 // Returns the role of each byte. As above, interpolated code is part of its string.
 pub fn roles(source: [u8], language: Language) -> List<Role> {
-  var scanner = Scanner { language }, found = List<Role>()
-  while scanner.at < source.size {
-    is_in_string = not scanner.open.is_empty()
-    role: Role = match scanner.step(source) {
-      :code(token) => {
-        scanner.pass_code(source, token)
-        :code
-      }
-      :literal => :literal
-      :gap => :gap
-    }
-
-    found.grow_to(min(scanner.at, source.size), if is_in_string { :literal } else { role })
+  var scanner = Scanner.new(language), found = List<Role>()
+  while scanner.next(source) is some(step) {
+    found.grow_to(min(scanner.at, source.size), step.role())
   }
 
   found
@@ -63,28 +52,12 @@ pub fn Scanned.of(source: [u8], language: Language) -> Scanned {
   Scanned { bytes: source, roles: roles(source, language) }
 }
 
-// Whether this is a JavaScript file with a JSX tag or fragment, after which its code can't be told
-// from its text. That goes for a tag in a template's hole too. TypeScript's `<T>a` is a cast.
-pub fn holds_jsx(file: Str, source: [u8]) -> Bool {
-  if not [".js", ".mjs", ".cjs"].any(extension => file.ends_with(extension)) { return false }
-
-  last_closer =
-    max(source.find_all_bytes("</").last() else 0, source.find_all_bytes("/>").last() else 0)
-  var scanner = Scanner { language: :javascript }
-  while scanner.find_code(source) is some(token) {
-    if opens_tag(source, token, scanner.previous, last_closer) { return true }
-    scanner.pass_code(source, token)
-  }
-
-  false
-}
-
 // A string with backslash escapes. `hole` is what begins an interpolation in it.
 data Quote { closer: List<u8>, is_multiline: Bool, hole: Text? = none }
 
 type Nesting = string(Quote) | hole | bracket
 
-type Scanner {
+pub type Scanner {
   language: Language,
   at: Size = 0,
   // The strings that the scanner is in, and their holes and the brackets in those, outermost first.
@@ -98,32 +71,44 @@ type Scanner {
 // slash begins a regular expression. Elsewhere it divides.
 type Previous = operator | value | dot | word_before_condition
 
-// Moves to the next token of code, which may be interpolated into a string.
-fn Scanner.find_code(edit self, source: [u8]) -> Token? {
-  while @at < source.size {
-    if @step(source) is :code(token) { return token }
-  }
+pub fn Scanner.new(language: Language) -> Scanner { Scanner { language } }
 
-  none
+// This is only tracked for JavaScript.
+pub fn Scanner.expects_value(self) -> Bool { @previous is :operator }
+
+// What the scanner has just moved past. A gap inside a string's hole is `literal`.
+pub type Step = code(Token) | interpolated(Token) | literal | gap
+
+fn Step.role(self) -> Role {
+  match self {
+    :code(_) => :code
+    :interpolated(_) | :literal => :literal
+    :gap => :gap
+  }
 }
 
-type Step = code(Token) | literal | gap
-
-// Says what comes next, and moves past it unless it's code.
-fn Scanner.step(edit self, source: [u8]) -> Step {
+// Every walk through a source is a loop over this. Returns none at the end.
+pub fn Scanner.next(edit self, source: [u8]) -> Step? {
+  if @at >= source.size { return none }
   if @open.last() is some(:string(quote)) {
     @step_in_string(source, quote)
-    :literal
-  } else if source[@at].is_space() {
-    @at += 1
-    :gap
-  } else if comment_size(source[@at..], @language) is some(size) {
-    @at += size
-    :gap
-  } else {
-    token = tokens.token_at(source, @at)
-    if @enter_literal(source, token) { :literal } else { :code(token) }
+    return :literal
   }
+
+  is_in_hole = not @open.is_empty()
+  if gap_size(source[@at..], @language) is some(size) {
+    @at += size
+    return if is_in_hole { :literal } else { :gap }
+  }
+
+  token = tokens.token_at(source, @at)
+  if @enter_literal(source, token) { return :literal }
+  @pass_code(source, token)
+  if is_in_hole { :interpolated(token) } else { :code(token) }
+}
+
+fn gap_size(rest: [u8], language: Language) -> Int? {
+  if rest[0].is_space() { 1 } else { comment_size(rest, language) }
 }
 
 fn Scanner.step_in_string(edit self, source: [u8], quote: Quote) {
@@ -212,47 +197,6 @@ fn word_role(word: Token, previous: Previous, before: [u8]) -> Previous {
   if word.is_among(words_before_values) { :operator } else { :value }
 }
 
-// A `<` opens a tag where a value may begin. After a value, it compares or shifts.
-fn opens_tag(source: [u8], token: Token, previous: Previous, last_closer: Int) -> Bool {
-  if not token.text.has('<') { return false }
-
-  // One token may hold several operators, as in `a=><b/>`.
-  first = if previous is :operator { 0 } else { min(token.text.skip(0, "<"), 2) }
-  if token.text[first..].find('<') is some(offset) {
-    return reads_as_tag(source[token.at + first + offset + 1..])
-  }
-
-  // A statement may have ended with no semicolon, and a wide space reads as part of a word. So
-  // after one of those, this goes by the layout.
-  after = source[token.at + 1..]
-  before = source[..token.at].trim_end_chars(indentation)
-  ["\n", "\u{a0}", "\u{feff}"].any(gap => before.ends_with(gap))
-    and after.skip(0, tokens.spaces) == 0
-    and reads_as_tag(after)
-    and token.at < last_closer
-}
-
-const indentation = ascii_set(" \t")
-
-// Whether what follows a `<` is the rest of a fragment's opener, or a name and then more of a tag.
-fn reads_as_tag(after: [u8]) -> Bool {
-  name = skip_gap(after)
-  first = name.first() else return false
-  if first == '>' { return true }
-  if first.is_digit() or not tokens.is_word_byte(first) { return false }
-
-  size = name.find_where(byte => not tokens.is_word_byte(byte) and byte is not '.' | ':' | '-')
-  skip_gap(name[(size else name.size)..]).first() is some(next)
-    and (tokens.is_word_byte(next) or next is '>' | '/' | '{' | '<' | '.' | ':')
-}
-
-// Skips JavaScript's spaces and comments.
-fn skip_gap(source: [u8]) -> [u8] {
-  var rest = source.trim_start()
-  while comment_size(rest, :javascript) is some(size) { rest = rest[size..].trim_start() }
-  rest
-}
-
 fn Scanner.track_brackets(edit self, byte: u8) {
   if byte is '(' | '[' | '{' {
     @open.push(:bracket)
@@ -309,7 +253,7 @@ fn raw_string_size(rest: [u8], first: Token, language: Language) -> Int? {
 
 fn Scanner.regex_size(self, source: [u8]) -> Int? {
   rest = source[@at..]
-  if @language is not :javascript or rest[0] != '/' or @previous is not :operator { return none }
+  if @language is not :javascript or rest[0] != '/' or not @expects_value() { return none }
 
   var at = 1, is_in_class = false
   while at < rest.size and rest[at] != '\n' {
@@ -322,7 +266,7 @@ fn Scanner.regex_size(self, source: [u8]) -> Int? {
 }
 
 // Returns the size of the comment that begins `rest`, if one does.
-fn comment_size(rest: [u8], language: Language) -> Int? {
+pub fn comment_size(rest: [u8], language: Language) -> Int? {
   if language is :python {
     return if rest[0] == '#' { rest.find_or_end('\n') } else { none }
   }

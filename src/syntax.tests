@@ -1,3 +1,5 @@
+import ./broken_sources { Piece }
+
 fn code(language: Language, source: Str) -> Text {
   code_tokens(source, language).map(token => token.text.utf8_lossy()).join(" ")
 }
@@ -47,26 +49,6 @@ test "JavaScript's regular expressions and divisions" {
   expect code(:javascript, "a++ / 2 // 4") == "a + / 2"
 }
 
-table Piece  | text: Str {
-  quote      | `"`
-  apostrophe | "'"
-  backtick   | "`"
-  backslash  | `\`
-  slash      | "/"
-  star       | "*"
-  hash       | "#"
-  template   | ` f"`
-  raw        | " r"
-  cpp_raw    | ` R"`
-  hole       | `${`
-  close      | "}"
-  bracket    | "("
-  colon      | ":"
-  number     | "1"
-  less       | "<"
-  newline    | "\n"
-}
-
 // Recovery relies on this, since it looks for a fault among the tokens of the whole file.
 test "however broken the source, its code tokens are among all its tokens" (
   pieces: List<Piece>,
@@ -75,18 +57,4 @@ test "however broken the source, its code tokens are among all its tokens" (
   source = pieces.map(piece => piece.text).join("")
   every_token = tokens.split(source)
   expect code_tokens(source, language).all(token => every_token.has(token))
-}
-
-test "any source can be searched for tags, and none is seen in a comment" (pieces: List<Piece>) {
-  source = pieces.map(piece => piece.text).join("")
-  expect holds_jsx("a.js", "x = <a/>{source}")
-  expect holds_jsx("a.js", "/* <a/> */{source}") == holds_jsx("a.js", source)
-}
-
-test "an earlier comment doesn't close a tag" {
-  expect not holds_jsx("a.js", "/* <a/> */{each("\"\n<$\{", "a\n<b>c")}")
-}
-
-test "a long file of wrapped comparisons is searched in one pass" {
-  expect not holds_jsx("a.js", "a\n<b>c\n".repeat(200_000))
 }
