@@ -44,32 +44,32 @@ pub fn find(top: io.Folder, selection: Selection, is_quiet: Bool = false) -> Lis
   for file in unskipped_files(top, selection.skip).sorted() {
     language = syntax.language_of(file) else continue
     if not selection.only.is_empty() and not wanted.ignores(file, false) { continue }
-    if file_details.metadata_in(top, file) is some(metadata) and metadata.links > 1 {
-      if not is_quiet {
-        Log.line("skipping {file}: replacing it would part it from its other hard links")
-      }
-
-      continue
+    match read_source(top, file, language) {
+      :fit(source) => found.push(source)
+      :unfit(flaw) => if not is_quiet { Log.line("skipping {file}: {flaw.reason}") }
     }
-
-    contents = top.read(file)
-    if contents.has(0) or contents.utf8() is none {
-      if not is_quiet {
-        Log.line("skipping {file}: it has a zero byte, or isn't valid UTF-8")
-      }
-
-      continue
-    }
-
-    if jsx.holds_jsx(file, contents) {
-      if not is_quiet { Log.line("skipping {file}: it holds JSX") }
-      continue
-    }
-
-    found.push(Source { file, language, contents })
   }
 
   found
+}
+
+table Flaw   | reason: LogLine {
+  hard_links | "replacing it would part it from its other hard links"
+  encoding   | "it has a zero byte, or isn't valid UTF-8"
+  jsx        | "it holds JSX"
+}
+
+type Fitness = fit(Source) | unfit(Flaw)
+
+fn read_source(top: io.Folder, file: Str, language: Language) -> Fitness {
+  if file_details.metadata_in(top, file) is some(metadata) and metadata.links > 1 {
+    return :unfit(:hard_links)
+  }
+
+  contents = top.read(file)
+  if contents.has(0) or contents.utf8() is none { return :unfit(:encoding) }
+  if jsx.holds_jsx(file, contents) { return :unfit(:jsx) }
+  :fit(Source { file, language, contents })
 }
 
 // Reads the sources as they now stand. Each of the `earlier` files that's still there is kept, even
