@@ -16,30 +16,41 @@ pub table Verdict | label: Str {
 // the same contents.
 pub data Trial { fault: Fault, position: Position, key: Text, description: Text }
 
-pub fn trials(found: [Source]) -> List<Trial> { found.flat_map(source => trials_in(source)) }
+pub fn trials(found: [Source]) -> List<Trial> {
+  var all = List<Trial>()
+  for source in found { add_trials(source, edit all) }
+  all
+}
 
 pub fn trials_in(source: Source) -> List<Trial> {
+  var all = List<Trial>()
+  add_trials(source, edit all)
+  all
+}
+
+fn add_trials(source: Source, edit all: List<Trial>) {
   source_lines = Lines.of(source.contents)
   version = digest(source.contents)
-  faults.candidates(source.contents, source.language).map(fault => {
+  for fault in faults.candidates(source.contents, source.language) {
     position = source_lines.position(fault.at)
-    Trial {
+    all.push(Trial {
       fault,
       position,
-      // Saved keys with a space in place of the @ went by a line's text, and mustn't match.
-      key: "{source.file} {version}@{fault.at}",
+      key: key_of(source.file, version, fault),
       description: position.describe(source.file, fault.correct, fault.faulty),
-    }
-  })
+    })
+  }
 }
+
+// Saved keys with a space in place of the @ went by a line's text, and mustn't match.
+fn key_of(file: Str, version: Str, fault: Fault) -> Text { "{file} {version}@{fault.at}" }
+
+// This undoes `key_of`. A file's name may have spaces, but a version has none.
+fn file_in(key: Str) -> Text { key.cut_last(' ').0 }
 
 // In any of their versions. A file is there once for each survivor.
 pub fn files_with_survivors(known: Map<Text, Verdict>) -> List<Text> {
-  known.filter_map((key, verdict) => if verdict is :survived {
-    Text(key.cut_last(' ').0)
-  } else {
-    none
-  })
+  known.filter_map((key, verdict) => if verdict is :survived { file_in(key) } else { none })
 }
 
 // `unconfirmed` counts those of the caught and timed out faults that broken tests might explain.

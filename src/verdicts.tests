@@ -34,3 +34,7 @@ test "twin lines can't trade verdicts" {
   swapped = keys_in("def b():\n  return 1\ndef a():\n  return 1")
   expect not keys_in("def a():\n  return 1\ndef b():\n  return 1").any(key => swapped.has(key))
 }
+
+test "a key gives back its file, whatever that's named" (file: Text, at: Size) {
+  expect file_in(key_of(file, digest(file), Fault { at, correct: "1", faulty: "0" })) == file
+}
