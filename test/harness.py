@@ -16,6 +16,7 @@ class ProgramTest(unittest.TestCase):
         self.top = Path(tempfile.mkdtemp(dir=".")).absolute()
         self.folder = self.top / "p"
         self.copies = self.top / "state/faultline"
+        self.environment = {**os.environ, "XDG_STATE_HOME": str(self.copies.parent)}
         self.folder.mkdir()
 
     def write(self, name, contents, encoding="utf-8"):
@@ -30,7 +31,7 @@ class ProgramTest(unittest.TestCase):
         process = subprocess.Popen(
             [PROGRAM, command, folder, *options],
             cwd=self.top,
-            env={**os.environ, "XDG_STATE_HOME": str(self.copies.parent)},
+            env=self.environment,
             text=True,
             **streams,
         )
